@@ -1,0 +1,24 @@
+# Notes
+
+## Open questions about the spec
+- **What does the safety factor compare?** The spec names no stability check. We take 5.14 times the
+  strength at the clay's weakest depth, over the weight of all the fill with the new lift on. That
+  is cautious for a wide, level fill, but it is no slip-circle analysis of the side slopes.
+- **What is the settlement target?** We take it as millimetres of settlement under the fill, chosen
+  by the engineer. What the factory will still settle is reported, but doesn't decide the date.
+- **Is the deadline for the target or for the removal?** We take it as the target's. If the target
+  is reached in time on a day off, the fill comes off on the next working day, even after the
+  deadline.
+- **What if the sand covers only part of a lift?** We leave out that lift and all after it, and say
+  how much sand is missing. We don't redesign the engineer's lifts.
+
+## Rules that must always hold
+1. No lift goes on unless the clay, as strong as it is that morning, carries all the fill with the
+   safety factor that I gave.
+2. Lifts go on in my order, on working days, and never two on one day.
+3. The plan never uses more sand than I have.
+4. I'm given a removal date only if the settlement target is reached by the deadline, and the date
+   is never before it's reached.
+5. I'm not kept waiting: each lift, and the removal, gets the first day that the rules allow.
+6. The settlement and the strength follow consolidation theory, and the clay is never credited with
+   weight that the water in it still carries.
