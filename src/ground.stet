@@ -1,0 +1,129 @@
+// One-dimensional consolidation of layered ground, by finite volumes and implicit time steps.
+//
+// A load is first carried by the water in the soil, and passes to the grains as the water leaves.
+// Each cell stores the part that its grains carry, so its water pressure is the load less that.
+// In this form a step adds and multiplies only positive numbers, so it stays accurate even where
+// sand lies against clay a billion times tighter.
+import math { pi }
+import ./soil { Layer, Soil }
+
+const days_per_year = 365.25
+const steps_per_day = 24
+
+// This is odd so that a cell sits at the middle of a layer, where the water stays longest.
+const cells_per_layer = 41
+
+// A thin slice of one layer. Flows are in metres of water for each kPa of difference, in one step.
+type Cell {
+  layer: Size,
+  storage: F64,     // metres of settlement for each kPa that the grains take up
+  resistance: F64,  // to vertical flow, from the cell's middle to either face
+  stress_kpa: F64 = 0.0,
+}
+
+// One cell's equation for a step, after the cells above it have been eliminated.
+type Equation { outlet: F64, from_above: F64, from_below: F64, inverse_pivot: F64 }
+
+pub type Ground {
+  layers: List<Layer>,
+  cells: List<Cell>,
+  equations: List<Equation>,
+  load_kpa: F64 = 0.0,
+}
+
+fn per_step(per_year: F64) -> F64 { per_year / (days_per_year * F64(steps_per_day)) }
+
+// How far down a layer a cell begins, from 0 to 1. Cells are thinnest at the layer's faces, where
+// the pressure changes most sharply.
+fn cell_top(index: Int) -> F64 { (1.0 - (pi * F64(index) / F64(cells_per_layer)).cos()) / 2.0 }
+
+fn cut_into_cells(soil: Soil) -> List<Cell> {
+  var cells = List<Cell>()
+  for index, layer in soil.layers {
+    permeability = per_step(layer.cv_m2_per_year) * layer.strain_per_kpa()
+    for at in 0..cells_per_layer {
+      thickness = F64(layer.thickness_m) * (cell_top(at + 1) - cell_top(at))
+      cells.push(Cell {
+        layer: index,
+        storage: layer.strain_per_kpa() * thickness,
+        resistance: thickness / 2.0 / permeability,
+      })
+    }
+  }
+
+  cells
+}
+
+// The forward half of the Thomas algorithm, which is the same for every step.
+fn eliminate(cells: [Cell], is_base_open: Bool) -> List<Equation> {
+  var equations = List<Equation>(), from_above = 0.0, share_kept_above = 0.0
+  for at, cell in cells {
+    is_last = at == cells.size - 1
+    var outlet = 0.0
+    if at == 0 { outlet += 1.0 / cell.resistance }
+    if is_last and is_base_open { outlet += 1.0 / cell.resistance }
+
+    from_below = if is_last { 0.0 } else { 1.0 / (cell.resistance + cells[at + 1].resistance) }
+    kept = cell.storage + outlet + from_above * share_kept_above
+    inverse_pivot = 1.0 / (kept + from_below)
+    equations.push(Equation { outlet, from_above, from_below, inverse_pivot })
+    from_above = from_below
+    share_kept_above = kept * inverse_pivot
+  }
+
+  equations
+}
+
+pub fn Ground.new(soil: Soil) -> Ground {
+  cells = cut_into_cells(soil)
+  equations = eliminate(cells, soil.drainage is :top_and_bottom)
+  Ground { layers: soil.layers, cells, equations }
+}
+
+// Sets the weight of all the fill. It can only grow, since swelling isn't modelled.
+pub fn Ground.raise_load_to(edit self, load_kpa: F64) {
+  require load_kpa >= @load_kpa
+
+  @load_kpa = load_kpa
+}
+
+fn Ground.step(edit self) {
+  var above = 0.0
+  for at, equation in @equations {
+    edit cell = @cells[at]
+    known = cell.storage * cell.stress_kpa + equation.outlet * @load_kpa
+    above = (known + equation.from_above * above) * equation.inverse_pivot
+    cell.stress_kpa = above
+  }
+
+  var below = 0.0
+  for at, equation in reverse @equations {
+    edit cell = @cells[at]
+    below = cell.stress_kpa + equation.from_below * equation.inverse_pivot * below
+    cell.stress_kpa = below
+  }
+}
+
+pub fn Ground.pass_day(edit self) {
+  for _ in 0..steps_per_day { @step() }
+}
+
+pub fn Ground.settlement_m(self) -> F64 { @cells.sum(cell => cell.storage * cell.stress_kpa) }
+
+// The undrained strength at the weakest depth.
+pub fn Ground.strength_kpa(self) -> F64 {
+  var weakest = F64.infinity()
+  for cell in @cells {
+    layer = @layers[cell.layer]
+    weakest = min(weakest, layer.strength_kpa + layer.strength_gain * cell.stress_kpa)
+  }
+
+  weakest
+}
+
+// The highest water pressure that the fill causes, at any depth.
+pub fn Ground.water_pressure_kpa(self) -> F64 {
+  var highest = 0.0
+  for cell in @cells { highest = max(highest, @load_kpa - cell.stress_kpa) }
+  highest
+}

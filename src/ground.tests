@@ -1,0 +1,91 @@
+import ./soil { Drainage, Length }
+import ./theory { share_on_water, share_settled, time_factor }
+
+fn clay(thickness_m: Length, cv: F64, mv: F64 = 1.0) -> Layer {
+  Layer {
+    name: "clay",
+    thickness_m,
+    mv_m2_per_mn: mv,
+    cv_m2_per_year: cv,
+    strength_kpa: 10.0,
+    strength_gain: 0.25,
+  }
+}
+
+fn Ground.pass_days(edit self, days: Int) {
+  for _ in 0..days { @pass_day() }
+}
+
+fn under_100_kpa(soil: Soil, days: Int) -> Ground {
+  var ground = Ground(soil)
+  ground.raise_load_to(100.0)
+  ground.pass_days(days)
+  ground
+}
+
+test "the water takes all of a new load" {
+  ground = under_100_kpa(Soil { layers: [clay(4, 2.0)], drainage: :top }, 0)
+  expect ground.water_pressure_kpa() == 100.0
+  expect ground.settlement_m() == 0.0
+  expect ground.strength_kpa() == 10.0
+}
+
+test "one layer follows Terzaghi's series" {
+  drainage = each(Drainage.all)
+  cv = each(0.5, 8.0, 40.0)
+  days = each(1, 10, 60, 200)
+  ground = under_100_kpa(Soil { layers: [clay(4, cv)], drainage }, days)
+
+  time = time_factor(cv, if drainage is :top { 4.0 } else { 2.0 }, days)
+  expect (ground.settlement_m() / 0.4).is_near(share_settled(time), 0.002)
+  expect ground.water_pressure_kpa().is_near(100.0 * share_on_water(time), 0.2)
+  expect ground.strength_kpa().is_near(10.0 + 25.0 * (1.0 - share_on_water(time)), 0.05)
+}
+
+test "two loads add up, each from its own day" {
+  var ground = under_100_kpa(Soil { layers: [clay(4, 8.0)], drainage: :top }, 50)
+  ground.raise_load_to(150.0)
+  ground.pass_days(30)
+
+  first = 0.4 * share_settled(time_factor(8.0, 4.0, 80))
+  second = 0.2 * share_settled(time_factor(8.0, 4.0, 30))
+  expect ground.settlement_m().is_near(first + second, 0.001)
+}
+
+// Doubling a layer's thickness, halving mv and making cv four times as large changes neither how
+// much water it holds nor how hard it is to cross.
+test "unlike layers act as the one layer that they're equivalent to" {
+  ground = under_100_kpa(Soil { layers: [clay(2, 8.0), clay(4, 32.0, 0.5)], drainage: :top }, 150)
+  time = time_factor(8.0, 4.0, 150)
+  expect (ground.settlement_m() / 0.4).is_near(share_settled(time), 0.002)
+  expect ground.water_pressure_kpa().is_near(100.0 * share_on_water(time), 0.2)
+}
+
+test "a tight seam holds back the water below it" {
+  seam = clay(0.1, 400.0, 1e-4)
+  ground = under_100_kpa(Soil { layers: [seam, clay(4, 1e9)], drainage: :top }, 365)
+
+  // The lower layer empties through the seam as a tank does through a pipe.
+  rate_per_year = (400.0 * 1e-4 / 0.1) / 4.0
+  expect ground.water_pressure_kpa().is_near(100.0 * (-rate_per_year).exp(), 0.05)
+}
+
+test "a weak layer sets the strength, however thin and deep it is" {
+  weak = Layer { ..clay(0.01, 2.0), strength_kpa: 4.0, strength_gain: 0.0 }
+  ground = under_100_kpa(Soil { layers: [clay(4, 50.0), weak], drainage: :top_and_bottom }, 30)
+  expect ground.strength_kpa() == 4.0
+}
+
+test "in any soil, the grains' share only grows, and never passes the load" (
+  soil: Soil,
+  added_kpa: [u8; 3],
+) {
+  var ground = Ground(soil), load = 0.0
+  for added in added_kpa {
+    load += F64(added)
+    ground.raise_load_to(load)
+    before = ground.cells.map(cell => cell.stress_kpa)
+    ground.pass_day()
+    for at, cell in ground.cells { expect before[at] - 1e-9 <= cell.stress_kpa <= load + 1e-9 }
+  }
+}

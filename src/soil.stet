@@ -1,0 +1,30 @@
+// The ground as the engineer describes it. The ranges are far wider than any real site needs. They
+// keep the arithmetic finite.
+
+pub type Metres = Decimal(3)
+pub type Length = Metres where 0 < it <= 1000, "must be from 0.001 to 1000"
+
+type Compressibility = F64 where 1e-6 <= it <= 1000.0, "must be from 0.000001 to 1000"
+type Coefficient = F64 where 1e-6 <= it <= 1e9, "must be from 0.000001 to 1000000000"
+type Strength = F64 where 0.0 < it <= 1e5, "must be above 0 and at most 100000"
+type StrengthGain = F64 where 0.0 <= it <= 1.0, "must be from 0 to 1"
+
+pub data Layer {
+  name: Text,
+  thickness_m: Length,
+  mv_m2_per_mn: Compressibility,
+  cv_m2_per_year: Coefficient,  // the coefficient of consolidation for vertical flow
+  strength_kpa: Strength,       // the undrained shear strength before any fill
+  strength_gain: StrengthGain,  // the strength gained for each kPa that the soil's grains take up
+}
+
+// The strain for each kPa that the soil's grains take up.
+pub fn Layer.strain_per_kpa(self) -> F64 { @mv_m2_per_mn / 1000.0 }
+
+// Where water can leave. The top always drains, since the fill is sand.
+pub type Drainage = top | top_and_bottom
+
+// From the surface down.
+type Layers = List<Layer> where not it.is_empty(), "needs at least one layer"
+
+pub data Soil { layers: Layers, drainage: Drainage }
