@@ -5,7 +5,7 @@
 // In this form a step adds and multiplies only positive numbers, so it stays accurate even where
 // sand lies against clay a billion times tighter.
 import math { pi }
-import ./soil { Layer, Soil }
+import ./soil { Layer, Metres, Soil }
 
 const days_per_year = 365.25
 const steps_per_day = 24
@@ -18,6 +18,7 @@ type Cell {
   layer: Size,
   storage: F64,     // metres of settlement for each kPa that the grains take up
   resistance: F64,  // to vertical flow, from the cell's middle to either face
+  to_drains: F64,
   stress_kpa: F64 = 0.0,
 }
 
@@ -37,18 +38,36 @@ fn per_step(per_year: F64) -> F64 { per_year / (days_per_year * F64(steps_per_da
 // the pressure changes most sharply.
 fn cell_top(index: Int) -> F64 { (1.0 - (pi * F64(index) / F64(cells_per_layer)).cos()) / 2.0 }
 
-fn cut_into_cells(soil: Soil) -> List<Cell> {
-  var cells = List<Cell>()
-  for index, layer in soil.layers {
-    permeability = per_step(layer.cv_m2_per_year) * layer.strain_per_kpa()
-    for at in 0..cells_per_layer {
-      thickness = F64(layer.thickness_m) * (cell_top(at + 1) - cell_top(at))
-      cells.push(Cell {
-        layer: index,
-        storage: layer.strain_per_kpa() * thickness,
-        resistance: thickness / 2.0 / permeability,
-      })
+// The cells for a thickness of one layer, which drains run through from top to bottom or not at
+// all.
+fn cut_band(index: Size, layer: Layer, band_m: Metres, decay_per_year: F64) -> List<Cell> {
+  permeability = per_step(layer.cv_m2_per_year) * layer.strain_per_kpa()
+  List.filled_by(cells_per_layer, at => {
+    thickness = F64(band_m) * (cell_top(at + 1) - cell_top(at))
+    storage = layer.strain_per_kpa() * thickness
+    Cell {
+      layer: index,
+      storage,
+      resistance: thickness / 2.0 / permeability,
+      to_drains: storage * per_step(decay_per_year),
     }
+  })
+}
+
+// A layer in which the drains end is cut there, and treated as two.
+fn cut_into_cells(soil: Soil) -> List<Cell> {
+  var cells = List<Cell>(), top_m: Metres = 0
+  for index, layer in soil.layers {
+    var undrained_m: Metres = layer.thickness_m
+    if soil.drains is some(drains) and drains.depth_m > top_m {
+      drained_m = min(drains.depth_m - top_m, layer.thickness_m)
+      decay = drains.decay_per_year(layer.ch_m2_per_year else layer.cv_m2_per_year)
+      cells.append(cut_band(index, layer, drained_m, decay))
+      undrained_m -= drained_m
+    }
+
+    if undrained_m > 0 { cells.append(cut_band(index, layer, undrained_m, 0.0)) }
+    top_m += layer.thickness_m
   }
 
   cells
@@ -59,7 +78,7 @@ fn eliminate(cells: [Cell], is_base_open: Bool) -> List<Equation> {
   var equations = List<Equation>(), from_above = 0.0, share_kept_above = 0.0
   for at, cell in cells {
     is_last = at == cells.size - 1
-    var outlet = 0.0
+    var outlet = cell.to_drains
     if at == 0 { outlet += 1.0 / cell.resistance }
     if is_last and is_base_open { outlet += 1.0 / cell.resistance }
 

@@ -1,5 +1,6 @@
+import ./drains { Drains }
 import ./soil { Drainage, Length }
-import ./theory { share_on_water, share_settled, time_factor }
+import ./theory { share_left_by_drains, share_on_water, share_settled, time_factor }
 
 fn clay(thickness_m: Length, cv: F64, mv: F64 = 1.0) -> Layer {
   Layer {
@@ -68,6 +69,41 @@ test "a tight seam holds back the water below it" {
   // The lower layer empties through the seam as a tank does through a pipe.
   rate_per_year = (400.0 * 1e-4 / 0.1) / 4.0
   expect ground.water_pressure_kpa().is_near(100.0 * (-rate_per_year).exp(), 0.05)
+}
+
+fn drains_to(depth_m: Length) -> Drains {
+  Drains {
+    pattern: :triangular,
+    spacing_m: 1.5,
+    diameter_m: 0.05,
+    depth_m,
+    smear_diameter_ratio: 1.0,
+    smear_permeability_ratio: 1.0,
+  }
+}
+
+test "flow to the drains and to the surface combine by Carrillo's rule" {
+  ch: F64? = each(none, 6.0)
+  days = each(5, 40, 150)
+  layer = Layer { ..clay(4, 2.0), ch_m2_per_year: ch }
+  drains = drains_to(each(4, 9))
+  ground = under_100_kpa(Soil { layers: [layer], drainage: :top, drains }, days)
+
+  time = time_factor(2.0, 4.0, days)
+  left = share_left_by_drains(ch else 2.0, 1.5 * 1.05, 0.05, days)
+  expect (ground.settlement_m() / 0.4).is_near(1.0 - (1.0 - share_settled(time)) * left, 0.002)
+  expect ground.water_pressure_kpa().is_near(100.0 * share_on_water(time) * left, 0.2)
+}
+
+test "clay below the drains has only its own vertical flow" {
+  thicknesses: List<Length> = each([7], [3, 4], [1, 6])
+  layers = thicknesses.map(thickness => Layer { ..clay(thickness, 8.0), ch_m2_per_year: 1e9 })
+  ground = under_100_kpa(Soil { layers, drainage: :top, drains: drains_to(3) }, 100)
+
+  // The top 3 m drain at once, and are then an open face for the 4 m below.
+  time = time_factor(8.0, 4.0, 100)
+  expect ground.settlement_m().is_near(0.3 + 0.4 * share_settled(time), 0.001)
+  expect ground.strength_kpa().is_near(10.0 + 25.0 * (1.0 - share_on_water(time)), 0.05)
 }
 
 test "a weak layer sets the strength, however thin and deep it is" {

@@ -1,5 +1,6 @@
 // The ground as the engineer describes it. The ranges are far wider than any real site needs. They
 // keep the arithmetic finite.
+import ./drains { Drains }
 
 pub type Metres = Decimal(3)
 pub type Length = Metres where 0 < it <= 1000, "must be from 0.001 to 1000"
@@ -14,7 +15,8 @@ pub data Layer {
   thickness_m: Length,
   mv_m2_per_mn: Compressibility,
   cv_m2_per_year: Coefficient,  // the coefficient of consolidation for vertical flow
-  strength_kpa: Strength,       // the undrained shear strength before any fill
+  ch_m2_per_year: Coefficient? = none,  // the same for flow to the drains, if it differs
+  strength_kpa: Strength,  // the undrained shear strength before any fill
   strength_gain: StrengthGain,  // the strength gained for each kPa that the soil's grains take up
 }
 
@@ -27,4 +29,4 @@ pub type Drainage = top | top_and_bottom
 // From the surface down.
 type Layers = List<Layer> where not it.is_empty(), "needs at least one layer"
 
-pub data Soil { layers: Layers, drainage: Drainage }
+pub data Soil { layers: Layers, drainage: Drainage, drains: Drains? = none }

@@ -30,6 +30,13 @@ pub fn share_on_water(time: F64) -> F64 {
   share
 }
 
+// Barron's share of the pressure that ideal drains leave, where each serves a circle of `circle_m`.
+pub fn share_left_by_drains(ch_m2_per_year: F64, circle_m: F64, drain_m: F64, days: Int) -> F64 {
+  n = circle_m / drain_m
+  spacing_factor = n * n / (n * n - 1.0) * n.ln() - (3.0 * n * n - 1.0) / (4.0 * n * n)
+  (-8.0 * time_factor(ch_m2_per_year, circle_m, days) / spacing_factor).exp()
+}
+
 // These are in every table of time factors.
 expect share_settled(0.197).is_near(0.5, 0.001)
 expect share_settled(0.848).is_near(0.9, 0.001)

@@ -1,0 +1,33 @@
+const ideal = Drains {
+  pattern: :triangular,
+  spacing_m: 1,
+  diameter_m: 0.105,
+  depth_m: 10,
+  smear_diameter_ratio: 1.0,
+  smear_permeability_ratio: 1.0,
+}
+
+test "with no smear, the resistance is Barron's" {
+  expect ideal.resistance().is_near(1.578, 0.001)  // His table's value for n = 10.
+  expect Drains { ..ideal, smear_diameter_ratio: 3.0 }.resistance().is_near(1.578, 0.001)
+}
+
+test "far apart, the resistance is Hansbo's short form" {
+  drains = Drains {
+    ..ideal,
+    spacing_m: 10,
+    smear_diameter_ratio: 2.0,
+    smear_permeability_ratio: 3.0,
+  }
+
+  expect drains.resistance().is_near(F64(50).ln() + 3.0 * F64(2).ln() - 0.75, 0.005)
+}
+
+test "a square grid drains more slowly than a triangular one" {
+  expect Drains { ..ideal, pattern: :square }.decay_per_year(2.0) < ideal.decay_per_year(2.0)
+}
+
+test "any drains take water out, and smear never helps them" (drains: Drains) {
+  unsmeared = Drains { ..drains, smear_permeability_ratio: 1.0 }
+  expect 0.0 < drains.decay_per_year(1.0) <= unsmeared.decay_per_year(1.0) * (1.0 + 1e-9)
+}
