@@ -1,0 +1,77 @@
+// The sand fill, and the two limits on its height: the clay's strength and the sand available.
+// These are exact decimals, so a lift that just fits is never refused by rounding, or the reverse.
+import ./soil { Length, Metres }
+
+pub type Kpa = Decimal(2)
+pub type Factor = Decimal(2)
+
+// Five places hold a height times a unit weight, or times an area, exactly.
+pub type ExactKpa = Decimal(5)
+pub type CubicMetres = Decimal(5)
+
+type Hundredths = Decimal(2)
+type UnitWeight = Hundredths where 1 <= it <= 100, "must be from 1 to 100"
+type Area = Hundredths where 0 < it <= 100_000_000, "must be from 0.01 to 100000000"
+type Sand = CubicMetres where 0 <= it <= 100_000_000_000, "must be from 0 to 100000000000"
+type SafetyFactor = Factor where 1 <= it <= 100, "must be from 1 to 100"
+type Gap = Int where it >= 1, "must be at least 1"
+type Lifts = List<Length> where not it.is_empty(), "needs at least one lift"
+
+// Prandtl's 2 + π, for a wide load on undrained clay, rounded down.
+const bearing_factor: Factor = 5.14
+
+pub data Fill {
+  lifts_m: Lifts,  // the thickness of each layer of fill, in order
+  unit_weight_kn_m3: UnitWeight,
+  area_m2: Area,
+  sand_m3: Sand,
+  safety_factor: SafetyFactor,
+  min_gap_days: Gap = 1,  // from one lift to the next
+} where lifts_m.sum(lift => lift.units) <= 1_000_000, "the lifts add up to more than 1000 m"
+
+pub fn Fill.full_height_m(self) -> Metres { Metres.units(@lifts_m.sum(lift => lift.units)) }
+
+pub fn Fill.load_kpa(self, height_m: Metres) -> ExactKpa {
+  ExactKpa.units(@unit_weight_kn_m3.units * height_m.units)
+}
+
+pub fn Fill.sand_for(self, height_m: Metres) -> CubicMetres {
+  CubicMetres.units(@area_m2.units * height_m.units)
+}
+
+// Area × height <= sand.
+pub spec fn fits_the_sand(fill: Fill, height_mm: Int) -> Bool {
+  fill.area_m2.units * height_mm <= fill.sand_m3.units
+}
+
+pub fn Fill.has_sand_for(self, height_m: Metres) -> Bool {
+  claim result == fits_the_sand(self, height_m.units)
+
+  @sand_for(height_m) <= @sand_m3
+}
+
+// The load that the clay would fail under, over the fill's. It's rounded down.
+pub fn Fill.safety_at(self, height_m: Metres, strength: Kpa) -> Factor {
+  require height_m > 0, strength >= 0
+
+  failure_load = ExactKpa.units(bearing_factor.units * strength.units * 10)
+  Factor.units(failure_load.units * 100 / @load_kpa(height_m).units)
+}
+
+// Safety factor × unit weight × height <= 5.14 × strength, with both sides in ten-millionths of a
+// kPa.
+pub spec fn is_carried(fill: Fill, height_mm: Int, strength: Kpa) -> Bool {
+  fill.safety_factor.units * (fill.unit_weight_kn_m3.units * height_mm) <= 514_000 * strength.units
+}
+
+pub fn Fill.is_safe(self, height_m: Metres, strength: Kpa) -> Bool {
+  require height_m > 0, strength >= 0
+  claim result == is_carried(self, height_m.units, strength)
+
+  // Whatever factor was asked for, the fill never outweighs what theory says would break the clay.
+  claim if result {
+    @unit_weight_kn_m3.units * height_m.units * 100 <= 514_159 * strength.units
+  }
+
+  @safety_at(height_m, strength) >= @safety_factor
+}
