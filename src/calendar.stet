@@ -53,3 +53,6 @@ pub fn Calendar.next_working_day(self, earliest: Size) -> Size? {
 
   none
 }
+
+// Whether the fill could come off, even if the target were only reached on the deadline.
+pub fn Calendar.has_day_for_removal(self) -> Bool { @next_working_day(@deadline_day()) is not none }

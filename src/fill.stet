@@ -9,7 +9,7 @@ pub type Factor = Decimal(2)
 pub type ExactKpa = Decimal(5)
 pub type CubicMetres = Decimal(5)
 
-type Hundredths = Decimal(2)
+pub type Hundredths = Decimal(2)
 type UnitWeight = Hundredths where 1 <= it <= 100, "must be from 1 to 100"
 type Area = Hundredths where 0 < it <= 100_000_000, "must be from 0.01 to 100000000"
 type Sand = CubicMetres where 0 <= it <= 100_000_000_000, "must be from 0 to 100000000000"

@@ -30,3 +30,8 @@ pub type Drainage = top | top_and_bottom
 type Layers = List<Layer> where not it.is_empty(), "needs at least one layer"
 
 pub data Soil { layers: Layers, drainage: Drainage, drains: Drains? = none }
+
+// Compression is taken to be linear, so a large enough load would leave a layer no thickness.
+pub fn Soil.keeps_thickness_under(self, load_kpa: F64) -> Bool {
+  @layers.all(layer => layer.strain_per_kpa() * load_kpa < 1.0)
+}

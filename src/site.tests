@@ -1,0 +1,48 @@
+const example: Str = embed "../examples/factory.json"
+
+// What's said of the example once one piece of its text has been replaced.
+fn complaint(original: Str, replacement: Str) -> Text {
+  expect example.contains(original)
+  _ = read(example.replace(original, replacement)) catch e { return "{e}" }
+  "accepted"
+}
+
+test "the example is read" {
+  site = read(example)
+  expect site.soil.layers.map(layer => layer.ch_m2_per_year) == [none, 3.0, 5.0]
+  expect site.soil.drains?.spacing_m == 1.2
+  expect site.fill.full_height_m() == 4.75
+  expect site.calendar.holidays.size == 5
+  expect site.target_settlement_mm == 680
+}
+
+test "a value out of range is named" {
+  expect complaint(`"thickness_m": 6`, `"thickness_m": 0`)
+    == `"soil.layers[1].thickness_m": must be from 0.001 to 1000`
+  expect complaint(`"cv_m2_per_year": 5`, `"cv_m2_per_year": "NaN"`)
+    == `"soil.layers[0].cv_m2_per_year": must be from 0.000001 to 1000000000`
+  expect complaint(`"safety_factor": 1.5`, `"safety_factor": 0.9`)
+    == `"fill.safety_factor": must be from 1 to 100`
+  expect complaint("[1.5, 1.0, 1.0, 0.75, 0.5]", "[]") == `"fill.lifts_m": needs at least one lift`
+  expect complaint("[1.5,", "[1000,") == `"fill": the lifts add up to more than 1000 m`
+}
+
+test "a safety factor with too many places is refused, and not rounded" {
+  expect complaint(`"safety_factor": 1.5`, `"safety_factor": 1.504`)
+    == `"fill.safety_factor": must have at most 2 digits after the point`
+}
+
+test "a misspelled or missing field is refused" {
+  expect complaint(`"holidays"`, `"holiday"`).contains("Did you mean holidays?")
+  expect complaint(`"area_m2": 6000,`, "") == `"fill.area_m2": is needed`
+}
+
+test "values that can't go together are refused" {
+  expect complaint("2028-03-31", "2027-01-31") == `"calendar": the deadline is before the start`
+  expect complaint("2028-03-31", "9999-12-31")
+    == "the calendar has no working day on or after the deadline"
+  expect complaint(`"spacing_m": 1.2`, `"spacing_m": 0.12`)
+    == `"soil.drains": the drains and their smear zones must be narrower than their spacing`
+  expect complaint(`"mv_m2_per_mn": 1.1`, `"mv_m2_per_mn": 110`)
+    == "the load would squeeze a layer to nothing, so check the units of mv_m2_per_mn"
+}
