@@ -1,0 +1,142 @@
+// Steps the ground a day at a time, and decides each morning what the builders can do.
+import ./fill { Fill, Kpa, fits_the_sand, is_carried }
+import ./ground { Ground }
+import ./site { Millimetres, Site }
+import ./soil { Metres }
+
+type Strength = Kpa where it >= 0
+
+// The ground on one morning, before any work. Decisions use these figures, so the strength and the
+// settlement are rounded down.
+pub data Reading { strength_kpa: Strength, settlement_mm: Millimetres }
+
+// A lift that goes on. The height is that of all the fill, with this lift.
+pub data Stage { day: Size, height_m: Metres }
+
+pub data Plan {
+  readings: List<Reading>,  // one for each day, until the target is reached or the deadline comes
+  stages: List<Stage>,
+  removal_day: Size?,
+}
+
+fn read_ground(ground: Ground) -> Reading {
+  Reading {
+    strength_kpa: Kpa.from_float(ground.strength_kpa(), :down) else panic("strength is finite"),
+    settlement_mm: Millimetres.from_float(ground.settlement_m() * 1000.0, :down)
+      else panic("settlement is finite"),
+  }
+}
+
+// The height of the fill once the engineer's lifts are on, up to the one at `lift`.
+spec fn height_mm(fill: Fill, lift: Int) -> Int {
+  require 0 <= lift < fill.lifts_m.size
+
+  fill.lifts_m[..lift + 1].sum(thickness => thickness.units)
+}
+
+spec fn may_go_on(site: Site, lift: Int, day: Int, reading: Reading) -> Bool {
+  0 <= lift < site.fill.lifts_m.size
+    and 0 <= day <= site.calendar.deadline_day()
+    and site.calendar.is_working_day(day)
+    and fits_the_sand(site.fill, height_mm(site.fill, lift))
+    and is_carried(site.fill, height_mm(site.fill, lift), reading.strength_kpa)
+    and reading.settlement_mm < site.target_settlement_mm
+}
+
+// The first day that leaves the gap after the lift before.
+spec fn ready_day(fill: Fill, stages: [Stage], lift: Int) -> Int {
+  require 0 <= lift <= stages.size
+
+  if lift == 0 { 0 } else { stages[lift - 1].day + fill.min_gap_days }
+}
+
+// Each stage is the engineer's next lift, on a day when it may go on.
+spec fn stages_are_allowed(site: Site, readings: [Reading], stages: [Stage]) -> Bool {
+  every lift, stage in stages {
+    ready_day(site.fill, stages, lift) <= stage.day < readings.size
+      and may_go_on(site, lift, stage.day, readings[stage.day])
+      and stage.height_m.units == height_mm(site.fill, lift)
+  }
+}
+
+// No lift could have gone on sooner, and nor could the first one that was left out.
+spec fn no_day_is_wasted(site: Site, readings: [Reading], stages: [Stage]) -> Bool {
+  every lift in 0..=stages.size {
+    every day, reading in readings {
+      if ready_day(site.fill, stages, lift) <= day
+          and (lift == stages.size or day < stages[lift].day) {
+        not may_go_on(site, lift, day, reading)
+      }
+    }
+  }
+}
+
+pub fn height_after(stages: [Stage]) -> Metres {
+  if stages.last() is some(stage) { stage.height_m } else { 0 }
+}
+
+// The next lift, if it can go on today.
+fn next_stage(site: Site, stages: [Stage], today: Size, reading: Reading) -> Stage? {
+  lift_m = try site.fill.lifts_m.get(stages.size)
+  height_m = height_after(stages) + lift_m
+  if stages.last() is some(last) and today - last.day < site.fill.min_gap_days { return none }
+  if not site.calendar.is_working_day(today) { return none }
+  if not site.fill.has_sand_for(height_m) { return none }
+  if not site.fill.is_safe(height_m, reading.strength_kpa) { return none }
+  Stage { day: today, height_m }
+}
+
+pub fn make(site: Site) -> Plan {
+  claim stages_are_allowed(site, result.readings, result.stages)
+  claim no_day_is_wasted(site, result.readings, result.stages)
+
+  // There's a removal date exactly when the target is reached by the deadline.
+  claim 1 <= result.readings.size <= site.calendar.deadline_day() + 1
+  claim if result.removal_day is none {
+    result.readings.size == site.calendar.deadline_day() + 1
+      and every reading in result.readings { reading.settlement_mm < site.target_settlement_mm }
+  }
+
+  // It's the first working day from the one on which the target is first reached.
+  claim if result.removal_day is some(removal) {
+    spec reached = result.readings.size - 1
+    result.readings[reached].settlement_mm >= site.target_settlement_mm
+      and every day in 0..reached {
+        result.readings[day].settlement_mm < site.target_settlement_mm
+      }
+      and reached <= removal
+      and site.calendar.is_working_day(removal)
+      and every day in reached..removal { not site.calendar.is_working_day(day) }
+  }
+
+  // Whatever the rules are, no two jobs share a day or swap places, and the lorries never run out.
+  claim every lift in 1..result.stages.size {
+    result.stages[lift - 1].day < result.stages[lift].day
+  }
+
+  claim if result.removal_day is some(removal) {
+    every stage in result.stages { stage.day < removal }
+  }
+
+  claim every stage in result.stages {
+    site.fill.area_m2.units * stage.height_m.units <= site.fill.sand_m3.units
+  }
+
+  var ground = Ground(site.soil), readings = List<Reading>(), stages = List<Stage>()
+  for today in 0..site.calendar.deadline_day() + 1 {
+    if today > 0 { ground.pass_day() }
+    reading = read_ground(ground)
+    readings.push(reading)
+    if reading.settlement_mm >= site.target_settlement_mm {
+      removal_day = site.calendar.next_working_day(today) else panic("a site has a day for removal")
+      return Plan { readings, stages, removal_day }
+    }
+
+    if next_stage(site, stages, today, reading) is some(stage) {
+      ground.raise_load_to(F64(site.fill.load_kpa(stage.height_m)))
+      stages.push(stage)
+    }
+  }
+
+  Plan { readings, stages, removal_day: none }
+}
