@@ -129,6 +129,13 @@ pub fn Ground.pass_day(edit self) {
 
 pub fn Ground.settlement_m(self) -> F64 { @cells.sum(cell => cell.storage * cell.stress_kpa) }
 
+// What the ground would still settle if the fill gave way to a lasting load. A depth that's been
+// squeezed harder than that load doesn't make up for one that hasn't, since clay barely swells
+// back.
+pub fn Ground.still_to_come_m(self, load_kpa: F64) -> F64 {
+  @cells.sum(cell => cell.storage * max(load_kpa - cell.stress_kpa, 0.0))
+}
+
 // The undrained strength at the weakest depth.
 pub fn Ground.strength_kpa(self) -> F64 {
   var weakest = F64.infinity()

@@ -106,6 +106,21 @@ test "clay below the drains has only its own vertical flow" {
   expect ground.strength_kpa().is_near(10.0 + 25.0 * (1.0 - share_on_water(time)), 0.05)
 }
 
+test "all the settlement is still to come at first, and none at the end" {
+  soil = Soil { layers: [clay(4, 400.0), clay(2, 400.0, 0.5)], drainage: :top }
+  expect soil.final_settlement_m(60.0).is_near(0.3, 1e-9)
+  expect under_100_kpa(soil, 0).still_to_come_m(60.0).is_near(0.3, 1e-9)
+  expect under_100_kpa(soil, 300).still_to_come_m(60.0) == 0.0
+  expect under_100_kpa(soil, 300).still_to_come_m(110.0).is_near(0.05, 1e-6)
+}
+
+test "clay that's been squeezed extra doesn't hide clay that hasn't been squeezed" {
+  soil = Soil { layers: [clay(4, 1e6), clay(2, 1e-6)], drainage: :top }
+  ground = under_100_kpa(soil, 10)
+  expect ground.settlement_m() > soil.final_settlement_m(60.0)
+  expect ground.still_to_come_m(60.0).is_near(0.12, 0.001)
+}
+
 test "a weak layer sets the strength, however thin and deep it is" {
   weak = Layer { ..clay(0.01, 2.0), strength_kpa: 4.0, strength_gain: 0.0 }
   ground = under_100_kpa(Soil { layers: [clay(4, 50.0), weak], drainage: :top_and_bottom }, 30)

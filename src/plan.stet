@@ -1,14 +1,21 @@
 // Steps the ground a day at a time, and decides each morning what the builders can do.
-import ./fill { Fill, Kpa, fits_the_sand, is_carried }
+import ./fill { CubicMetres, Factor, Fill, Kpa, fits_the_sand, is_carried }
 import ./ground { Ground }
 import ./site { Millimetres, Site }
 import ./soil { Metres }
 
 type Strength = Kpa where it >= 0
 
-// The ground on one morning, before any work. Decisions use these figures, so the strength and the
-// settlement are rounded down.
-pub data Reading { strength_kpa: Strength, settlement_mm: Millimetres }
+// The ground on one morning, before any work. The strength and the settlement decide the plan, so
+// they're rounded down.
+pub data Reading {
+  strength_kpa: Strength,
+  settlement_mm: Millimetres,
+  fill_m: Metres,
+  water_pressure_kpa: Kpa,
+  final_under_fill_mm: Millimetres,  // where the settlement would end if this fill stayed on
+  still_to_come_mm: Millimetres,     // under the final load, if that replaced the fill today
+}
 
 // A lift that goes on. The height is that of all the fill, with this lift.
 pub data Stage { day: Size, height_m: Metres }
@@ -19,11 +26,24 @@ pub data Plan {
   removal_day: Size?,
 }
 
-fn read_ground(ground: Ground) -> Reading {
+fn kpa(value: F64, rounding: Round) -> Kpa {
+  Kpa.from_float(value, rounding) else panic("a site's ranges keep every stress finite")
+}
+
+fn millimetres(metres: F64, rounding: Round) -> Millimetres {
+  Millimetres.from_float(metres * 1000.0, rounding)
+    else panic("a site's ranges keep every settlement finite")
+}
+
+fn read_ground(site: Site, ground: Ground, fill_m: Metres) -> Reading {
+  final_m = site.soil.final_settlement_m(F64(site.fill.load_kpa(fill_m)))
   Reading {
-    strength_kpa: Kpa.from_float(ground.strength_kpa(), :down) else panic("strength is finite"),
-    settlement_mm: Millimetres.from_float(ground.settlement_m() * 1000.0, :down)
-      else panic("settlement is finite"),
+    strength_kpa: kpa(ground.strength_kpa(), :down),
+    settlement_mm: millimetres(ground.settlement_m(), :down),
+    fill_m,
+    water_pressure_kpa: kpa(ground.water_pressure_kpa(), :half_up),
+    final_under_fill_mm: millimetres(final_m, :half_up),
+    still_to_come_mm: millimetres(ground.still_to_come_m(F64(site.final_load_kpa)), :half_up),
   }
 }
 
@@ -109,7 +129,7 @@ pub fn make(site: Site) -> Plan {
       and every day in reached..removal { not site.calendar.is_working_day(day) }
   }
 
-  // Whatever the rules are, no two jobs share a day or swap places, and the lorries never run out.
+  // Whatever the rules are, no two jobs share a day or swap places, and the sand never runs out.
   claim every lift in 1..result.stages.size {
     result.stages[lift - 1].day < result.stages[lift].day
   }
@@ -125,7 +145,7 @@ pub fn make(site: Site) -> Plan {
   var ground = Ground(site.soil), readings = List<Reading>(), stages = List<Stage>()
   for today in 0..site.calendar.deadline_day() + 1 {
     if today > 0 { ground.pass_day() }
-    reading = read_ground(ground)
+    reading = read_ground(site, ground, height_after(stages))
     readings.push(reading)
     if reading.settlement_mm >= site.target_settlement_mm {
       removal_day = site.calendar.next_working_day(today) else panic("a site has a day for removal")
@@ -139,4 +159,29 @@ pub fn make(site: Site) -> Plan {
   }
 
   Plan { readings, stages, removal_day: none }
+}
+
+// The day of the last reading, which is when the target is reached, or else the deadline.
+pub fn Plan.last_day(self) -> Size { @readings.size - 1 }
+
+// Why the engineer's last lifts aren't in a plan.
+pub type LeftOut =
+  | not_needed
+  | short_of_sand(CubicMetres)  // how much more the next lift needs
+  | too_weak(Factor)            // the safety factor that the next lift would have on the deadline
+  | out_of_days
+
+// This is none if every lift goes on.
+pub fn Plan.left_out(self, site: Site) -> LeftOut? {
+  height_m = height_after(@stages) + try site.fill.lifts_m.get(@stages.size)
+  strength = @readings[@last_day()].strength_kpa
+  if @removal_day is not none {
+    :not_needed
+  } else if not site.fill.has_sand_for(height_m) {
+    :short_of_sand(site.fill.sand_for(height_m) - site.fill.sand_m3)
+  } else if not site.fill.is_safe(height_m, strength) {
+    :too_weak(site.fill.safety_at(height_m, strength))
+  } else {
+    :out_of_days
+  }
 }

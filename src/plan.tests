@@ -11,6 +11,22 @@ test "lifts wait for a working day, and then for the clay" {
   expect plan.stage_days() == [0, 2, 27]
   expect plan.stages.map(stage => stage.height_m) == [1, 2, 3]
   expect plan.removal_day == 60
+  expect plan.left_out(small_site()) is none
+}
+
+test "a reading is of the morning, before that day's lift" {
+  readings = make(small_site()).readings
+  expect readings[0] == Reading {
+    strength_kpa: 10,
+    settlement_mm: 0,
+    fill_m: 0,
+    water_pressure_kpa: 0,
+    final_under_fill_mm: 0,
+    still_to_come_mm: 200,
+  }
+
+  expect readings[27].fill_m == 2 and readings[27].final_under_fill_mm == 160
+  expect readings[28].fill_m == 3 and readings[28].final_under_fill_mm == 240
 }
 
 test "holidays and the gap between lifts delay them" {
@@ -45,6 +61,7 @@ test "a lift that's short of sand is left out, and so is a smaller one after it"
   plan = make(site)
   expect plan.stage_days() == [0, 2]
   expect plan.removal_day is none
+  expect plan.left_out(site) == :short_of_sand(0.01)
 }
 
 test "nothing goes on if the first lift is too heavy" {
@@ -52,6 +69,13 @@ test "nothing goes on if the first lift is too heavy" {
   site.fill.lifts_m = [2.1, 0.1]
   plan = make(site)
   expect plan.stages.is_empty() and plan.removal_day is none
+  expect plan.left_out(site) == :too_weak(1.22)
+}
+
+test "a lift can run out of working days" {
+  var site = small_site()
+  site.calendar.deadline = on("2027-02-19")
+  expect make(site).left_out(site) == :out_of_days
 }
 
 test "no more fill goes on once the target is reached" {
@@ -60,6 +84,7 @@ test "no more fill goes on once the target is reached" {
   plan = make(site)
   expect plan.stage_days() == [0, 2]
   expect plan.removal_day is not none
+  expect plan.left_out(site) == :not_needed
 }
 
 type Quarters = Int where 1 <= it <= 8
@@ -85,7 +110,7 @@ test "the readings are those of the ground under the plan's own lifts" (
   for day, reading in plan.readings {
     var settlement = 0.0, strength = 10.0, load = 0.0
     for lift, stage in plan.stages {
-      if stage.day > day { break }
+      if stage.day >= day { break }
       added = 5.0 * F64(lifts[lift])
       time = time_factor(F64(cv), 2.0, day - stage.day)
       settlement += 4.0 * added * share_settled(time)
@@ -96,5 +121,7 @@ test "the readings are those of the ground under the plan's own lifts" (
     // Each is within 0.5% of all that the load will do, apart from being rounded down.
     expect F64(reading.settlement_mm).is_near(settlement, 0.1 + 0.005 * 4.0 * load)
     expect F64(reading.strength_kpa).is_near(strength, 0.01 + 0.005 * 0.25 * load)
+    expect F64(reading.water_pressure_kpa)
+      .is_near(load - (strength - 10.0) / 0.25, 0.01 + 0.005 * load)
   }
 }

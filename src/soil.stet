@@ -31,6 +31,11 @@ type Layers = List<Layer> where not it.is_empty(), "needs at least one layer"
 
 pub data Soil { layers: Layers, drainage: Drainage, drains: Drains? = none }
 
+// The settlement under a load once all of its water pressure has gone.
+pub fn Soil.final_settlement_m(self, load_kpa: F64) -> F64 {
+  @layers.sum(layer => layer.strain_per_kpa() * load_kpa * F64(layer.thickness_m))
+}
+
 // Compression is taken to be linear, so a large enough load would leave a layer no thickness.
 pub fn Soil.keeps_thickness_under(self, load_kpa: F64) -> Bool {
   @layers.all(layer => layer.strain_per_kpa() * load_kpa < 1.0)
