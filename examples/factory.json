@@ -53,6 +53,6 @@
     "weekend": ["friday"],
     "holidays": ["2027-02-21", "2027-03-26", "2027-04-14", "2027-05-01", "2027-12-16"]
   },
-  "target_settlement_mm": 680,
+  "target_settlement_mm": 650,
   "final_load_kpa": 70
 }

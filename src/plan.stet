@@ -13,8 +13,7 @@ pub data Reading {
   settlement_mm: Millimetres,
   fill_m: Metres,
   water_pressure_kpa: Kpa,
-  final_under_fill_mm: Millimetres,  // where the settlement would end if this fill stayed on
-  still_to_come_mm: Millimetres,     // under the final load, if that replaced the fill today
+  still_to_come_mm: Millimetres,  // under the final load, if that replaced the fill today
 }
 
 // A lift that goes on. The height is that of all the fill, with this lift.
@@ -35,14 +34,17 @@ fn millimetres(metres: F64, rounding: Round) -> Millimetres {
     else panic("a site's ranges keep every settlement finite")
 }
 
+// Where the settlement would end if this much fill stayed on.
+pub fn final_settlement_mm(site: Site, fill_m: Metres) -> Millimetres {
+  millimetres(site.soil.final_settlement_m(F64(site.fill.load_kpa(fill_m))), :half_up)
+}
+
 fn read_ground(site: Site, ground: Ground, fill_m: Metres) -> Reading {
-  final_m = site.soil.final_settlement_m(F64(site.fill.load_kpa(fill_m)))
   Reading {
     strength_kpa: kpa(ground.strength_kpa(), :down),
     settlement_mm: millimetres(ground.settlement_m(), :down),
     fill_m,
     water_pressure_kpa: kpa(ground.water_pressure_kpa(), :half_up),
-    final_under_fill_mm: millimetres(final_m, :half_up),
     still_to_come_mm: millimetres(ground.still_to_come_m(F64(site.final_load_kpa)), :half_up),
   }
 }

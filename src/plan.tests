@@ -21,12 +21,11 @@ test "a reading is of the morning, before that day's lift" {
     settlement_mm: 0,
     fill_m: 0,
     water_pressure_kpa: 0,
-    final_under_fill_mm: 0,
     still_to_come_mm: 200,
   }
 
-  expect readings[27].fill_m == 2 and readings[27].final_under_fill_mm == 160
-  expect readings[28].fill_m == 3 and readings[28].final_under_fill_mm == 240
+  expect readings[27].fill_m == 2
+  expect readings[28].fill_m == 3
 }
 
 test "holidays and the gap between lifts delay them" {

@@ -13,7 +13,7 @@ test "the example is read" {
   expect site.soil.drains?.spacing_m == 1.2
   expect site.fill.full_height_m() == 4.75
   expect site.calendar.holidays.size == 5
-  expect site.target_settlement_mm == 680
+  expect site.target_settlement_mm == 650
 }
 
 test "a value out of range is named" {

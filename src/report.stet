@@ -1,0 +1,115 @@
+// The plan, in words and tables for the builders.
+import printf
+import time { Date }
+import unicode
+import ./calendar { weekday }
+import ./fill { CubicMetres }
+import ./plan { LeftOut, Plan, final_settlement_mm, height_after }
+import ./site { Site }
+
+fn date_of(site: Site, day: Int) -> Date {
+  site.calendar.date(day) else panic("every day in a plan has a date")
+}
+
+// Such as "Thu 2027-02-18".
+fn day_text(site: Site, day: Int) -> Text {
+  date = date_of(site, day)
+  name = weekday(date).name
+  "{name[..1].upper_ascii()}{name[1..3]} {date}"
+}
+
+fn volume_text(volume: CubicMetres) -> Text { volume.text().without_trailing_zeros().with_commas() }
+
+fn verdict(site: Site, plan: Plan) -> Text {
+  target = "The settlement target of {site.target_settlement_mm} mm"
+  last_day = day_text(site, plan.last_day())
+  removal_day = plan.removal_day
+    else return "No removal date.\n{target} isn't reached by the deadline, {last_day}.\n"
+
+  var text = "The extra fill can come off on {day_text(site, removal_day)}.\n"
+  text.add("{target} is reached on {last_day}.\n")
+  if removal_day > site.calendar.deadline_day() {
+    text.add("That meets the deadline, but the next working day comes after it.\n")
+  }
+
+  text
+}
+
+fn left_out_text(site: Site, lift: Int, reason: LeftOut) -> Text {
+  last = site.fill.lifts_m.size
+  subject = if lift == last { "Lift {lift} is" } else { "Lifts {lift} to {last} are" }
+  why = match reason {
+    :not_needed => "the target is reached first"
+    :short_of_sand(missing) => "lift {lift} needs {volume_text(missing)} m³ more sand than there is"
+    :too_weak(factor) => "even on the deadline, lift {lift} would have a safety factor of {factor}"
+    :out_of_days => "no working day is left for lift {lift} by the deadline"
+  }
+
+  "{subject} left out: {why}.\n"
+}
+
+fn stage_table(site: Site, plan: Plan) -> Text {
+  var rows: List<List<Text>> = [
+    ["Date", "Day", "Work", "Height m", "Sand used m³", "Strength kPa", "Safety factor"],
+  ]
+
+  for lift, stage in plan.stages {
+    strength = plan.readings[stage.day].strength_kpa
+    rows.push([
+      day_text(site, stage.day),
+      "{stage.day}",
+      "Lift {lift + 1}: add {site.fill.lifts_m[lift]} m",
+      "{stage.height_m}",
+      volume_text(site.fill.sand_for(stage.height_m)),
+      "{strength}",
+      "{site.fill.safety_at(stage.height_m, strength)}",
+    ])
+  }
+
+  if plan.removal_day is some(day) {
+    rows.push([day_text(site, day), "{day}", "Remove extra fill"])
+  }
+
+  unicode.format_table(rows, [:left, :right, :left, :right, :right, :right, :right])
+}
+
+fn calendar_section(site: Site, plan: Plan) -> Text {
+  var text = "CALENDAR\n"
+  if not plan.stages.is_empty() { text.add(stage_table(site, plan)) }
+  if plan.left_out(site) is some(reason) {
+    text.add(left_out_text(site, plan.stages.size + 1, reason))
+  }
+
+  used = volume_text(site.fill.sand_for(height_after(plan.stages)))
+  text.add("The safety factor must be at least {site.fill.safety_factor}. ")
+  text.add("The plan uses {used} of {volume_text(site.fill.sand_m3)} m³ of sand.\n")
+  text
+}
+
+fn outlook_section(site: Site, plan: Plan) -> Text {
+  last = plan.readings[plan.last_day()]
+  fill_m = height_after(plan.stages)
+  final_mm = final_settlement_mm(site, fill_m)
+  rows: List<List<Text>> = [
+    ["Settled so far", "{last.settlement_mm} mm"],
+    ["To come if the {fill_m} m of fill stays on", "{final_mm - last.settlement_mm} mm"],
+    ["To come under the final load of {site.final_load_kpa} kPa", "{last.still_to_come_mm} mm"],
+  ]
+
+  var text = "SETTLEMENT STILL TO COME, on {day_text(site, plan.last_day())}\n"
+  text.add(unicode.format_table(rows, [:left, :right]))
+  if final_mm < site.target_settlement_mm {
+    text.add("This much fill would never reach the target, however long it stayed on.\n")
+  }
+
+  text
+}
+
+pub fn text(site: Site, plan: Plan) -> Text {
+  var sections = List<Text>()
+  if site.name is some(name) { sections.push("{printf.replace_control_chars(name)}\n") }
+  sections.push(verdict(site, plan))
+  sections.push(calendar_section(site, plan))
+  sections.push(outlook_section(site, plan))
+  sections.join("\n")
+}

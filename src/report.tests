@@ -1,0 +1,73 @@
+import ./plan { make }
+import ./samples { on, small_site }
+
+fn report_for(site: Site) -> Text { text(site, make(site)) }
+
+// Terzaghi's series gives 14.708 kPa on day 27. The steps lag it slightly, and are rounded down.
+test "the calendar has each lift and the removal" {
+  report = report_for(small_site())
+  expect report.starts_with("The extra fill can come off on Mon 2027-04-19.\n")
+  expect report.contains("""
+    Date            Day  Work                 Height m  Sand used m³  Strength kPa  Safety factor
+    Thu 2027-02-18    0  Lift 1: add 1.000 m     1.000           100         10.00           2.57
+    Sat 2027-02-20    2  Lift 2: add 1.000 m     2.000           200         10.00           1.28
+    Wed 2027-03-17   27  Lift 3: add 1.000 m     3.000           300         14.69           1.25
+    Mon 2027-04-19   60  Remove extra fill
+    """)
+}
+
+test "a missed target gives no removal date anywhere" {
+  var site = small_site()
+  site.calendar.deadline = on("2027-04-18")
+  report = report_for(site)
+  expect report.starts_with("""
+    No removal date.
+    The settlement target of 200.0 mm isn't reached by the deadline, Sun 2027-04-18.
+    """)
+  for words in ["Remove", "come off", "2027-04-19", "never reach"] {
+    expect not report.contains(words)
+  }
+}
+
+test "a removal after the deadline is pointed out" {
+  var site = small_site()
+  site.target_settlement_mm = 196
+  expect not report_for(site).contains("comes after it")
+
+  site.calendar.deadline = on("2027-04-16")
+  expect report_for(site).starts_with("""
+    The extra fill can come off on Sat 2027-04-17.
+    The settlement target of 196.0 mm is reached on Fri 2027-04-16.
+    That meets the deadline, but the next working day comes after it.
+    """)
+}
+
+test "the builders are told how much sand is missing" {
+  var site = small_site()
+  site.fill.sand_m3 = 280.5
+  report = report_for(site)
+  expect report.contains("Lift 3 is left out: lift 3 needs 19.5 m³ more sand than there is.\n")
+  expect report.contains("The plan uses 200 of 280.5 m³ of sand.\n")
+  expect report.contains("This much fill would never reach the target")
+}
+
+test "the builders are told when the clay is too weak" {
+  var site = small_site()
+  site.soil.layers[0].strength_kpa = 4.0
+  expect report_for(site).contains(
+    "Lifts 1 to 3 are left out: even on the deadline, lift 1 would have a safety factor of 1.02.\n"
+  )
+}
+
+test "a lift that goes on on the deadline counts toward what's still to come" {
+  var site = small_site()
+  site.calendar.deadline = site.calendar.start
+  report = report_for(site)
+  expect report.contains("no working day is left for lift 2 by the deadline")
+  expect report.contains("To come if the 1.000 m of fill stays on     80.0 mm\n")
+  expect report.contains("To come under the final load of 50.00 kPa  200.0 mm\n")
+}
+
+test "a site's name can't send commands to the terminal" {
+  expect report_for(Site { ..small_site(), name: "ঢাকা\u{1b}[2J" }).starts_with("ঢাকা\u{fffd}[2J\n")
+}
