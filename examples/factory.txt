@@ -13,6 +13,46 @@ Sat 2027-07-17  166  Lift 5: add 0.500 m     4.750        28,500         24.98  
 Tue 2027-08-17  197  Remove extra fill
 The safety factor must be at least 1.50. The plan uses 28,500 of 30,000 m³ of sand.
 
+SETTLEMENT CURVES
+* settled   . where it would end under the fill so far   - target
+ mm
+  0 |**
+ 50 |  *****
+100 |       ****
+150 |           ***
+200 |              ****
+250 | ........         ******
+300 |                        *****
+350 |                             ****
+400 |         ...................     *****
+450 |                                      *****
+500 |                                           *****
+550 |                                                *****
+600 |                            ..............           ****
+650 |---------------------------------------------------------****
+700 |                                          .........
+750 |
+800 |                                                   ..........
+     +---------+---------+---------+---------+---------+---------+
+day  0         32        65        98        131       164       197
+
+Morning of      Day  Fill m  Water kPa  Strength kPa  Settled mm  To come mm
+Mon 2027-02-01    0   0.000       0.00         11.00         0.0       651.0
+Wed 2027-02-17   16   1.500      21.64         12.34        64.6       586.3
+Fri 2027-03-05   32   2.500      34.37         13.65       122.2       528.8
+Mon 2027-03-22   49   2.500      27.17         15.45       196.2       454.8
+Wed 2027-04-07   65   2.500      21.77         16.80       247.1       403.8
+Sat 2027-04-24   82   2.500      17.21         17.94       287.7       363.2
+Mon 2027-05-10   98   3.500      29.90         19.27       341.2       309.8
+Wed 2027-05-26  114   3.500      23.96         20.75       397.9       253.0
+Sat 2027-06-12  131   3.500      18.94         22.01       442.6       208.3
+Mon 2027-06-28  147   4.250      26.77         23.43       498.3       153.3
+Thu 2027-07-15  164   4.250      21.15         24.83       549.7       102.8
+Sat 2027-07-31  180   4.750      24.36         26.28       605.2        54.1
+Tue 2027-08-17  197   4.750      19.25         27.56       650.4        19.5
+Water is the highest pressure from the fill, and strength is at the weakest depth.
+To come is under the final load, if that replaced the fill on that day.
+
 SETTLEMENT STILL TO COME, on Tue 2027-08-17
 Settled so far                             650.4 mm
 To come if the 4.750 m of fill stays on    144.8 mm

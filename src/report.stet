@@ -3,9 +3,13 @@ import printf
 import time { Date }
 import unicode
 import ./calendar { weekday }
+import ./chart { Curve }
 import ./fill { CubicMetres }
-import ./plan { LeftOut, Plan, final_settlement_mm, height_after }
-import ./site { Site }
+import ./plan { LeftOut, Plan, Reading, final_settlement_mm, height_after }
+import ./site { Millimetres, Site }
+
+// These fall on the chart's ticks, and halfway between them.
+const table_rows = 13
 
 fn date_of(site: Site, day: Int) -> Date {
   site.calendar.date(day) else panic("every day in a plan has a date")
@@ -86,6 +90,47 @@ fn calendar_section(site: Site, plan: Plan) -> Text {
   text
 }
 
+fn curve(plan: Plan, mark: u8, value: fn(Reading) -> Millimetres) -> Curve {
+  Curve { mark, millimetres: plan.readings.map(reading => F64(value(reading))) }
+}
+
+fn reading_table(site: Site, plan: Plan) -> Text {
+  var rows: List<List<Text>> = [
+    ["Morning of", "Day", "Fill m", "Water kPa", "Strength kPa", "Settled mm", "To come mm"],
+  ]
+
+  for day in chart.spread_days(plan.last_day(), table_rows) {
+    reading = plan.readings[day]
+    rows.push([
+      day_text(site, day),
+      "{day}",
+      "{reading.fill_m}",
+      "{reading.water_pressure_kpa}",
+      "{reading.strength_kpa}",
+      "{reading.settlement_mm}",
+      "{reading.still_to_come_mm}",
+    ])
+  }
+
+  unicode.format_table(rows, [:left, :right, :right, :right, :right, :right, :right])
+}
+
+fn curves_section(site: Site, plan: Plan) -> Text {
+  curves = [
+    curve(plan, '-', _ => site.target_settlement_mm),
+    curve(plan, '.', reading => final_settlement_mm(site, reading.fill_m)),
+    curve(plan, '*', reading => reading.settlement_mm),
+  ]
+
+  var text = "SETTLEMENT CURVES\n"
+  text.add("* settled   . where it would end under the fill so far   - target\n")
+  text.add(chart.draw(curves, plan.last_day()))
+  text.add("\n{reading_table(site, plan)}")
+  text.add("Water is the highest pressure from the fill, and strength is at the weakest depth.\n")
+  text.add("To come is under the final load, if that replaced the fill on that day.\n")
+  text
+}
+
 fn outlook_section(site: Site, plan: Plan) -> Text {
   last = plan.readings[plan.last_day()]
   fill_m = height_after(plan.stages)
@@ -110,6 +155,7 @@ pub fn text(site: Site, plan: Plan) -> Text {
   if site.name is some(name) { sections.push("{printf.replace_control_chars(name)}\n") }
   sections.push(verdict(site, plan))
   sections.push(calendar_section(site, plan))
+  sections.push(curves_section(site, plan))
   sections.push(outlook_section(site, plan))
   sections.join("\n")
 }
