@@ -11,7 +11,7 @@ type Strength = F64 where 0.0 < it <= 1e5, "must be above 0 and at most 100000"
 type StrengthGain = F64 where 0.0 <= it <= 1.0, "must be from 0 to 1"
 
 pub data Layer {
-  name: Text,
+  name: Text? = none,  // only a label, for whoever reads the site file
   thickness_m: Length,
   mv_m2_per_mn: Compressibility,
   cv_m2_per_year: Coefficient,  // the coefficient of consolidation for vertical flow
