@@ -1,5 +1,8 @@
+import ./calendar { Calendar }
+import ./fill { Fill }
 import ./plan { make }
 import ./samples { on, small_site }
+import ./soil { Soil }
 
 fn report_for(site: Site) -> Text { text(site, make(site)) }
 
@@ -70,4 +73,19 @@ test "a lift that goes on on the deadline counts toward what's still to come" {
 
 test "a site's name can't send commands to the terminal" {
   expect report_for(Site { ..small_site(), name: "ঢাকা\u{1b}[2J" }).starts_with("ঢাকা\u{fffd}[2J\n")
+}
+
+test "any soil and any fill get a report" (soil: Soil, fill: Fill, is_target_small: Bool) {
+  // A site like this is refused as it's read.
+  if not soil.keeps_thickness_under(F64(fill.load_kpa(fill.full_height_m()))) { return }
+
+  site = Site {
+    soil,
+    fill,
+    calendar: Calendar { start: on("2027-02-18"), deadline: on("2027-02-22") },
+    target_settlement_mm: if is_target_small { 0.1 } else { 1_000_000 },
+    final_load_kpa: 0,
+  }
+
+  expect report_for(site).contains("SETTLEMENT STILL TO COME")
 }

@@ -46,3 +46,10 @@ test "values that can't go together are refused" {
   expect complaint(`"mv_m2_per_mn": 1.1`, `"mv_m2_per_mn": 110`)
     == "the load would squeeze a layer to nothing, so check the units of mv_m2_per_mn"
 }
+
+test "a damaged file is read or refused, and never panics" (position: u16, new_byte: u8?) {
+  var source = copy example.bytes
+  index = Int(position) % source.size
+  if new_byte is some(byte) { source[index] = byte } else { source.truncate(index) }
+  _ = read(source) catch e { expect not "{e}".is_empty() }
+}

@@ -1,0 +1,40 @@
+#!/bin/sh
+# Runs the built program, $PROGRAM, on sites far larger than a real one.
+set -eu
+
+# Repeats a JSON value, with commas between the copies.
+copies() { yes "$2" | head -n "$1" | paste -sd, -; }
+
+# Takes the layers, the lifts, the unit weight, the start and the deadline. The target is out of
+# reach, so every day is stepped.
+site() {
+  cat <<END
+{
+  "soil": {"drainage": "top", "layers": [$1]},
+  "fill": {"lifts_m": [$2], "unit_weight_kn_m3": $3, "area_m2": 100000000,
+           "sand_m3": 100000000000, "safety_factor": 1},
+  "calendar": {"start": "$4", "deadline": "$5"},
+  "target_settlement_mm": 1000000,
+  "final_load_kpa": 100
+}
+END
+}
+
+expect_plan() {
+  code=0
+  "$PROGRAM" site.json > out || code=$?
+  [ "$code" = 1 ] || { echo "expected exit code 1, but got $code"; exit 1; }
+  for text in "$@"; do
+    grep -q -- "$text" out || { echo "expected '$text' in: $(tail -n 50 out)"; exit 1; }
+  done
+}
+
+# 20 layers under 1,000 lifts for 50 years, by when a hair of the 360 mm is left to settle.
+clay='{"thickness_m": 1, "mv_m2_per_mn": 1, "cv_m2_per_year": 50, "strength_kpa": 10, "strength_gain": 0.25}'
+site "$(copies 20 "$clay")" "$(copies 1000 0.001)" 18 2027-01-01 2077-01-01 > site.json
+expect_plan 'Lift 1000: add' 'Settled so far  *359.9 mm'
+
+# The largest load, area and strength, on the last dates that there are.
+rock='{"thickness_m": 1000, "mv_m2_per_mn": 0.009, "cv_m2_per_year": 1e9, "strength_kpa": 100000, "strength_gain": 1}'
+site "$rock" "500, 500" 100 9999-12-01 9999-12-30 > site.json
+expect_plan 'uses 100,000,000,000 of 100,000,000,000' 'final load of 100.00 kPa  *0.0 mm'
