@@ -22,3 +22,20 @@
 5. I'm not kept waiting: each lift, and the removal, gets the first day that the rules allow.
 6. The settlement and the strength follow consolidation theory, and the clay is never credited with
    weight that the water in it still carries.
+
+## Other rules that a user would notice
+- Every figure for a day is that of the morning, before any lift. So the target has to be reached
+  by the deadline's morning.
+- Once the target is reached, the remaining lifts are left out as not needed.
+- Strength, settlement and safety factors are rounded down, and the plan is decided on the figures
+  as they're printed.
+- The curves and the settlement still to come stop on the day that the target is reached, or else
+  on the deadline.
+- In what's still to come under the final load, a depth that's been squeezed more than that load
+  doesn't make up for one that's been squeezed less.
+- Lengths take three decimal places, the target one, the sand five, and the safety factor, unit
+  weight, area and final load two. More are refused, and never rounded.
+- Ranges far beyond any real site keep the arithmetic exact and finite. For example, no length, nor
+  the lifts together, may pass 1,000 m.
+- A site is refused if its load would squeeze a layer to no thickness, if its drains' smear zones
+  touch, if a holiday is listed twice, or if no working day falls on or after the deadline.
