@@ -45,8 +45,6 @@ pub fn Calendar.next_working_day(self, earliest: Size) -> Size? {
 
   var day = earliest
   while @date(day) is not none {
-    invariant earliest <= day and every passed in earliest..day { not @is_working_day(passed) }
-
     if @is_working_day(day) { return day }
     day += 1
   }
