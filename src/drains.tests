@@ -1,3 +1,5 @@
+import ./theory { circle_served_m, drain_rate_per_year }
+
 const ideal = Drains {
   pattern: :triangular,
   spacing_m: 1,
@@ -25,6 +27,30 @@ test "far apart, the resistance is Hansbo's short form" {
 
 test "a square grid drains more slowly than a triangular one" {
   expect Drains { ..ideal, pattern: :square }.decay_per_year(2.0) < ideal.decay_per_year(2.0)
+}
+
+test "each pattern's circle is as large as the ground that a drain serves, to three places" {
+  pattern = each(Pattern.all)
+  expect pattern.diameter_per_spacing.is_near(circle_served_m(1.0, pattern is :square), 0.0005)
+}
+
+// The closest spacing brings out the terms that Hansbo's short form leaves out.
+test "either pattern drains as Darcy's law says, with any smear" {
+  pattern = each(Pattern.all)
+  spacing_m: Length = each(0.7, 1.2, 3)
+  smear = each(1.0, 2.0, 6.0)
+  tightness = each(1.0, 2.0, 10.0)
+  drains = Drains {
+    ..ideal,
+    pattern,
+    spacing_m,
+    smear_diameter_ratio: smear,
+    smear_permeability_ratio: tightness,
+  }
+
+  circle_m = circle_served_m(F64(spacing_m), pattern is :square)
+  rate = drain_rate_per_year(3.0, circle_m, 0.105, 0.105 * smear, tightness)
+  expect (drains.decay_per_year(3.0) / rate).is_near(1.0, 0.0015)
 }
 
 test "any drains take water out, and smear never helps them" (drains: Drains) {

@@ -15,6 +15,14 @@ test "the example's plan is printed, from a file or from standard input" with sc
   })
 }
 
+test "with square drains, the example's last lift waits a month longer" with scenarios {
+  with_tool(() => {
+    result = run_command("-", input: example.replace("triangular", "square"))
+    expect result.stdout.contains("Tue 2027-08-17  197  Lift 5: add 0.500 m")
+    expect result.stdout.contains("Wed 2027-09-22  233  Remove extra fill")
+  })
+}
+
 test "a missed target exits with 1, and still prints the lifts" with scenarios {
   with_tool(() => {
     result = run_command("-", input: example.replace("2028-03-31", "2027-03-01"))

@@ -37,6 +37,41 @@ pub fn share_left_by_drains(ch_m2_per_year: F64, circle_m: F64, drain_m: F64, da
   (-8.0 * time_factor(ch_m2_per_year, circle_m, days) / spacing_factor).exp()
 }
 
+// The diameter of a circle as large as the ground that one drain serves. That's a square in a
+// square grid, and two equilateral triangles in a triangular one.
+pub fn circle_served_m(spacing_m: F64, is_square: Bool) -> F64 {
+  row_gap_m = if is_square { spacing_m } else { spacing_m * (pi / 3.0).sin() }
+  2.0 * (spacing_m * row_gap_m / pi).sqrt()
+}
+
+// The rate at which drains with smear relieve the pressure, from Darcy's law in place of Hansbo's
+// formula. Each ring of clay has to pass on all the water that's squeezed out beyond it.
+pub fn drain_rate_per_year(
+  ch_m2_per_year: F64,
+  circle_m: F64,
+  drain_m: F64,
+  smear_m: F64,
+  smear_permeability_ratio: F64,
+) -> F64 {
+  resistance = smear_permeability_ratio * resistance_of_rings(drain_m, smear_m, circle_m)
+    + resistance_of_rings(smear_m, circle_m, circle_m)
+  8.0 * ch_m2_per_year * (circle_m * circle_m - drain_m * drain_m) / (circle_m.powi(4) * resistance)
+}
+
+// Adds up thin rings between two diameters, each a fixed share wider than the last.
+fn resistance_of_rings(inner_m: F64, outer_m: F64, circle_m: F64) -> F64 {
+  rings = 400
+  widening = (outer_m / inner_m).ln() / F64(rings)
+  var total = 0.0
+  for ring in 0..rings {
+    diameter_m = inner_m * ((F64(ring) + 0.5) * widening).exp()
+    share_beyond = 1.0 - (diameter_m / circle_m).powi(2)
+    total += share_beyond * share_beyond * widening
+  }
+
+  total
+}
+
 // These are in every table of time factors.
 expect share_settled(0.197).is_near(0.5, 0.001)
 expect share_settled(0.848).is_near(0.9, 0.001)
