@@ -75,7 +75,8 @@ These are proved of every plan that's made, given each morning's computed streng
   day from then on, and comes after every lift.
 - Until the target is reached, each lift gets the first day that these rules allow.
 
-The strength and the settlement themselves are only tested. They agree with Terzaghi's and Barron's
-solutions to within 0.5% of the load's full effect, in cases with layers, drains and staged loads.
+The strength and the settlement themselves are only tested, against exact solutions. They agree to
+within 0.5% of a lift's full effect, plus 2% divided by the days since that lift. The second part
+comes from the hourly steps, and matters where the ground drains within days.
 Also only tested are reading the file, the settlement still to come, the reasons given for lifts
 that are left out, and printing the report. Ranges are checked as the file is read.

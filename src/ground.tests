@@ -1,4 +1,5 @@
 import ./drains { Drains }
+import ./layered_theory { Load, allowed_error_kpa, exact_ground }
 import ./soil { Drainage, Length }
 import ./theory { share_left_by_drains, share_on_water, share_settled, time_factor }
 
@@ -41,6 +42,27 @@ test "one layer follows Terzaghi's series" {
   expect (ground.settlement_m() / 0.4).is_near(share_settled(time), 0.002)
   expect ground.water_pressure_kpa().is_near(100.0 * share_on_water(time), 0.2)
   expect ground.strength_kpa().is_near(10.0 + 25.0 * (1.0 - share_on_water(time)), 0.05)
+}
+
+test "ground that drains within days lags theory by 1% on the first day" {
+  soil = Soil { layers: [clay(4, 2500.0)], drainage: :top }
+  expect exact_ground(soil, [Load { kpa: 100.0, days: 1 }]).water_pressure_kpa.is_near(44.31, 0.01)
+  expect under_100_kpa(soil, 1).water_pressure_kpa().is_near(45.31, 0.01)
+}
+
+test "however fast a layer drains, it stays within the limit that the README gives" {
+  doublings = each(0..12)
+  days = each(1, 2, 4, 10)
+  soil = Soil { layers: [clay(4, 50.0 * F64(2).powi(doublings))], drainage: :top }
+  ground = under_100_kpa(soil, days)
+
+  loads = [Load { kpa: 100.0, days }]
+  exact = exact_ground(soil, loads)
+  expect ground.water_pressure_kpa().is_near(exact.water_pressure_kpa, allowed_error_kpa(loads))
+  expect (ground.settlement_m() * 1000.0).is_near(
+    exact.settlement_mm,
+    4.0 * allowed_error_kpa(loads),
+  )
 }
 
 test "two loads add up, each from its own day" {
