@@ -58,8 +58,9 @@ or out of range is refused by name.
 
 ## The method
 Water flows vertically by Terzaghi's equation, and to the drains by Hansbo's, in steps of an hour
-over 41 slices of each layer. A lift goes on when 5.14 times the strength at the weakest depth is at
-least the safety factor times the weight of all the fill, with that lift.
+over 41 slices of each layer. A lift goes on when 5.14 times the strength at the weakest depth, which
+may be a face between layers, is at least the safety factor times the weight of all the fill, with
+that lift.
 
 The fill is taken to be wide, and each lift to go on at once, in the morning. mv, cv and ch are
 constant. Creep, well resistance, the buoyancy of fill that sinks below the water table, swelling

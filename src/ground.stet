@@ -136,12 +136,25 @@ pub fn Ground.still_to_come_m(self, load_kpa: F64) -> F64 {
   @cells.sum(cell => cell.storage * max(load_kpa - cell.stress_kpa, 0.0))
 }
 
-// The undrained strength at the weakest depth.
+// The stress at the face between two cells, where the flow out of one is the flow into the other.
+fn stress_between(above: Cell, below: Cell) -> F64 {
+  share = above.resistance / (above.resistance + below.resistance)
+  above.stress_kpa + share * (below.stress_kpa - above.stress_kpa)
+}
+
+// The undrained strength at the weakest depth. That can be at a layer's very face, if the next one
+// is still pushing water into it, and there the nearest cell's middle would overstate it.
 pub fn Ground.strength_kpa(self) -> F64 {
   var weakest = F64.infinity()
-  for cell in @cells {
+  for at, cell in @cells {
     layer = @layers[cell.layer]
-    weakest = min(weakest, layer.strength_kpa + layer.strength_gain * cell.stress_kpa)
+    weakest = min(weakest, layer.strength_under(cell.stress_kpa))
+    if at > 0 and @cells[at - 1].layer != cell.layer {
+      above = @cells[at - 1]
+      stress_kpa = stress_between(above, cell)
+      weakest = min(weakest, layer.strength_under(stress_kpa))
+      weakest = min(weakest, @layers[above.layer].strength_under(stress_kpa))
+    }
   }
 
   weakest

@@ -149,6 +149,18 @@ test "a weak layer sets the strength, however thin and deep it is" {
   expect ground.strength_kpa() == 4.0
 }
 
+// The stronger layer drains slowly, and holds up the pressure at the weaker one's face.
+test "a layer isn't credited with weight that the water at its face still carries" {
+  weak = Layer { ..clay(12, 2.0, 0.5), ch_m2_per_year: 12.0 }
+  strong = Layer { ..clay(4, 2.0, 2.0), strength_kpa: 60.0 }
+  layers: List<Layer> = each([weak, strong], [clay(1, 1e4), strong, weak])
+  soil = Soil { layers, drainage: :top, drains: drains_to(if layers.size == 2 { 12 } else { 17 }) }
+  days = each(10, 40)
+
+  exact = exact_ground(soil, [Load { kpa: 100.0, days }]).strength_kpa
+  expect exact - 0.125 <= under_100_kpa(soil, days).strength_kpa() <= exact
+}
+
 test "in any soil, the grains' share only grows, and never passes the load" (
   soil: Soil,
   added_kpa: [u8; 3],

@@ -23,6 +23,11 @@ pub data Layer {
 // The strain for each kPa that the soil's grains take up.
 pub fn Layer.strain_per_kpa(self) -> F64 { @mv_m2_per_mn / 1000.0 }
 
+// The undrained strength once the soil's grains have taken up this much more stress.
+pub fn Layer.strength_under(self, stress_kpa: F64) -> F64 {
+  @strength_kpa + @strength_gain * stress_kpa
+}
+
 // Where water can leave. The top always drains, since the fill is sand.
 pub type Drainage = top | top_and_bottom
 
