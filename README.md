@@ -78,6 +78,7 @@ These are proved of every plan that's made, given each morning's computed streng
 
 The strength and the settlement themselves are only tested, against exact solutions. They agree to
 within 0.5% of a lift's full effect, plus 2% divided by the days since that lift. The second part
-comes from the hourly steps, and matters where the ground drains within days.
+comes from the hourly steps, and matters where the ground drains within days. That's tested on up to
+four layers of 0.5 to 10 m, with mv from 0.1 to 2 and cv from 0.5 to 4,096, with and without drains.
 Also only tested are reading the file, the settlement still to come, the reasons given for lifts
 that are left out, and printing the report. Ranges are checked as the file is read.

@@ -1,5 +1,8 @@
 import ./drains { Drains }
-import ./layered_theory { Load, allowed_error_kpa, exact_ground }
+import ./layered_theory {
+  Load, allowed_error_kpa, exact_ground, highest_gain, settlement_mm_per_kpa,
+}
+import ./samples { SampleSoil }
 import ./soil { Drainage, Length }
 import ./theory { share_left_by_drains, share_on_water, share_settled, time_factor }
 
@@ -159,6 +162,23 @@ test "a layer isn't credited with weight that the water at its face still carrie
 
   exact = exact_ground(soil, [Load { kpa: 100.0, days }]).strength_kpa
   expect exact - 0.125 <= under_100_kpa(soil, days).strength_kpa() <= exact
+}
+
+type Days = Int where 1 <= it <= 60
+
+test "layers and drains follow the exact solution" (sample: SampleSoil, days: Days) {
+  soil = sample.soil()
+  ground = under_100_kpa(soil, days)
+  loads = [Load { kpa: 100.0, days }]
+  exact = exact_ground(soil, loads)
+
+  error_kpa = allowed_error_kpa(loads)
+  expect ground.water_pressure_kpa().is_near(exact.water_pressure_kpa, error_kpa)
+  expect ground.strength_kpa().is_near(exact.strength_kpa, 1e-9 + error_kpa * highest_gain(soil))
+
+  // Too much settlement would bring the removal forward, so there's far less room on that side.
+  excess_kpa = (ground.settlement_m() * 1000.0 - exact.settlement_mm) / settlement_mm_per_kpa(soil)
+  expect -error_kpa <= excess_kpa <= 0.05
 }
 
 test "in any soil, the grains' share only grows, and never passes the load" (

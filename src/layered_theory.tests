@@ -142,6 +142,15 @@ pub fn allowed_error_kpa(loads: [Load]) -> F64 {
   loads.sum(load => load.kpa * (0.005 + 0.02 / F64(load.days)))
 }
 
+// A load's full effects, for each kPa.
+pub fn settlement_mm_per_kpa(soil: Soil) -> F64 {
+  soil.layers.sum(layer => layer.mv_m2_per_mn * F64(layer.thickness_m))
+}
+
+pub fn highest_gain(soil: Soil) -> F64 {
+  soil.layers.map(layer => layer.strength_gain).max() else panic("a soil has a layer")
+}
+
 test "one clay, however it's split into layers, gives Terzaghi's series" {
   drainage = each(Drainage.all)
   days = each(1, 20, 100, 1000)

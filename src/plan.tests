@@ -1,5 +1,9 @@
 import ./calendar { Weekday }
-import ./samples { on, small_site }
+import ./layered_theory {
+  Load, allowed_error_kpa, exact_ground, highest_gain, settlement_mm_per_kpa,
+}
+import ./samples { SampleSoil, on, small_site }
+import ./site { read }
 import ./theory { share_on_water, share_settled, time_factor }
 
 fn Plan.stage_days(self) -> List<Int> { @stages.map(stage => Int(stage.day)) }
@@ -123,4 +127,73 @@ test "the readings are those of the ground under the plan's own lifts" (
     expect F64(reading.water_pressure_kpa)
       .is_near(load - (strength - 10.0) / 0.25, 0.01 + 0.005 * load)
   }
+}
+
+// Compares a morning's reading with the exact solution under the lifts that went on before it.
+fn expect_exact_reading(site: Site, plan: Plan, day: Int) {
+  var loads = List<Load>()
+  for lift, stage in plan.stages {
+    kpa = F64(site.fill.lifts_m[lift]) * F64(site.fill.unit_weight_kn_m3)
+    if stage.day < day { loads.push(Load { kpa, days: day - stage.day }) }
+  }
+
+  reading = plan.readings[day]
+  expect reading.fill_m == site.fill.lifts_m[..loads.size].sum()
+
+  // Each figure also has room for being rounded.
+  exact = exact_ground(site.soil, loads)
+  error_kpa = allowed_error_kpa(loads)
+  error_mm = 0.1 + error_kpa * settlement_mm_per_kpa(site.soil)
+  expect F64(reading.settlement_mm).is_near(exact.settlement_mm, error_mm)
+  expect F64(reading.water_pressure_kpa).is_near(exact.water_pressure_kpa, 0.01 + error_kpa)
+  expect F64(reading.strength_kpa)
+    .is_near(exact.strength_kpa, 0.01 + error_kpa * highest_gain(site.soil))
+
+  // While the fill is no heavier than the final load, no depth has been squeezed extra.
+  if loads.sum(load => load.kpa) <= F64(site.final_load_kpa) {
+    final_mm = F64(site.final_load_kpa) * settlement_mm_per_kpa(site.soil)
+    expect F64(reading.still_to_come_mm).is_near(final_mm - exact.settlement_mm, error_mm)
+  }
+}
+
+// These are the mornings that decide the plan, and those on which a lift first shows.
+fn expect_exact_readings(site: Site, plan: Plan) {
+  for stage in plan.stages {
+    expect_exact_reading(site, plan, stage.day)
+    expect_exact_reading(site, plan, min(stage.day + 1, plan.last_day()))
+  }
+
+  expect_exact_reading(site, plan, plan.last_day())
+}
+
+type OneToEight = Int where 1 <= it <= 8
+
+test "with layers and drains, the readings are those of the plan's own lifts" (
+  sample: SampleSoil,
+  lifts: [OneToEight; 4],
+  gap: OneToEight,
+  target: Percent,
+) {
+  var site = small_site()
+  site.soil = sample.soil()
+  site.fill.lifts_m = lifts.map(fifths => Metres.units(fifths * 200))
+  site.fill.sand_m3 = 1000
+  site.fill.min_gap_days = gap
+  site.calendar.deadline = on("2027-04-18")
+  site.target_settlement_mm = Millimetres(target * 20)
+  plan = make(site)
+  expect plan.stages.size >= 1
+  expect_exact_readings(site, plan)
+}
+
+const example: Str = embed "../examples/factory.json"
+
+test "the example's readings are exact, with either pattern, and with drains that stop short" {
+  pattern = each("triangular", "square")
+  depth = each("12", "6.5")
+  site =
+    read(example.replace("triangular", pattern).replace(`"depth_m": 12`, "\"depth_m\": {depth}"))
+  plan = make(site)
+  expect plan.stages.size >= 2
+  expect_exact_readings(site, plan)
 }
