@@ -68,7 +68,9 @@ and the stability of the side slopes aren't modelled. It's a forecast for an eng
 against settlement plates and piezometers.
 
 ## What's proved, and what's tested
-These are proved of every plan that's made, given each morning's computed strength and settlement:
+These are proved of every plan that's made:
+- Each morning's strength and settlement are the solver's, run from the start with just the plan's
+  own lifts, each from its own day.
 - A lift goes on only when that morning's strength meets the safety factor, with the lift on.
 - Lifts go on in order, on working days from the start to the deadline, and at least the gap apart.
 - The plan never uses more sand than there is.

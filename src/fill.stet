@@ -32,6 +32,8 @@ pub data Fill {
 pub fn Fill.full_height_m(self) -> Metres { Metres.units(@lifts_m.sum(lift => lift.units)) }
 
 pub fn Fill.load_kpa(self, height_m: Metres) -> ExactKpa {
+  claim result.units == @unit_weight_kn_m3.units * height_m.units
+
   ExactKpa.units(@unit_weight_kn_m3.units * height_m.units)
 }
 

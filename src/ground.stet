@@ -29,7 +29,7 @@ pub type Ground {
   layers: List<Layer>,
   cells: List<Cell>,
   equations: List<Equation>,
-  load_kpa: F64 = 0.0,
+  pub readonly load_kpa: F64 = 0.0,
 }
 
 fn per_step(per_year: F64) -> F64 { per_year / (days_per_year * F64(steps_per_day)) }

@@ -1,4 +1,6 @@
 // Steps the ground a day at a time, and decides each morning what the builders can do.
+part replay
+
 import ./fill { CubicMetres, Factor, Fill, Kpa, fits_the_sand, is_carried }
 import ./ground { Ground }
 import ./site { Millimetres, Site }
@@ -112,6 +114,9 @@ pub fn make(site: Site) -> Plan {
   claim stages_are_allowed(site, result.readings, result.stages)
   claim no_day_is_wasted(site, result.readings, result.stages)
 
+  // Each reading is the solver's answer for that morning, under this plan's own lifts.
+  claim readings_follow_stages(site, result.readings, result.stages)
+
   // There's a removal date exactly when the target is reached by the deadline.
   claim 1 <= result.readings.size <= site.calendar.deadline_day() + 1
   claim if result.removal_day is none {
@@ -146,8 +151,17 @@ pub fn make(site: Site) -> Plan {
 
   var ground = Ground(site.soil), readings = List<Reading>(), stages = List<Stage>()
   for today in 0..site.calendar.deadline_day() + 1 {
+    invariant readings.size == today and every stage in stages { stage.day < today }
+    invariant readings_follow_stages(site, readings, stages)
+    invariant if today == 0 { identical(ground_on(site, stages, 0), some(ground)) }
+    invariant if today > 0 {
+      identical(ground_on(site, stages, today), a_day_later(ground))
+    }
+
     if today > 0 { ground.pass_day() }
+    prove identical(ground_on(site, stages, today), some(ground))
     reading = read_ground(site, ground, height_after(stages))
+    prove is_reading_on(site, stages, today, reading)
     readings.push(reading)
     if reading.settlement_mm >= site.target_settlement_mm {
       removal_day = site.calendar.next_working_day(today) else panic("a site has a day for removal")
@@ -156,6 +170,7 @@ pub fn make(site: Site) -> Plan {
 
     if next_stage(site, stages, today, reading) is some(stage) {
       ground.raise_load_to(F64(site.fill.load_kpa(stage.height_m)))
+      proof later_stage_changes_no_reading(site, readings, stages, stage)
       stages.push(stage)
     }
   }

@@ -32,6 +32,17 @@ test "a reading is of the morning, before that day's lift" {
   expect readings[28].fill_m == 3
 }
 
+test "the figures that decide the plan are rounded down" {
+  var ground = Ground(small_site().soil)
+  ground.raise_load_to(40.0)
+  for _ in 0..60 {
+    ground.pass_day()
+    reading = read_ground(small_site(), ground, 2)
+    expect 0.0 <= ground.strength_kpa() - F64(reading.strength_kpa) < 0.01
+    expect 0.0 <= ground.settlement_m() * 1000.0 - F64(reading.settlement_mm) < 0.1
+  }
+}
+
 test "holidays and the gap between lifts delay them" {
   var site = small_site()
   site.calendar.holidays.add(on("2027-02-18"))
@@ -93,8 +104,8 @@ test "no more fill goes on once the target is reached" {
 type Quarters = Int where 1 <= it <= 8
 type Percent = Int where 1 <= it <= 100
 
-// The proofs take the readings as given. This checks them, by adding up Terzaghi's series for each
-// lift that the plan puts on.
+// The proofs take the solver as given. This checks its readings, by adding up Terzaghi's series for
+// each lift that the plan puts on.
 test "the readings are those of the ground under the plan's own lifts" (
   lifts: [Quarters; 4],
   cv: Percent,

@@ -1,0 +1,72 @@
+// What the readings should be: the solver, run from the start under a list of stages. This is only
+// for claims, and is never run.
+part of plan
+
+// The solver's steps, as functions that a claim can call. They have to be optional for that.
+fn unloaded(site: Site) -> Ground? { Ground(site.soil) }
+
+fn loaded(site: Site, ground: Ground, height_m: Metres) -> Ground? {
+  load_kpa = F64(site.fill.load_kpa(height_m))
+  if not (load_kpa >= ground.load_kpa) { return none }
+  var changed = ground
+  changed.raise_load_to(load_kpa)
+  changed
+}
+
+fn a_day_later(ground: Ground) -> Ground? {
+  var changed = ground
+  changed.pass_day()
+  changed
+}
+
+fn reading_of(site: Site, ground: Ground, fill_m: Metres) -> Reading? {
+  read_ground(site, ground, fill_m)
+}
+
+// The ground on a morning, if each stage went on just after the morning of its own day.
+spec fn ground_on(site: Site, stages: [Stage], day: Int) -> Ground? {
+  opaque
+
+  decreases max(day, 0) + stages.size
+
+  if stages.last() is some(last) and last.day >= day {
+    return ground_on(site, stages[..stages.size - 1], day)
+  }
+
+  if day <= 0 { return unloaded(site) }
+  var ground = try ground_on(site, stages, day - 1)
+  if stages.last() is some(last) and last.day == day - 1 {
+    ground = try loaded(site, ground, last.height_m)
+  }
+
+  a_day_later(ground)
+}
+
+spec fn fill_on(stages: [Stage], day: Int) -> Metres {
+  last = stages.last() else return 0
+  if last.day < day { last.height_m } else { fill_on(stages[..stages.size - 1], day) }
+}
+
+spec fn is_reading_on(site: Site, stages: [Stage], day: Int, reading: Reading) -> Bool {
+  opaque
+
+  ground_on(site, stages, day) is some(ground)
+    and reading_of(site, ground, fill_on(stages, day)) is some(expected)
+    and reading == expected
+}
+
+spec fn readings_follow_stages(site: Site, readings: [Reading], stages: [Stage]) -> Bool {
+  every day, reading in readings { is_reading_on(site, stages, day, reading) }
+}
+
+proof fn later_stage_changes_no_reading(
+  site: Site,
+  readings: [Reading],
+  stages: [Stage],
+  stage: Stage,
+) {
+  require readings_follow_stages(site, readings, stages), readings.size <= stage.day + 1
+  claim readings_follow_stages(site, readings, stages + [stage])
+
+  prove (stages + [stage])[..stages.size] == stages
+}
