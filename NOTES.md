@@ -26,7 +26,8 @@
 ## Other rules that a user would notice
 - Every figure for a day is that of the morning, before any lift. So the target has to be reached
   by the deadline's morning.
-- Once the target is reached, the remaining lifts are left out as not needed.
+- Once the target is reached, the remaining lifts are left out as not needed. But if the sand doesn't
+  cover the next one, the reason given is the missing sand, since that may have delayed the target.
 - Strength, settlement and safety factors are rounded down, and the plan is decided on the figures
   as they're printed.
 - The curves and the settlement still to come stop on the day that the target is reached, or else

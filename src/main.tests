@@ -23,6 +23,18 @@ test "with square drains, the example's last lift waits a month longer" with sce
   })
 }
 
+test "1 m³ of missing sand, which delays the removal by a month, is reported" with scenarios {
+  with_tool(() => {
+    result = run_command("-", input: example.replace("30000", "28499"))
+    expect result.exit_code == 0
+    expect result.stdout.contains("""
+      Thu 2027-09-16  227  Remove extra fill
+      Lift 5 is left out: lift 5 needs 1 m³ more sand than there is.
+      The target is still reached, but more sand may bring the removal forward.
+      """)
+  })
+}
+
 test "a missed target exits with 1, and still prints the lifts" with scenarios {
   with_tool(() => {
     result = run_command("-", input: example.replace("2028-03-31", "2027-03-01"))

@@ -192,10 +192,12 @@ pub type LeftOut =
 pub fn Plan.left_out(self, site: Site) -> LeftOut? {
   height_m = height_after(@stages) + try site.fill.lifts_m.get(@stages.size)
   strength = @readings[@last_day()].strength_kpa
-  if @removal_day is not none {
-    :not_needed
-  } else if not site.fill.has_sand_for(height_m) {
+
+  // The sand comes first, since a shortage can delay a target that's still reached.
+  if not site.fill.has_sand_for(height_m) {
     :short_of_sand(site.fill.sand_for(height_m) - site.fill.sand_m3)
+  } else if @removal_day is not none {
+    :not_needed
   } else if not site.fill.is_safe(height_m, strength) {
     :too_weak(site.fill.safety_at(height_m, strength))
   } else {

@@ -78,6 +78,15 @@ test "a lift that's short of sand is left out, and so is a smaller one after it"
   expect plan.left_out(site) == :short_of_sand(0.01)
 }
 
+test "a shortage of sand is the reason, even if the target is reached without that lift" {
+  var site = small_site()
+  site.fill.sand_m3 = 299.99
+  site.target_settlement_mm = 150
+  plan = make(site)
+  expect plan.removal_day is not none
+  expect plan.left_out(site) == :short_of_sand(0.01)
+}
+
 test "nothing goes on if the first lift is too heavy" {
   var site = small_site()
   site.fill.lifts_m = [2.1, 0.1]

@@ -82,6 +82,9 @@ fn calendar_section(site: Site, plan: Plan) -> Text {
   if not plan.stages.is_empty() { text.add(stage_table(site, plan)) }
   if plan.left_out(site) is some(reason) {
     text.add(left_out_text(site, plan.stages.size + 1, reason))
+    if reason is :short_of_sand(_) and plan.removal_day is not none {
+      text.add("The target is still reached, but more sand may bring the removal forward.\n")
+    }
   }
 
   used = volume_text(site.fill.sand_for(height_after(plan.stages)))

@@ -52,6 +52,13 @@ test "the builders are told how much sand is missing" {
   expect report.contains("Lift 3 is left out: lift 3 needs 19.5 m³ more sand than there is.\n")
   expect report.contains("The plan uses 200 of 280.5 m³ of sand.\n")
   expect report.contains("This much fill would never reach the target")
+  expect not report.contains("still reached")
+}
+
+test "a lift that isn't needed is said to be, and sand isn't blamed" {
+  var site = small_site()
+  site.target_settlement_mm = 50
+  expect report_for(site).contains("Lift 3 is left out: the target is reached first.\nThe safety")
 }
 
 test "the builders are told when the clay is too weak" {
