@@ -77,10 +77,12 @@ These are proved of every plan that's made:
 - There's a removal date exactly when the target is reached by the deadline. It's the first working
   day from then on, and comes after every lift.
 - Until the target is reached, each lift gets the first day that these rules allow.
+- A reason is found whenever a lift is left out, and it's true. If the sand doesn't cover that lift,
+  the reason is always the exact amount that's missing.
 
 The strength and the settlement themselves are only tested, against exact solutions. They agree to
 within 0.5% of a lift's full effect, plus 2% divided by the days since that lift. The second part
 comes from the hourly steps, and matters where the ground drains within days. That's tested on up to
 four layers of 0.5 to 10 m, with mv from 0.1 to 2 and cv from 0.5 to 4,096, with and without drains.
-Also only tested are reading the file, the settlement still to come, the reasons given for lifts
-that are left out, and printing the report. Ranges are checked as the file is read.
+Also only tested are reading the file, the settlement still to come and printing the report.
+Ranges are checked as the file is read.

@@ -52,9 +52,16 @@ pub fn Fill.has_sand_for(self, height_m: Metres) -> Bool {
   @sand_for(height_m) <= @sand_m3
 }
 
+// Whether a factor is 5.14 × strength over unit weight × height, rounded down to a hundredth.
+pub spec fn is_safety_factor(fill: Fill, height_mm: Int, strength: Kpa, factor: Factor) -> Bool {
+  load = fill.unit_weight_kn_m3.units * height_mm
+  factor.units * load <= 514_000 * strength.units < (factor.units + 1) * load
+}
+
 // The load that the clay would fail under, over the fill's. It's rounded down.
 pub fn Fill.safety_at(self, height_m: Metres, strength: Kpa) -> Factor {
   require height_m > 0, strength >= 0
+  claim is_safety_factor(self, height_m.units, strength, result)
 
   failure_load = ExactKpa.units(bearing_factor.units * strength.units * 10)
   Factor.units(failure_load.units * 100 / @load_kpa(height_m).units)

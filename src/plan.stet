@@ -1,7 +1,7 @@
 // Steps the ground a day at a time, and decides each morning what the builders can do.
 part replay
 
-import ./fill { CubicMetres, Factor, Fill, Kpa, fits_the_sand, is_carried }
+import ./fill { CubicMetres, Factor, Fill, Kpa, fits_the_sand, is_carried, is_safety_factor }
 import ./ground { Ground }
 import ./site { Millimetres, Site }
 import ./soil { Metres }
@@ -95,6 +95,16 @@ spec fn no_day_is_wasted(site: Site, readings: [Reading], stages: [Stage]) -> Bo
   }
 }
 
+// The rules that the report relies on. Its callers have to prove them.
+pub spec fn is_plan_for(site: Site, plan: Plan) -> Bool {
+  1 <= plan.readings.size <= site.calendar.deadline_day() + 1
+    and stages_are_allowed(site, plan.readings, plan.stages)
+    and no_day_is_wasted(site, plan.readings, plan.stages)
+    and (plan.removal_day is none)
+      == (plan.readings[plan.readings.size - 1].settlement_mm < site.target_settlement_mm)
+    and if plan.removal_day is none { plan.readings.size == site.calendar.deadline_day() + 1 }
+}
+
 pub fn height_after(stages: [Stage]) -> Metres {
   if stages.last() is some(stage) { stage.height_m } else { 0 }
 }
@@ -113,6 +123,7 @@ fn next_stage(site: Site, stages: [Stage], today: Size, reading: Reading) -> Sta
 pub fn make(site: Site) -> Plan {
   claim stages_are_allowed(site, result.readings, result.stages)
   claim no_day_is_wasted(site, result.readings, result.stages)
+  claim is_plan_for(site, result)
 
   // Each reading is the solver's answer for that morning, under this plan's own lifts.
   claim readings_follow_stages(site, result.readings, result.stages)
@@ -188,8 +199,40 @@ pub type LeftOut =
   | too_weak(Factor)            // the safety factor that the next lift would have on the deadline
   | out_of_days
 
+// Whether a reason is true of the first lift that's left out.
+spec fn is_true_reason(site: Site, plan: Plan, reason: LeftOut) -> Bool {
+  require is_plan_for(site, plan), plan.stages.size < site.fill.lifts_m.size
+
+  lift = plan.stages.size
+  height = height_mm(site.fill, lift)
+  last = plan.readings[plan.readings.size - 1]
+  match reason {
+    :not_needed => last.settlement_mm >= site.target_settlement_mm
+    :short_of_sand(missing) =>
+      missing > 0 and site.fill.sand_m3.units + missing.units == site.fill.area_m2.units * height
+    :too_weak(factor) => plan.removal_day is none
+      and is_safety_factor(site.fill, height, last.strength_kpa, factor)
+      and factor < site.fill.safety_factor
+    :out_of_days => plan.removal_day is none
+      and is_carried(site.fill, height, last.strength_kpa)
+      and (site.calendar.deadline_day() < ready_day(site.fill, plan.stages, lift)
+        or not site.calendar.is_working_day(site.calendar.deadline_day()))
+  }
+}
+
 // This is none if every lift goes on.
 pub fn Plan.left_out(self, site: Site) -> LeftOut? {
+  proved require is_plan_for(site, self)
+
+  claim (result is none) == (@stages.size == site.fill.lifts_m.size)
+  claim if result is some(reason) { is_true_reason(site, self, reason) }
+
+  // Whatever else is true, missing sand is never kept from the builders.
+  claim if @stages.size < site.fill.lifts_m.size
+      and not fits_the_sand(site.fill, height_mm(site.fill, @stages.size)) {
+    result is some(:short_of_sand(_))
+  }
+
   height_m = height_after(@stages) + try site.fill.lifts_m.get(@stages.size)
   strength = @readings[@last_day()].strength_kpa
 

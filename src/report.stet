@@ -5,7 +5,7 @@ import unicode
 import ./calendar { weekday }
 import ./chart { Curve }
 import ./fill { CubicMetres }
-import ./plan { LeftOut, Plan, Reading, final_settlement_mm, height_after }
+import ./plan { LeftOut, Plan, Reading, final_settlement_mm, height_after, is_plan_for }
 import ./site { Millimetres, Site }
 
 // These fall on the chart's ticks, and halfway between them.
@@ -78,6 +78,8 @@ fn stage_table(site: Site, plan: Plan) -> Text {
 }
 
 fn calendar_section(site: Site, plan: Plan) -> Text {
+  proved require is_plan_for(site, plan)
+
   var text = "CALENDAR\n"
   if not plan.stages.is_empty() { text.add(stage_table(site, plan)) }
   if plan.left_out(site) is some(reason) {
@@ -154,6 +156,8 @@ fn outlook_section(site: Site, plan: Plan) -> Text {
 }
 
 pub fn text(site: Site, plan: Plan) -> Text {
+  proved require is_plan_for(site, plan)
+
   var sections = List<Text>()
   if site.name is some(name) { sections.push("{printf.replace_control_chars(name)}\n") }
   sections.push(verdict(site, plan))
