@@ -1,5 +1,8 @@
 // These tests run the real main on a simulated machine.
+import json
 import server/scenarios { CommandResult, run_command, start_command }
+import ./printout { expect_report_of }
+import ./samples { SampleSite }
 
 const example: Str = embed "../examples/factory.json"
 const example_report: Str = embed "../examples/factory.txt"
@@ -40,6 +43,18 @@ test "a missed target exits with 1, and still prints the lifts" with scenarios {
     result = run_command("-", input: example.replace("2028-03-31", "2027-03-01"))
     expect result.exit_code == 1 and result.stderr == ""
     expect result.stdout.contains("No removal date.") and result.stdout.contains("Lift 1: add")
+  })
+}
+
+test "any site's printed calendar and exit code are its plan's" (sample: SampleSite)
+    with scenarios {
+  given = sample.site()
+  planned = plan.make(given)
+  with_tool(() => {
+    result = run_command("-", input: json.encode(given))
+    expect result.exit_code == if planned.removal_day is none { 1 } else { 0 }
+    expect result.stderr == ""
+    expect_report_of(given, planned, result.stdout)
   })
 }
 

@@ -1,9 +1,9 @@
 // Sites for tests: one that's small enough to work out by hand, and generated ones like real sites.
 import time { Date }
-import ./calendar { Calendar }
+import ./calendar { Calendar, Weekday }
 import ./drains { Drains, Pattern }
-import ./fill { Fill }
-import ./site { Site }
+import ./fill { CubicMetres, Factor, Fill, Hundredths }
+import ./site { Millimetres, Site }
 import ./soil { Drainage, Layer, Metres, Soil }
 
 pub fn on(text: Str) -> Date { Date.parse(text) else panic("the test's date is valid") }
@@ -100,5 +100,63 @@ pub fn SampleSoil.soil(self) -> Soil {
     layers: @layers[@layers_left_out..].map(sample => sample.layer()),
     drainage: @drainage,
     drains: if @drain_choice < 4 { @drains.drains() } else { none },
+  }
+}
+
+type LiftMillimetres = Int where 100 <= it <= 1500
+type WeightHundredths = Int where 1400 <= it <= 2200
+type AreaHundredths = Int where 1 <= it <= 5_000_000
+type FactorHundredths = Int where 100 <= it <= 200
+type SpareSandUnits = Int where -1 <= it <= 1
+type DaysIntoJob = Int where 0 <= it <= 45
+type DaysInto2027 = Int where 0 <= it <= 430  // This reaches past a leap day.
+type TargetPercent = Int where 1 <= it <= 60
+
+pub data SampleSite {
+  soil: SampleSoil,
+  lifts: [LiftMillimetres; 4],
+  unit_weight: WeightHundredths,
+  area: AreaHundredths,
+  lifts_without_sand: ZeroToThree,
+  spare_sand: SpareSandUnits,  // so that it just covers a lift, or just doesn't
+  safety_factor: FactorHundredths,
+  gap_days: OneToTwenty,
+  start: DaysInto2027,
+  days_cut_short: DaysIntoJob,
+  weekend: [Weekday; 2],
+  holidays: [DaysIntoJob; 4],
+  target: TargetPercent,  // of the settlement that all the lifts would cause in the end
+}
+
+fn days_after(date: Date, days: Int) -> Date { date.plus_days(days) else panic("it's near 2027") }
+
+pub fn SampleSite.site(self) -> Site {
+  soil = @soil.soil()
+  sand_units = @area * @lifts[..4 - @lifts_without_sand].sum() + @spare_sand
+  fill = Fill {
+    lifts_m: @lifts.map(millimetres => Metres.units(millimetres)),
+    unit_weight_kn_m3: Hundredths.units(@unit_weight),
+    area_m2: Hundredths.units(@area),
+    sand_m3: CubicMetres.units(sand_units),
+    safety_factor: Factor.units(@safety_factor),
+    min_gap_days: @gap_days,
+  }
+
+  start = days_after(on("2027-01-01"), @start)
+  calendar = Calendar {
+    start,
+    deadline: days_after(start, 45 - @days_cut_short),
+    weekend: @weekend,
+    holidays: Set.of(@holidays.map(day => days_after(start, day))),
+  }
+
+  final_m = soil.final_settlement_m(F64(fill.load_kpa(fill.full_height_m())))
+  target_units = (final_m * 100.0 * F64(@target)).ceil().to_int() else panic("it's finite")
+  Site {
+    soil,
+    fill,
+    calendar,
+    target_settlement_mm: Millimetres.units(target_units),
+    final_load_kpa: 50,
   }
 }

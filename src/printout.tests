@@ -1,0 +1,178 @@
+// Reads a printed report back, as a builder would, and checks it against the site and its plan. It
+// uses none of the report's code, nor the fill's or the calendar's arithmetic.
+import time { Date }
+import ./fill { CubicMetres, Factor, Kpa }
+import ./plan { Plan }
+import ./samples { on }
+import ./site { Millimetres, Site }
+import ./soil { Metres }
+
+const day_names: List<Text> = [
+  "monday", "tuesday", "wednesday", "thursday", "friday", "saturday", "sunday",
+]
+
+fn day_name(date: Date) -> Text {
+  day_names[time.days_between(on("2024-01-01"), date) % 7]  // That was a Monday.
+}
+
+fn number<D: Decimal>(word: Str) -> D {
+  D.read(word.replace(",", "")) else panic("the report has a number here")
+}
+
+// The day that words such as "Thu" and "2027-02-18" name.
+fn day_named(site: Site, name: Str, date_word: Str) -> Int {
+  date = on(date_word.trim_suffix("."))
+  expect name.lower_ascii() == day_name(date)[..3]
+  time.days_between(site.calendar.start, date)
+}
+
+// The day that a sentence ends with.
+fn day_at_end(site: Site, line: Str) -> Int {
+  [.., name, date] = line.words().list() else panic("the sentence has a date")
+  day_named(site, name, date)
+}
+
+// The day that a table's row begins with, both as a date and as a number.
+fn day_of_row(site: Site, words: [Str]) -> Int {
+  day = day_named(site, words[0], words[1])
+  expect words[2] == "{day}"
+  day
+}
+
+fn expect_working_day(site: Site, date_word: Str) {
+  date = on(date_word)
+  expect not site.calendar.holidays.has(date)
+  expect site.calendar.weekend.all(day_off => day_off.name != day_name(date))
+}
+
+fn only_line(report: Str, words: Str) -> Text {
+  lines = report.lines().filter(line => line.contains(words))
+  expect lines.size == 1
+  lines[0]
+}
+
+fn expect_verdict(site: Site, plan: Plan, report: Str) {
+  target = only_line(report, "The settlement target of {site.target_settlement_mm} mm")
+  deadline = time.days_between(site.calendar.start, site.calendar.deadline)
+  if plan.removal_day is some(removal) {
+    expect target.contains("is reached on") and day_at_end(site, target) == plan.readings.size - 1
+    expect day_at_end(site, only_line(report, "can come off on")) == removal
+    expect report.contains("comes after it") == (removal > deadline)
+    expect not report.contains("No removal date") and not report.contains("never reach")
+
+    row = only_line(report, "Remove extra fill")
+    words = row.words().list()
+    expect day_of_row(site, words) == removal
+    expect_working_day(site, words[1])
+  } else {
+    expect target.contains("isn't reached") and day_at_end(site, target) == deadline
+    expect report.starts_with("No removal date.\n")
+    expect not report.contains("come off") and not report.contains("Remove")
+  }
+}
+
+fn expect_lifts(site: Site, plan: Plan, report: Str) {
+  rows = report.lines().filter(line => line.contains(": add "))
+  expect rows.size == plan.stages.size
+
+  var height_m: Metres = 0, sand_m3: CubicMetres = 0
+  for lift, row in rows {
+    words = row.words().list()
+    [_, date, _, "Lift", count, "add", added, "m", height, sand, strength, factor] =
+      words else panic("a lift's row has these columns")
+    day = day_of_row(site, words)
+    expect day == plan.stages[lift].day and count == "{lift + 1}:"
+    expect_working_day(site, date)
+
+    height_m += site.fill.lifts_m[lift]
+    expect number<Metres>(added) == site.fill.lifts_m[lift] and number<Metres>(height) == height_m
+
+    sand_m3 = number<CubicMetres>(sand)
+    expect sand_m3.units == site.fill.area_m2.units * height_m.units
+    expect sand_m3 <= site.fill.sand_m3
+
+    expect number<Kpa>(strength) == plan.readings[day].strength_kpa
+    exact = 5.14 * F64(number<Kpa>(strength)) / (F64(site.fill.unit_weight_kn_m3) * F64(height_m))
+    expect -1e-9 <= exact - F64(number<Factor>(factor)) <= 0.01
+    expect number<Factor>(factor) >= site.fill.safety_factor
+  }
+
+  totals = only_line(report, "The plan uses")
+  [.., required, "The", "plan", "uses", used, "of", there_is, _, _, _] =
+    totals.words().list() else panic("the totals have these words")
+  expect required == "{site.fill.safety_factor}."
+  expect number<CubicMetres>(used) == sand_m3 and number<CubicMetres>(there_is) == site.fill.sand_m3
+}
+
+fn expect_left_out(site: Site, plan: Plan, report: Str) {
+  (next, last) = (plan.stages.size + 1, site.fill.lifts_m.size)
+  if next > last {
+    expect not report.contains("left out")
+    return
+  }
+
+  line = only_line(report, "left out")
+  expect line.starts_with(
+    if next == last { "Lift {next} is" } else { "Lifts {next} to {last} are" }
+  )
+  height_m = site.fill.lifts_m[..next].sum()
+  missing = site.fill.area_m2.units * height_m.units - site.fill.sand_m3.units
+  strength = F64(plan.readings[plan.readings.size - 1].strength_kpa)
+  factor = 5.14 * strength / (F64(site.fill.unit_weight_kn_m3) * F64(height_m))
+  words = line.trim_suffix(".").words().list()
+  if missing > 0 {
+    [.., "needs", amount, "m³", "more", "sand", _, _, _] = words else panic("sand is missing")
+    expect number<CubicMetres>(amount).units == missing
+  } else if plan.removal_day is not none {
+    expect line.ends_with("the target is reached first.")
+  } else if factor < F64(site.fill.safety_factor) - 1e-9 {
+    [.., "safety", "factor", "of", printed] = words else panic("the clay is too weak")
+    expect -1e-9 <= factor - F64(number<Factor>(printed)) <= 0.01
+  } else {
+    expect line.contains("no working day is left for lift {next} ")
+  }
+}
+
+fn expect_readings(site: Site, plan: Plan, report: Str) {
+  (_, some(rest)) = report.cut_text("To come mm\n") else panic("there's a table of readings")
+  var days = List<Int>()
+  for row in rest.cut_text("Water is").0.lines() {
+    words = row.words().list()
+    days.push(day_of_row(site, words))
+    reading = plan.readings[days[days.size - 1]]
+    expect words[3..].join(" ")
+      == "{reading.fill_m} {reading.water_pressure_kpa} {reading.strength_kpa} "
+        + "{reading.settlement_mm} {reading.still_to_come_mm}"
+  }
+
+  expect days.first() == 0 and days.last() == plan.readings.size - 1
+}
+
+fn millimetres_in(report: Str, label: Str) -> Millimetres {
+  line = only_line(report, label)
+  [.., amount, "mm"] = line.words().list() else panic("the line ends with a settlement")
+  number<Millimetres>(amount)
+}
+
+fn expect_outlook(site: Site, plan: Plan, report: Str) {
+  last = plan.readings[plan.readings.size - 1]
+  expect day_at_end(site, only_line(report, "STILL TO COME")) == plan.readings.size - 1
+  expect millimetres_in(report, "Settled so far") == last.settlement_mm
+  expect millimetres_in(report, "final load of {site.final_load_kpa} kPa") == last.still_to_come_mm
+
+  height_m = site.fill.lifts_m[..plan.stages.size].sum()
+  load_kpa = F64(height_m) * F64(site.fill.unit_weight_kn_m3)
+  final_mm = site.soil.layers.sum(layer => layer.mv_m2_per_mn * F64(layer.thickness_m) * load_kpa)
+  to_come = millimetres_in(report, "the {height_m} m of fill stays on")
+  expect to_come >= 0 and F64(last.settlement_mm + to_come).is_near(final_mm, 0.0501)
+  expect report.contains("never reach")
+    == (last.settlement_mm + to_come < site.target_settlement_mm)
+}
+
+pub fn expect_report_of(site: Site, plan: Plan, report: Str) {
+  expect_verdict(site, plan, report)
+  expect_lifts(site, plan, report)
+  expect_left_out(site, plan, report)
+  expect_readings(site, plan, report)
+  expect_outlook(site, plan, report)
+}
