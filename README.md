@@ -79,6 +79,10 @@ These are proved of every plan that's made:
 - Until the target is reached, each lift gets the first day that these rules allow.
 - A reason is found whenever a lift is left out, and it's true. If the sand doesn't cover that lift,
   the reason is always the exact amount that's missing.
+- The figures for each lift's row in the calendar are the plan's: its day, thickness, height, sand,
+  strength and safety factor.
+- What's printed is the report of the plan for the site that was read, and the exit code is 0 just
+  when that has a removal date, unless the output is lost.
 
 The strength and the settlement themselves are only tested, against exact solutions. They agree to
 within 0.5% of a lift's full effect, plus 2% divided by the days since that lift. The second part

@@ -23,6 +23,17 @@ fn complain(exit_code: u8, message: Str) -> u8 {
 }
 
 fn main() -> u8 {
+  // Once a site has been read, what's printed is the report of its plan, and the exit code says
+  // whether that has a removal date. The only other outcome is that the output was lost.
+  claim every site.read(_) returned entered {
+    if io.with_stdout failed _ {
+      result == 3
+    } else {
+      io.printed() == report.text(entered, plan.make(entered)).bytes
+        and result == if plan.make(entered).removal_day is none { 1 } else { 0 }
+    }
+  }
+
   options = cli.read<Options>("preload") catch e { return cli.report(e) }
   source = io.reader_or_stdin(options.site.path()).read_all() catch e {
     return complain(bad_input, "{e}")

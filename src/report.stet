@@ -4,14 +4,17 @@ import time { Date }
 import unicode
 import ./calendar { weekday }
 import ./chart { Curve }
-import ./fill { CubicMetres }
+import ./fill { CubicMetres, Factor, Kpa, is_safety_factor }
 import ./plan { LeftOut, Plan, Reading, final_settlement_mm, height_after, is_plan_for }
 import ./site { Millimetres, Site }
+import ./soil { Metres }
 
 // These fall on the chart's ticks, and halfway between them.
 const table_rows = 13
 
 fn date_of(site: Site, day: Int) -> Date {
+  claim time.epoch_day(result) == time.epoch_day(site.calendar.start) + day
+
   site.calendar.date(day) else panic("every day in a plan has a date")
 }
 
@@ -52,21 +55,69 @@ fn left_out_text(site: Site, lift: Int, reason: LeftOut) -> Text {
   "{subject} left out: {why}.\n"
 }
 
+// The figures that the builders are given for one lift.
+data LiftRow {
+  day: Size,
+  added_m: Metres,
+  height_m: Metres,
+  sand_used_m3: CubicMetres,
+  strength_kpa: Kpa,
+  safety_factor: Factor,
+}
+
+fn lift_rows(site: Site, plan: Plan) -> List<LiftRow> {
+  proved require is_plan_for(site, plan)
+
+  // There's a row for each of the plan's lifts, with its day and that morning's strength.
+  claim result.size == plan.stages.size
+  claim every lift, row in result {
+    row.day == plan.stages[lift].day
+      and row.added_m == site.fill.lifts_m[lift]
+      and row.height_m == plan.stages[lift].height_m
+      and row.strength_kpa == plan.readings[row.day].strength_kpa
+      and row.sand_used_m3.units == site.fill.area_m2.units * row.height_m.units
+      and is_safety_factor(site.fill, row.height_m.units, row.strength_kpa, row.safety_factor)
+  }
+
+  // Builders who add just what each row says reach its height, with enough sand and strength.
+  claim every lift, row in result {
+    row.height_m.units == site.fill.lifts_m[..lift + 1].sum(added => added.units)
+      and row.sand_used_m3 <= site.fill.sand_m3
+      and row.safety_factor >= site.fill.safety_factor
+  }
+
+  var rows = List<LiftRow>()
+  for lift, stage in plan.stages {
+    strength_kpa = plan.readings[stage.day].strength_kpa
+    rows.push(LiftRow {
+      day: stage.day,
+      added_m: site.fill.lifts_m[lift],
+      height_m: stage.height_m,
+      sand_used_m3: site.fill.sand_for(stage.height_m),
+      strength_kpa,
+      safety_factor: site.fill.safety_at(stage.height_m, strength_kpa),
+    })
+  }
+
+  rows
+}
+
 fn stage_table(site: Site, plan: Plan) -> Text {
+  proved require is_plan_for(site, plan)
+
   var rows: List<List<Text>> = [
     ["Date", "Day", "Work", "Height m", "Sand used m³", "Strength kPa", "Safety factor"],
   ]
 
-  for lift, stage in plan.stages {
-    strength = plan.readings[stage.day].strength_kpa
+  for lift, row in lift_rows(site, plan) {
     rows.push([
-      day_text(site, stage.day),
-      "{stage.day}",
-      "Lift {lift + 1}: add {site.fill.lifts_m[lift]} m",
-      "{stage.height_m}",
-      volume_text(site.fill.sand_for(stage.height_m)),
-      "{strength}",
-      "{site.fill.safety_at(stage.height_m, strength)}",
+      day_text(site, row.day),
+      "{row.day}",
+      "Lift {lift + 1}: add {row.added_m} m",
+      "{row.height_m}",
+      volume_text(row.sand_used_m3),
+      "{row.strength_kpa}",
+      "{row.safety_factor}",
     ])
   }
 
