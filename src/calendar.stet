@@ -43,6 +43,12 @@ pub fn Calendar.next_working_day(self, earliest: Size) -> Size? {
       and every day in earliest..found { not @is_working_day(day) }
   }
 
+  claim if result is none {
+    every day: Size {
+      if day >= earliest { not @is_working_day(day) }
+    }
+  }
+
   var day = earliest
   while @date(day) is not none {
     if @is_working_day(day) { return day }

@@ -32,6 +32,35 @@ test "a safety factor with too many places is refused, and not rounded" {
     == `"fill.safety_factor": must have at most 2 digits after the point`
 }
 
+test "every other exact figure is refused too if it has too many places" {
+  (field, given, too_fine, places) = each(
+    ("thickness_m", "6", "6.0001", 3),
+    ("spacing_m", "1.2", "1.2001", 3),
+    ("unit_weight_kn_m3", "18", "18.001", 2),
+    ("area_m2", "6000", "6000.001", 2),
+    ("sand_m3", "30000", "30000.000001", 5),
+    ("target_settlement_mm", "650", "650.01", 1),
+    ("final_load_kpa", "70", "70.001", 2),
+  )
+  expect complaint("\"{field}\": {given}", "\"{field}\": {too_fine}")
+    .ends_with("{field}\": must have at most {places} digits after the point")
+}
+
+test "lifts are at least a day apart" {
+  expect complaint(`"min_gap_days": 7`, `"min_gap_days": 0`)
+    == `"fill.min_gap_days": must be at least 1`
+  expect read(example.replace(",\n    \"min_gap_days\": 7", "")).fill.min_gap_days == 1
+}
+
+test "a holiday that's listed twice is refused" {
+  expect complaint("2027-03-26", "2027-02-21").starts_with(`"calendar.holidays`)
+}
+
+test "smear has no default" {
+  line = each(`"smear_diameter_ratio": 2,`, ",\n      \"smear_permeability_ratio\": 2")
+  expect complaint(line, "").ends_with(`_ratio": is needed`)
+}
+
 test "a misspelled or missing field is refused" {
   expect complaint(`"holidays"`, `"holiday"`).contains("Did you mean holidays?")
   expect complaint(`"area_m2": 6000,`, "") == `"fill.area_m2": is needed`
@@ -44,6 +73,10 @@ test "values that can't go together are refused" {
   expect complaint(`"spacing_m": 1.2`, `"spacing_m": 0.12`)
     == `"soil.drains": the drains and their smear zones must be narrower than their spacing`
   expect complaint(`"mv_m2_per_mn": 1.1`, `"mv_m2_per_mn": 110`)
+    == "the load would squeeze a layer to nothing, so check the units of mv_m2_per_mn"
+  expect complaint(`"final_load_kpa": 70`, `"final_load_kpa": 910`)
+    == "the load would squeeze a layer to nothing, so check the units of mv_m2_per_mn"
+  expect complaint("[1.5,", "[48,")
     == "the load would squeeze a layer to nothing, so check the units of mv_m2_per_mn"
 }
 
