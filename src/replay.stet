@@ -67,6 +67,4 @@ proof fn later_stage_changes_no_reading(
 ) {
   require readings_follow_stages(site, readings, stages), readings.size <= stage.day + 1
   claim readings_follow_stages(site, readings, stages + [stage])
-
-  prove (stages + [stage])[..stages.size] == stages
 }
