@@ -34,6 +34,12 @@ fn main() -> u8 {
     }
   }
 
+  // A run reads no site only after --help, a wrong command line, or input that was refused.
+  claim site.read returned _
+    or cli.read failed _
+    or (result == 2
+      and (io.reader_or_stdin failed _ or io.Reader.read_all failed _ or site.read failed _))
+
   options = cli.read<Options>("preload") catch e { return cli.report(e) }
   source = io.reader_or_stdin(options.site.path()).read_all() catch e {
     return complain(bad_input, "{e}")
