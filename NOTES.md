@@ -11,6 +11,8 @@
   deadline.
 - **What if the sand covers only part of a lift?** We leave out that lift and all after it, and say
   how much sand is missing. We don't redesign the engineer's lifts.
+- **Should the strength have a margin for the solver's own error?** We take none off, and leave that
+  to the safety factor. So rule 6 holds to the accuracy that README.md gives, and not exactly.
 
 ## Rules that must always hold
 1. No lift goes on unless the clay, as strong as it is that morning, carries all the fill with the
@@ -26,8 +28,9 @@
 ## Other rules that a user would notice
 - Every figure for a day is that of the morning, before any lift. So the target has to be reached
   by the deadline's morning.
-- Once the target is reached, the remaining lifts are left out as not needed. But if the sand doesn't
-  cover the next one, the reason given is the missing sand, since that may have delayed the target.
+- Once the target is reached, the remaining lifts are left out as not needed. But if the sand
+  doesn't cover the next one, the reason given is the missing sand, since that may have delayed the
+  target.
 - Strength, settlement and safety factors are rounded down, and the plan is decided on the figures
   as they're printed.
 - The curves and the settlement still to come stop on the day that the target is reached, or else

@@ -58,9 +58,9 @@ or out of range is refused by name.
 
 ## The method
 Water flows vertically by Terzaghi's equation, and to the drains by Hansbo's, in steps of an hour
-over 41 slices of each layer. A lift goes on when 5.14 times the strength at the weakest depth, which
-may be a face between layers, is at least the safety factor times the weight of all the fill, with
-that lift.
+over 41 slices of each layer. A lift goes on when 5.14 times the strength at the weakest depth,
+which may be a face between layers, is at least the safety factor times the weight of all the fill,
+with that lift.
 
 The fill is taken to be wide, and each lift to go on at once, in the morning. mv, cv and ch are
 constant. Creep, well resistance, the buoyancy of fill that sinks below the water table, swelling
@@ -68,7 +68,7 @@ and the stability of the side slopes aren't modelled. It's a forecast for an eng
 against settlement plates and piezometers.
 
 ## What's proved, and what's tested
-These are proved of every plan that's made:
+These are proved of every run that finishes:
 - Each morning's strength and settlement are the solver's, run from the start with just the plan's
   own lifts, each from its own day.
 - A lift goes on only when that morning's strength meets the safety factor, with the lift on.
@@ -77,16 +77,31 @@ These are proved of every plan that's made:
 - There's a removal date exactly when the target is reached by the deadline. It's the first working
   day from then on, and comes after every lift.
 - Until the target is reached, each lift gets the first day that these rules allow.
-- A reason is found whenever a lift is left out, and it's true. If the sand doesn't cover that lift,
-  the reason is always the exact amount that's missing.
-- The figures for each lift's row in the calendar are the plan's: its day, thickness, height, sand,
-  strength and safety factor.
-- What's printed is the report of the plan for the site that was read, and the exit code is 0 just
-  when that has a removal date, unless the output is lost.
+- The plan has a true reason for the first lift that it leaves out. If the sand doesn't cover that
+  lift, the reason is always the exact amount that's missing.
+- The figures that are worked out for each lift's row in the calendar are the plan's: its day,
+  thickness, height, sand, strength and safety factor.
+- Once a site has been read, the command prints its plan's report, and exits with 0 if the plan has
+  a removal date and 1 if not, unless the output is lost.
 
-The strength and the settlement themselves are only tested, against exact solutions. They agree to
-within 0.5% of a lift's full effect, plus 2% divided by the days since that lift. The second part
-comes from the hourly steps, and matters where the ground drains within days. That's tested on up to
-four layers of 0.5 to 10 m, with mv from 0.1 to 2 and cv from 0.5 to 4,096, with and without drains.
-Also only tested are reading the file, the settlement still to come and printing the report.
-Ranges are checked as the file is read.
+The proofs stop at the solver, the file and the wording. These are only tested:
+- **That the solver follows consolidation theory,** as below, and that its figures are rounded down.
+- **The report's words and tables.** For generated sites, a test reads back the printed dates,
+  heights, sand, safety factors, reasons and settlements, and checks them and the exit code. The
+  chart's marks are only checked on fixed cases.
+- **The settlement still to come.**
+- **Reading the file,** and that a valid one is accepted. Ranges are checked as it's read.
+- **That no site makes it crash,** on generated, damaged and very large ones.
+
+### How close the solver is to theory
+It's tested against exact solutions, and not against field data. With either pattern of drains or
+none, and with staged loads, it agrees to within **0.5% of a lift's full effect, plus 2% divided by
+the days since that lift.** That's 2.5% after a day, and 0.7% after ten. The tests generate up to
+four layers of 0.5 to 10 m, with mv from 0.1 to 2 and cv from 0.5 to 4,096. Beyond those, as in a
+thicker or tighter clay, the error can be larger.
+
+- Ground that drains within days lags theory, which is the safe side. A day after 100 kPa goes on a
+  4 m layer with cv 2500, drained at the top, the water pressure is 45.31 kPa and not 44.31.
+- The strength can err on either side, and nothing is taken off for that. It's most overstated in a
+  thin, weak, quick layer against a thick, slow one, in the first days after a lift.
+- The settlement is never overstated by more than 0.05% in those tests.
