@@ -4,6 +4,7 @@ import ./layered_theory {
 }
 import ./samples { SampleSoil, on, small_site }
 import ./site { read }
+import ./soil { Layer }
 import ./theory { share_on_water, share_settled, time_factor }
 
 fn Plan.stage_days(self) -> List<Int> { @stages.map(stage => Int(stage.day)) }
@@ -204,6 +205,36 @@ test "with layers and drains, the readings are those of the plan's own lifts" (
   plan = make(site)
   expect plan.stages.size >= 1
   expect_exact_readings(site, plan)
+}
+
+// The deep clay gives up its water through a skin a few centimetres thick, and that water holds up
+// the pressure in the silt.
+test "on weak silt over deep clay, a lift waits until theory says that it's safe" {
+  silt = Layer {
+    thickness_m: 1.5,
+    mv_m2_per_mn: 0.2,
+    cv_m2_per_year: 20.0,
+    strength_kpa: 9.0,
+    strength_gain: 0.3,
+  }
+
+  clay = Layer {
+    thickness_m: 30,
+    mv_m2_per_mn: 1.3,
+    cv_m2_per_year: 0.3,
+    strength_kpa: 25.0,
+    strength_gain: 0.25,
+  }
+
+  var site = small_site()
+  site.soil.layers = [silt, clay]
+  site.fill.lifts_m = [1.5, 0.8]
+  [0, day] = make(site).stage_days() else panic("both lifts go on")
+
+  // The first lift weighs 30 kPa, and both weigh 46.
+  strength_kpa = exact_ground(site.soil, [Load { kpa: 30.0, days: day }]).strength_kpa
+  expect 5.14 * strength_kpa / 46.0 >= 1.25
+  expect day == 14
 }
 
 const example: Str = embed "../examples/factory.json"
