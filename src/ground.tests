@@ -1,6 +1,6 @@
 import ./drains { Drains }
 import ./layered_theory {
-  Load, allowed_error_kpa, exact_ground, highest_gain, settlement_mm_per_kpa,
+  Load, allowed_credit_kpa, allowed_error_kpa, exact_ground, highest_gain, settlement_mm_per_kpa,
 }
 import ./samples { SampleSoil }
 import ./soil { Drainage, Length }
@@ -179,6 +179,22 @@ test "layers and drains follow the exact solution" (sample: SampleSoil, days: Da
   // Too much settlement would bring the removal forward, so there's far less room on that side.
   excess_kpa = (ground.settlement_m() * 1000.0 - exact.settlement_mm) / settlement_mm_per_kpa(soil)
   expect -error_kpa <= excess_kpa <= 0.05
+}
+
+// Only the weakest layer shows in the strength, so each takes a turn at that. With a gain of 1, its
+// strength rises by just the weight that it's credited with.
+test "no layer is credited with more weight than theory gives it" (sample: SampleSoil, days: Days) {
+  loads = [Load { kpa: 100.0, days }]
+  for weakest in 0..sample.soil().layers.size {
+    var soil = sample.soil()
+    for at in 0..soil.layers.size {
+      soil.layers[at].strength_kpa = if at == weakest { 10.0 } else { 1000.0 }
+      soil.layers[at].strength_gain = 1.0
+    }
+
+    excess_kpa = under_100_kpa(soil, days).strength_kpa() - exact_ground(soil, loads).strength_kpa
+    expect excess_kpa <= allowed_credit_kpa(loads)
+  }
 }
 
 test "in any soil, the grains' share only grows, and never passes the load" (

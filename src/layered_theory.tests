@@ -142,6 +142,11 @@ pub fn allowed_error_kpa(loads: [Load]) -> F64 {
   loads.sum(load => load.kpa * (0.005 + 0.02 / F64(load.days)))
 }
 
+// Crediting the clay with too much is what lets a lift go on too soon, so it has less room.
+pub fn allowed_credit_kpa(loads: [Load]) -> F64 {
+  loads.sum(load => load.kpa * (0.002 + 0.008 / F64(load.days)))
+}
+
 // A load's full effects, for each kPa.
 pub fn settlement_mm_per_kpa(soil: Soil) -> F64 {
   soil.layers.sum(layer => layer.mv_m2_per_mn * F64(layer.thickness_m))

@@ -1,6 +1,6 @@
 import ./calendar { Weekday }
 import ./layered_theory {
-  Load, allowed_error_kpa, exact_ground, highest_gain, settlement_mm_per_kpa,
+  Load, allowed_credit_kpa, allowed_error_kpa, exact_ground, highest_gain, settlement_mm_per_kpa,
 }
 import ./samples { SampleSoil, on, small_site }
 import ./site { read }
@@ -169,6 +169,8 @@ fn expect_exact_reading(site: Site, plan: Plan, day: Int) {
   expect F64(reading.water_pressure_kpa).is_near(exact.water_pressure_kpa, 0.01 + error_kpa)
   expect F64(reading.strength_kpa)
     .is_near(exact.strength_kpa, 0.01 + error_kpa * highest_gain(site.soil))
+  expect F64(reading.strength_kpa)
+    <= exact.strength_kpa + 1e-9 + allowed_credit_kpa(loads) * highest_gain(site.soil)
 
   // While the fill is no heavier than the final load, no depth has been squeezed extra.
   if loads.sum(load => load.kpa) <= F64(site.final_load_kpa) {

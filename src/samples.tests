@@ -40,14 +40,15 @@ pub fn small_site() -> Site {
 type ZeroToThree = Int where 0 <= it <= 3
 type OneToFour = Int where 1 <= it <= 4
 type OneToTwenty = Int where 1 <= it <= 20
-type Doublings = Int where 0 <= it <= 13
+type HalfMetres = Int where 1 <= it <= 80
+type Doublings = Int where 0 <= it <= 15
 type StartingKpa = Int where 8 <= it <= 40
 type GainPercent = Int where 0 <= it <= 40
 type SpacingTenths = Int where 10 <= it <= 30
-type DepthQuarters = Int where 1 <= it <= 120
+type DepthQuarters = Int where 1 <= it <= 200
 
 data SampleLayer {
-  half_metres: OneToTwenty,
+  half_metres: HalfMetres,
   mv_tenths: OneToTwenty,
   cv_doublings: Doublings,
   ch_over_cv: OneToFour?,
@@ -73,7 +74,7 @@ pub data SampleSoil {
 }
 
 fn SampleLayer.layer(self) -> Layer {
-  cv = 0.5 * F64(2).powi(@cv_doublings)
+  cv = 0.125 * F64(2).powi(@cv_doublings)
   Layer {
     thickness_m: Metres.units(@half_metres * 500),
     mv_m2_per_mn: F64(@mv_tenths) / 10.0,
