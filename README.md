@@ -58,9 +58,9 @@ or out of range is refused by name.
 
 ## The method
 Water flows vertically by Terzaghi's equation, and to the drains by Hansbo's, in steps of an hour
-over 41 slices of each layer. A lift goes on when 5.14 times the strength at the weakest depth,
-which may be a face between layers, is at least the safety factor times the weight of all the fill,
-with that lift.
+over 41 to 601 slices of each layer, with more where it's thick and slow. A lift goes on when 5.14
+times the strength at the weakest depth, which may be a face between layers, is at least the safety
+factor times the weight of all the fill, with that lift.
 
 The fill is taken to be wide, and each lift to go on at once, in the morning. mv, cv and ch are
 constant. Creep, well resistance, the buoyancy of fill that sinks below the water table, swelling
@@ -97,11 +97,11 @@ The proofs stop at the solver, the file and the wording. These are only tested:
 It's tested against exact solutions, and not against field data. With either pattern of drains or
 none, and with staged loads, it agrees to within **0.5% of a lift's full effect, plus 2% divided by
 the days since that lift.** That's 2.5% after a day, and 0.7% after ten. The tests generate up to
-four layers of 0.5 to 10 m, with mv from 0.1 to 2 and cv from 0.5 to 4,096. Beyond those, as in a
-thicker or tighter clay, the error can be larger.
+four layers of 0.5 to 40 m, with mv from 0.1 to 2 and cv from 0.125 to 4,096. Beyond those, the error
+can be larger.
 
 - Ground that drains within days lags theory, which is the safe side. A day after 100 kPa goes on a
   4 m layer with cv 2500, drained at the top, the water pressure is 45.31 kPa and not 44.31.
-- The strength can err on either side, and nothing is taken off for that. It's most overstated in a
-  thin, weak, quick layer against a thick, slow one, in the first days after a lift.
+- The strength can err on either side, and nothing is taken off for that. In those tests it's never
+  overstated by more than 0.2% of what a lift adds to it, plus 0.8% divided by the days since.
 - The settlement is never overstated by more than 0.05% in those tests.

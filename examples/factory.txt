@@ -43,10 +43,10 @@ Fri 2027-03-05   32   2.500      34.37         13.65       122.2       528.8
 Mon 2027-03-22   49   2.500      27.17         15.45       196.2       454.8
 Wed 2027-04-07   65   2.500      21.77         16.80       247.1       403.8
 Sat 2027-04-24   82   2.500      17.21         17.94       287.7       363.2
-Mon 2027-05-10   98   3.500      29.90         19.27       341.2       309.8
+Mon 2027-05-10   98   3.500      29.90         19.27       341.2       309.7
 Wed 2027-05-26  114   3.500      23.96         20.75       397.9       253.0
-Sat 2027-06-12  131   3.500      18.94         22.01       442.6       208.3
-Mon 2027-06-28  147   4.250      26.77         23.43       498.3       153.3
+Sat 2027-06-12  131   3.500      18.94         22.01       442.7       208.3
+Mon 2027-06-28  147   4.250      26.77         23.43       498.4       153.3
 Thu 2027-07-15  164   4.250      21.15         24.83       549.7       102.8
 Sat 2027-07-31  180   4.750      24.36         26.28       605.2        54.1
 Tue 2027-08-17  197   4.750      19.25         27.56       650.4        19.5

@@ -10,8 +10,10 @@ import ./soil { Layer, Metres, Soil }
 const days_per_year = 365.25
 const steps_per_day = 24
 
-// This is odd so that a cell sits at the middle of a layer, where the water stays longest.
-const cells_per_layer = 41
+// How many cells lie on each side of a band's middle one. The most bounds the work, and is enough
+// for 100 m of clay with a cv of 0.1.
+const fewest_cells_per_side = 20
+const most_cells_per_side = 300
 
 // A thin slice of one layer. Flows are in metres of water for each kPa of difference, in one step.
 type Cell {
@@ -36,14 +38,25 @@ fn per_step(per_year: F64) -> F64 { per_year / (days_per_year * F64(steps_per_da
 
 // How far down a layer a cell begins, from 0 to 1. Cells are thinnest at the layer's faces, where
 // the pressure changes most sharply.
-fn cell_top(index: Int) -> F64 { (1.0 - (pi * F64(index) / F64(cells_per_layer)).cos()) / 2.0 }
+fn cell_top(index: Int, count: Int) -> F64 { (1.0 - (pi * F64(index) / F64(count)).cos()) / 2.0 }
+
+// In its first day, a layer only gives up the water in a skin at each face. Cells that are too
+// thick to follow that let too little into the next layer, which then seems stronger than it is. So
+// there are enough to make the outermost, which is (π / 2 / count)² of the band, a twentieth of the
+// skin. The count is odd so that a cell sits at the middle, where the water stays longest.
+fn cell_count(layer: Layer, band_m: Metres) -> Int {
+  skin_m = (layer.cv_m2_per_year / days_per_year).sqrt()
+  count = pi / 2.0 * (20.0 * F64(band_m) / skin_m).sqrt()
+  2 * (count / 2.0).to_int_clamped(fewest_cells_per_side, most_cells_per_side) + 1
+}
 
 // The cells for a thickness of one layer, which drains run through from top to bottom or not at
 // all.
 fn cut_band(index: Size, layer: Layer, band_m: Metres, decay_per_year: F64) -> List<Cell> {
   permeability = per_step(layer.cv_m2_per_year) * layer.strain_per_kpa()
-  List.filled_by(cells_per_layer, at => {
-    thickness = F64(band_m) * (cell_top(at + 1) - cell_top(at))
+  count = cell_count(layer, band_m)
+  List.filled_by(count, at => {
+    thickness = F64(band_m) * (cell_top(at + 1, count) - cell_top(at, count))
     storage = layer.strain_per_kpa() * thickness
     Cell {
       layer: index,
