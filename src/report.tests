@@ -55,6 +55,21 @@ test "the builders are told how much sand is missing" {
   expect not report.contains("still reached")
 }
 
+// Each of these clays is within a hair of its final settlement in a few weeks, and never gets
+// there.
+test "a target of all the fill's settlement, or a hair more, is never reached" {
+  var site = small_site()
+  (thickness_m, mv, target_mm): (Metres, F64, Millimetres) =
+    each((2, 1.2, 144), (4, 1.0, 240), (4, 0.9999, 240))
+  site.soil.layers[0].thickness_m = thickness_m
+  site.soil.layers[0].mv_m2_per_mn = mv
+  site.soil.layers[0].cv_m2_per_year = 200.0
+  site.target_settlement_mm = target_mm
+  report = report_for(site)
+  expect report.starts_with("No removal date.\n")
+  expect report.contains("This much fill would never reach the target")
+}
+
 test "a lift that isn't needed is said to be, and sand isn't blamed" {
   var site = small_site()
   site.target_settlement_mm = 50
