@@ -70,6 +70,31 @@ test "a target of all the fill's settlement, or a hair more, is never reached" {
   expect report.contains("This much fill would never reach the target")
 }
 
+type OneToTwenty = Int where 1 <= it <= 20
+type TenthsOver = Int where -1 <= it <= 1
+
+// The deadline leaves time to settle as far as floats can tell. In the end the ground settles by
+// mv × thickness × load, which is worked out here in whole micrometres.
+test "given long enough, there's a removal date or a warning, whichever is true" (
+  mv_tenths: OneToTwenty,
+  quarter_metres: OneToTwenty,
+  lift_tenths: OneToTwenty,
+  tenths_over: TenthsOver,
+) {
+  final_micrometres = 50 * mv_tenths * quarter_metres * lift_tenths
+  var site = small_site()
+  site.soil.layers[0].mv_m2_per_mn = F64(mv_tenths) / 10.0
+  site.soil.layers[0].thickness_m = Metres.units(quarter_metres * 250)
+  site.soil.layers[0].cv_m2_per_year = 1000.0
+  site.fill.lifts_m = [Metres.units(lift_tenths * 100)]
+  site.target_settlement_mm = Millimetres.units(max(final_micrometres / 100 + tenths_over, 1))
+
+  report = report_for(site)
+  is_within_reach = site.target_settlement_mm.units * 100 < final_micrometres
+  expect report.contains("can come off") == is_within_reach
+  expect report.contains("never reach") == not is_within_reach
+}
+
 test "a lift that isn't needed is said to be, and sand isn't blamed" {
   var site = small_site()
   site.target_settlement_mm = 50
