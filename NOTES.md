@@ -33,6 +33,8 @@
   target.
 - Strength, settlement and safety factors are rounded down, and the plan is decided on the figures
   as they're printed.
+- The ground only ever nears a fill's final settlement, so a target of all of it is never reached,
+  and the report says so.
 - The curves and the settlement still to come stop on the day that the target is reached, or else
   on the deadline.
 - In what's still to come under the final load, a depth that's been squeezed more than that load

@@ -36,15 +36,27 @@ fn millimetres(metres: F64, rounding: Round) -> Millimetres {
     else panic("a site's ranges keep every settlement finite")
 }
 
+// A settlement as it counts toward the target. The ground only ever nears its final settlement, but
+// floats can land on that or just past it, so a billionth comes off before it's rounded down.
+fn credited_mm(settlement_m: F64) -> Millimetres { millimetres(settlement_m * (1.0 - 1e-9), :down) }
+
 // Where the settlement would end if this much fill stayed on.
+fn final_settlement_m(site: Site, fill_m: Metres) -> F64 {
+  site.soil.final_settlement_m(F64(site.fill.load_kpa(fill_m)))
+}
+
 pub fn final_settlement_mm(site: Site, fill_m: Metres) -> Millimetres {
-  millimetres(site.soil.final_settlement_m(F64(site.fill.load_kpa(fill_m))), :half_up)
+  millimetres(final_settlement_m(site, fill_m), :half_up)
+}
+
+pub fn can_reach_target(site: Site, fill_m: Metres) -> Bool {
+  credited_mm(final_settlement_m(site, fill_m)) >= site.target_settlement_mm
 }
 
 fn read_ground(site: Site, ground: Ground, fill_m: Metres) -> Reading {
   Reading {
     strength_kpa: kpa(ground.strength_kpa(), :down),
-    settlement_mm: millimetres(ground.settlement_m(), :down),
+    settlement_mm: credited_mm(ground.settlement_m()),
     fill_m,
     water_pressure_kpa: kpa(ground.water_pressure_kpa(), :half_up),
     still_to_come_mm: millimetres(ground.still_to_come_m(F64(site.final_load_kpa)), :half_up),

@@ -166,7 +166,7 @@ fn expect_outlook(site: Site, plan: Plan, report: Str) {
   to_come = millimetres_in(report, "the {height_m} m of fill stays on")
   expect to_come >= 0 and F64(last.settlement_mm + to_come).is_near(final_mm, 0.0501)
   expect report.contains("never reach")
-    == (last.settlement_mm + to_come < site.target_settlement_mm)
+    == (final_mm <= F64(site.target_settlement_mm) * (1.0 + 1e-9))
 }
 
 pub fn expect_report_of(site: Site, plan: Plan, report: Str) {

@@ -5,7 +5,9 @@ import unicode
 import ./calendar { weekday }
 import ./chart { Curve }
 import ./fill { CubicMetres, Factor, Kpa, is_safety_factor }
-import ./plan { LeftOut, Plan, Reading, final_settlement_mm, height_after, is_plan_for }
+import ./plan {
+  LeftOut, Plan, Reading, can_reach_target, final_settlement_mm, height_after, is_plan_for,
+}
 import ./site { Millimetres, Site }
 import ./soil { Metres }
 
@@ -199,7 +201,7 @@ fn outlook_section(site: Site, plan: Plan) -> Text {
 
   var text = "SETTLEMENT STILL TO COME, on {day_text(site, plan.last_day())}\n"
   text.add(unicode.format_table(rows, [:left, :right]))
-  if final_mm < site.target_settlement_mm {
+  if not can_reach_target(site, fill_m) {
     text.add("This much fill would never reach the target, however long it stayed on.\n")
   }
 
