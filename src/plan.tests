@@ -1,4 +1,5 @@
 import ./calendar { Weekday }
+import ./drains { Drains }
 import ./layered_theory {
   Load, allowed_credit_kpa, allowed_error_kpa, exact_ground, highest_gain, settlement_mm_per_kpa,
 }
@@ -237,6 +238,28 @@ test "on weak silt over deep clay, a lift waits until theory says that it's safe
   strength_kpa = exact_ground(site.soil, [Load { kpa: 30.0, days: day }]).strength_kpa
   expect 5.14 * strength_kpa / 46.0 >= 1.25
   expect day == 14
+}
+
+// The ground settles less than a millimetre a day by then, so a slight error is enough to gain one.
+test "on deep clay with square drains, the fill stays on until theory reaches the target" {
+  var site = small_site()
+  site.soil.layers[0].thickness_m = 30
+  site.soil.layers[0].cv_m2_per_year = 1.0
+  site.soil.drains = Drains {
+    pattern: :square,
+    spacing_m: 1.5,
+    diameter_m: 0.06,
+    depth_m: 30,
+    smear_diameter_ratio: 2.0,
+    smear_permeability_ratio: 2.0,
+  }
+
+  site.fill.lifts_m = [2]
+  site.calendar.weekend = []
+  site.calendar.deadline = on("2028-12-31")
+  site.target_settlement_mm = 820
+  day = make(site).removal_day else panic("the target is reached")
+  expect exact_ground(site.soil, [Load { kpa: 40.0, days: day }]).settlement_mm >= 820.0
 }
 
 const example: Str = embed "../examples/factory.json"
