@@ -51,6 +51,9 @@ test "either pattern drains as Darcy's law says, with any smear" {
   circle_m = circle_served_m(F64(spacing_m), pattern is :square)
   rate = drain_rate_per_year(3.0, circle_m, 0.105, 0.105 * smear, tightness)
   expect (drains.decay_per_year(3.0) / rate).is_near(1.0, 0.0015)
+
+  // Draining too fast brings every date forward, so that side only has room for the rings' error.
+  expect drains.decay_per_year(3.0) / rate <= 1.00001
 }
 
 test "any drains take water out, and smear never helps them" (drains: Drains) {
