@@ -1,9 +1,11 @@
 // Vertical drains, by Hansbo's equal-strain theory with a smear zone and no well resistance.
 import ./soil { Length }
 
+// The circle that's as large as the ground which one drain serves. It's rounded up, since a smaller
+// one would drain too fast.
 pub table Pattern | diameter_per_spacing: F64 {
-  square          | 1.128
-  triangular      | 1.050
+  square          | 1.1284
+  triangular      | 1.0501
 }
 
 type Ratio = F64 where 1.0 <= it <= 1000.0, "must be from 1 to 1000"
