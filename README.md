@@ -50,7 +50,7 @@ or out of range is refused by name.
 | `fill.sand_m3` | The sand available, measured as placed |
 | `fill.safety_factor` | The least that's allowed, 1 or more |
 | `fill.min_gap_days` | Optional. The fewest calendar days from one lift to the next, or else 1 |
-| `calendar.start`, `calendar.deadline` | Dates, such as `"2027-02-01"`. Both days count |
+| `calendar.start`, `calendar.deadline` | Dates, such as `"2027-02-01"`. A lift may go on either day, but the target has to be reached by the deadline's morning |
 | `calendar.weekend` | Optional. The days off in each week, or else `["friday"]` |
 | `calendar.holidays` | Optional. Other dates off |
 | `target_settlement_mm` | The settlement at which the extra fill can come off |
@@ -65,10 +65,11 @@ factor times the weight of all the fill, with that lift.
 The fill is taken to be wide, and each lift to go on at once, in the morning. mv, cv and ch are
 constant. Creep, well resistance, the buoyancy of fill that sinks below the water table, swelling
 and the stability of the side slopes aren't modelled. It's a forecast for an engineer to check
-against settlement plates and piezometers.
+against settlement plates and piezometers. With drains, the water pressure and the strength are
+averages over the ground that a drain serves, so a piezometer midway between them will read higher.
 
 ## What's proved, and what's tested
-These are proved of every run that finishes:
+These are proved of every run that finishes, taking the solver's strength and settlement as true:
 - Each morning's strength and settlement are the solver's, run from the start with just the plan's
   own lifts, each from its own day.
 - A lift goes on only when that morning's strength meets the safety factor, with the lift on.
@@ -77,8 +78,8 @@ These are proved of every run that finishes:
 - There's a removal date exactly when the target is reached by the deadline. It's the first working
   day from then on, and comes after every lift.
 - Until the target is reached, each lift gets the first day that these rules allow.
-- The plan has a true reason for the first lift that it leaves out. If the sand doesn't cover that
-  lift, the reason is always the exact amount that's missing.
+- The plan has a true reason for the first lift that it leaves out, though there may be others. If
+  the sand doesn't cover that lift, the reason is always the exact amount that's missing for it.
 - The figures that are worked out for each lift's row in the calendar are the plan's: its day,
   thickness, height, sand, strength and safety factor.
 - Once a site has been read, the command prints its plan's report, and exits with 0 if the plan has
@@ -89,7 +90,7 @@ The proofs stop at the solver, the file and the wording. These are only tested:
 - **The report's words and tables.** For generated sites, a test reads back the printed dates,
   heights, sand, safety factors, reasons and settlements, and checks them and the exit code. The
   chart's marks are only checked on fixed cases.
-- **The settlement still to come.**
+- **The settlement still to come,** and the warning that the fill would never reach the target.
 - **Reading the file,** and that a valid one is accepted. Ranges are checked as it's read.
 - **That no site makes it crash,** on generated, damaged and very large ones.
 
