@@ -1,30 +1,13 @@
 # Notes
 
 ## Open questions about the spec
-- **What does the safety factor compare?** The spec names no stability check. We take 5.14 times the
-  strength at the clay's weakest depth, over the weight of all the fill with the new lift on. That
-  is cautious for a wide, level fill, but it is no slip-circle analysis of the side slopes.
-- **What is the settlement target?** We take it as millimetres of settlement under the fill, chosen
-  by the engineer. What the factory will still settle is reported, but doesn't decide the date.
 - **Should a final load that's heavier than the fill get a warning, or no date?** We give neither.
   With a final load of 200 kPa, the example's "extra" fill of 85.5 kPa still comes off, though the
   clay would then fail at about 142 kPa. Only the 1,209 mm still to come hints at it.
-- **Should a lift go on if it's about to come off?** We place each as soon as it's allowed. With a
-  target of 100 mm, the example adds 6,000 m³ on day 28 and removes the extra fill on day 29.
 - **Should the report give every reason for leaving lifts out?** We give one, for the first lift. So
   "needs more sand" or "the target is reached first" can hide that the clay could never carry it,
   "no working day is left" can mean just that `min_gap_days` is too long, and the missing sand
   doesn't include the later lifts'.
-- **Is the deadline for the target or for the removal?** We take it as the target's. If the target
-  is reached in time on a day off, the fill comes off on the next working day, even after the
-  deadline.
-- **What if the sand covers only part of a lift?** We leave out that lift and all after it, and say
-  how much sand is missing. We don't redesign the engineer's lifts.
-- **Should the strength have a margin for the solver's own error?** We take none off, and leave that
-  to the safety factor. So rule 6 holds to the accuracy that README.md gives, and not exactly: a
-  lift that's shown at 1.50 can be at 1.4995 by theory.
-- **Is a way to say "no deadline" needed?** There's none, and every day is stepped until the target
-  is reached. If it never is, the example takes a second to reach 2099, and 90 s to reach 9999.
 
 ## Rules that must always hold
 1. No lift goes on unless the clay, as strong as it is that morning, carries all the fill with the
@@ -38,6 +21,17 @@
    weight that the water in it still carries.
 
 ## Other rules that a user would notice
+- The safety factor is 5.14 times the strength at the clay's weakest depth, over the load. No margin
+  is taken off for the solver's error, so rule 6 holds to the accuracy that README.md gives: a lift
+  that's shown at 1.50 can be at 1.4995 by theory.
+- The target is in millimetres of settlement under the fill. What the factory will still settle is
+  reported, but doesn't decide the date.
+- The deadline is the target's. If the target is reached in time on a day off, the fill comes off on
+  the next working day, even after the deadline.
+- Every site has a deadline, and a far one may be slow, since every day is stepped until the target
+  is reached.
+- A lift that's short of sand is left out whole, and so is every lift after it.
+- A lift goes on as soon as it's allowed, even if the removal follows closely.
 - Every figure for a day is that of the morning, before any lift. So the target has to be reached
   by the deadline's morning.
 - Once the target is reached, the remaining lifts are left out as not needed. But if the sand
