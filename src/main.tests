@@ -38,6 +38,30 @@ test "1 m³ of missing sand, which delays the removal by a month, is reported" w
   })
 }
 
+// What follows the dates in the example's verdict, under another final load.
+fn after_verdict(final_load_kpa: Str) -> Text {
+  input = example.replace(`"final_load_kpa": 70`, "\"final_load_kpa\": {final_load_kpa}")
+  result = run_command("-", input: input)
+  expect result.exit_code == 0
+  (_, some(rest)) = result.stdout.cut_text("is reached on Tue 2027-08-17.\n")
+    else panic("the final load moves no date")
+  rest.cut_text("\nCALENDAR").0
+}
+
+// The fill weighs 85.5 kPa, and the clay's 27.56 kPa carries 94.43 with a safety factor of 1.50.
+test "a final load that's too heavy for the example draws a warning" with scenarios {
+  with_tool(() => {
+    expect after_verdict("200")
+      == "Warning: the final load of 200.00 kPa is heavier than the fill's 85.50 kPa.\n"
+        + "Warning: the final load would have a safety factor of 0.70, below 1.50.\n"
+    expect after_verdict("94.44").ends_with("a safety factor of 1.49, below 1.50.\n")
+    expect after_verdict("94.43")
+      == "Warning: the final load of 94.43 kPa is heavier than the fill's 85.50 kPa.\n"
+    expect after_verdict("85.5") == ""
+    expect after_verdict("0") == ""
+  })
+}
+
 test "a missed target exits with 1, and still prints the lifts" with scenarios {
   with_tool(() => {
     result = run_command("-", input: example.replace("2028-03-31", "2027-03-01"))
