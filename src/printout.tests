@@ -71,6 +71,33 @@ fn expect_verdict(site: Site, plan: Plan, report: Str) {
   }
 }
 
+// The warnings end the verdict's paragraph. They're worked out here in whole hundredths.
+fn expect_warnings(site: Site, plan: Plan, report: Str) {
+  var warnings = List<Text>()
+  if plan.removal_day is not none and site.final_load_kpa > 0 {
+    height_m = site.fill.lifts_m[..plan.stages.size].sum()
+    weight = site.fill.unit_weight_kn_m3.units * height_m.units
+    if site.final_load_kpa.units * 1000 > weight {
+      warnings.push(
+        "Warning: the final load of {site.final_load_kpa} kPa is heavier than the fill's "
+          + "{Kpa.units(weight / 1000)} kPa.\n"
+      )
+    }
+
+    strength = plan.readings[plan.readings.size - 1].strength_kpa
+    factor = Factor.units(514 * strength.units / site.final_load_kpa.units)
+    if factor < site.fill.safety_factor {
+      warnings.push(
+        "Warning: the final load would have a safety factor of {factor}, "
+          + "below {site.fill.safety_factor}.\n"
+      )
+    }
+  }
+
+  expect report.count("Warning") == warnings.size
+  expect report.contains(warnings.join("") + "\nCALENDAR\n")
+}
+
 fn expect_lifts(site: Site, plan: Plan, report: Str) {
   rows = report.lines().filter(line => line.contains(": add "))
   expect rows.size == plan.stages.size
@@ -171,6 +198,7 @@ fn expect_outlook(site: Site, plan: Plan, report: Str) {
 
 pub fn expect_report_of(site: Site, plan: Plan, report: Str) {
   expect_verdict(site, plan, report)
+  expect_warnings(site, plan, report)
   expect_lifts(site, plan, report)
   expect_left_out(site, plan, report)
   expect_readings(site, plan, report)

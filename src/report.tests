@@ -1,7 +1,8 @@
 import ./calendar { Calendar }
 import ./fill { Fill }
 import ./plan { make }
-import ./samples { on, small_site }
+import ./printout { expect_report_of }
+import ./samples { SampleSite, on, small_site }
 import ./soil { Soil }
 
 fn report_for(site: Site) -> Text { text(site, make(site)) }
@@ -43,6 +44,24 @@ test "a removal after the deadline is pointed out" {
     The settlement target of 196.0 mm is reached on Fri 2027-04-16.
     That meets the deadline, but the next working day comes after it.
     """)
+}
+
+type Nudge = Int where -1 <= it <= 1
+
+// A drawn final load is seldom near either limit, so this moves it to each one and to either side.
+test "a final load is warned of exactly when it's over the fill's weight or the clay's limit" (
+  sample: SampleSite,
+  nudge: Nudge,
+) {
+  var site = sample.site()
+  site.target_settlement_mm = site.target_settlement_mm.div(10, :up)  // so that most reach it
+  plan = make(site)
+  weight = site.fill.unit_weight_kn_m3.units * height_after(plan.stages).units / 1000
+  limit = 514 * plan.readings[plan.last_day()].strength_kpa.units / site.fill.safety_factor.units
+  for hundredths in [weight, limit] {
+    site.final_load_kpa = Kpa.units(max(hundredths + nudge, 0))
+    expect_report_of(site, make(site), report_for(site))
+  }
 }
 
 test "the builders are told how much sand is missing" {

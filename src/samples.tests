@@ -2,7 +2,7 @@
 import time { Date }
 import ./calendar { Calendar, Weekday }
 import ./drains { Drains, Pattern }
-import ./fill { CubicMetres, Factor, Fill, Hundredths }
+import ./fill { CubicMetres, Factor, Fill, Hundredths, Kpa }
 import ./site { Millimetres, Site }
 import ./soil { Drainage, Layer, Metres, Soil }
 
@@ -112,6 +112,7 @@ type SpareSandUnits = Int where -1 <= it <= 1
 type DaysIntoJob = Int where 0 <= it <= 45
 type DaysInto2027 = Int where 0 <= it <= 430  // This reaches past a leap day.
 type TargetPercent = Int where 1 <= it <= 60
+type LoadHundredths = Int where 0 <= it <= 20_000
 
 pub data SampleSite {
   soil: SampleSoil,
@@ -127,6 +128,7 @@ pub data SampleSite {
   weekend: [Weekday; 2],
   holidays: [DaysIntoJob; 4],
   target: TargetPercent,  // of the settlement that all the lifts would cause in the end
+  final_load: LoadHundredths,
 }
 
 fn days_after(date: Date, days: Int) -> Date { date.plus_days(days) else panic("it's near 2027") }
@@ -158,6 +160,6 @@ pub fn SampleSite.site(self) -> Site {
     fill,
     calendar,
     target_settlement_mm: Millimetres.units(target_units),
-    final_load_kpa: 50,
+    final_load_kpa: Kpa.units(@final_load),
   }
 }
