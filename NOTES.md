@@ -1,9 +1,6 @@
 # Notes
 
 ## Open questions about the spec
-- **Should a final load that's heavier than the fill get a warning, or no date?** We give neither.
-  With a final load of 200 kPa, the example's "extra" fill of 85.5 kPa still comes off, though the
-  clay would then fail at about 142 kPa. Only the 1,209 mm still to come hints at it.
 - **Should the report give every reason for leaving lifts out?** We give one, for the first lift. So
   "needs more sand" or "the target is reached first" can hide that the clay could never carry it,
   "no working day is left" can mean just that `min_gap_days` is too long, and the missing sand
@@ -19,6 +16,8 @@
 5. I'm not kept waiting: each lift, and the removal, gets the first day that the rules allow.
 6. The settlement and the strength follow consolidation theory, and the clay is never credited with
    weight that the water in it still carries.
+7. I'm never given a removal date without a warning if the final load outweighs the fill or misses
+   my safety factor.
 
 ## Other rules that a user would notice
 - The safety factor is 5.14 times the strength at the clay's weakest depth, over the load. No margin
@@ -32,6 +31,10 @@
   is reached.
 - A lift that's short of sand is left out whole, and so is every lift after it.
 - A lift goes on as soon as it's allowed, even if the removal follows closely.
+- The final load is compared with the exact weight of the lifts that go on, which is printed rounded
+  down. Its safety factor is worked out as a lift's is, on the morning that the target is reached.
+  An equal weight, an equal factor or a load of 0 gets no warning, and nor does a plan with no
+  removal date. A warning changes no date or exit code.
 - Every figure for a day is that of the morning, before any lift. So the target has to be reached
   by the deadline's morning.
 - Once the target is reached, the remaining lifts are left out as not needed. But if the sand

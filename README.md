@@ -19,6 +19,9 @@ whole output, which includes:
     Mon 2027-02-01    0  Lift 1: add 1.500 m     1.500         9,000         11.00           2.09
     Mon 2027-03-01   28  Lift 2: add 1.000 m     2.500        15,000         13.16           1.50
 
+A removal date comes with a warning if the final load is heavier than the fill, and with another if
+it would miss the safety factor.
+
 It exits with 0 if there's a removal date, 1 if the target isn't reached by the deadline, 2 for bad
 input, and 3 if the output couldn't be written.
 
@@ -77,6 +80,9 @@ These are proved of every run that finishes, taking the solver's strength and se
 - The plan never uses more sand than there is.
 - There's a removal date exactly when the target is reached by the deadline. It's the first working
   day from then on, and comes after every lift.
+- A report with a removal date has a warning if the final load outweighs the lifts that go on, or
+  misses the safety factor on the morning that the target is reached. The plan has each of the two
+  warnings just when it's true, with the right figure.
 - Until the target is reached, each lift gets the first day that these rules allow.
 - The plan has a true reason for the first lift that it leaves out, though there may be others. If
   the sand doesn't cover that lift, the reason is always the exact amount that's missing for it.
@@ -88,8 +94,8 @@ These are proved of every run that finishes, taking the solver's strength and se
 The proofs stop at the solver, the file and the wording. These are only tested:
 - **That the solver follows consolidation theory,** as below, and that its figures are rounded down.
 - **The report's words and tables.** For generated sites, a test reads back the printed dates,
-  heights, sand, safety factors, reasons and settlements, and checks them and the exit code. The
-  chart's marks are only checked on fixed cases.
+  heights, sand, safety factors, warnings, reasons and settlements, and checks them and the exit
+  code. The chart's marks are only checked on fixed cases.
 - **The settlement still to come,** and the warning that the fill would never reach the target.
 - **Reading the file,** and that a valid one is accepted. Ranges are checked as it's read.
 - **That no site makes it crash,** on generated, damaged and very large ones.

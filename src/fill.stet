@@ -52,19 +52,30 @@ pub fn Fill.has_sand_for(self, height_m: Metres) -> Bool {
   @sand_for(height_m) <= @sand_m3
 }
 
-// Whether a factor is 5.14 × strength over unit weight × height, rounded down to a hundredth.
-pub spec fn is_safety_factor(fill: Fill, height_mm: Int, strength: Kpa, factor: Factor) -> Bool {
-  load = fill.unit_weight_kn_m3.units * height_mm
+// Whether a factor is 5.14 × strength over a load, rounded down to a hundredth. The load is in
+// hundred-thousandths of a kPa.
+pub spec fn is_factor_under(load: Int, strength: Kpa, factor: Factor) -> Bool {
   factor.units * load <= 514_000 * strength.units < (factor.units + 1) * load
 }
 
-// The load that the clay would fail under, over the fill's. It's rounded down.
+// The load that the clay would fail under, over this one. It's rounded down.
+pub fn safety_under(load: ExactKpa, strength: Kpa) -> Factor {
+  require load > 0, strength >= 0
+  claim is_factor_under(load.units, strength, result)
+
+  failure_load = ExactKpa.units(bearing_factor.units * strength.units * 10)
+  Factor.units(failure_load.units * 100 / load.units)
+}
+
+pub spec fn is_safety_factor(fill: Fill, height_mm: Int, strength: Kpa, factor: Factor) -> Bool {
+  is_factor_under(fill.unit_weight_kn_m3.units * height_mm, strength, factor)
+}
+
 pub fn Fill.safety_at(self, height_m: Metres, strength: Kpa) -> Factor {
   require height_m > 0, strength >= 0
   claim is_safety_factor(self, height_m.units, strength, result)
 
-  failure_load = ExactKpa.units(bearing_factor.units * strength.units * 10)
-  Factor.units(failure_load.units * 100 / @load_kpa(height_m).units)
+  safety_under(@load_kpa(height_m), strength)
 }
 
 // Safety factor × unit weight × height <= 5.14 × strength, with both sides in ten-millionths of a

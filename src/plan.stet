@@ -1,7 +1,10 @@
 // Steps the ground a day at a time, and decides each morning what the builders can do.
 part replay
 
-import ./fill { CubicMetres, Factor, Fill, Kpa, fits_the_sand, is_carried, is_safety_factor }
+import ./fill {
+  CubicMetres, ExactKpa, Factor, Fill, Kpa, fits_the_sand, is_carried, is_factor_under,
+  is_safety_factor, safety_under,
+}
 import ./ground { Ground }
 import ./site { Millimetres, Site }
 import ./soil { Metres }
@@ -203,6 +206,66 @@ pub fn make(site: Site) -> Plan {
 
 // The day of the last reading, which is when the target is reached, or else the deadline.
 pub fn Plan.last_day(self) -> Size { @readings.size - 1 }
+
+// What's wrong with putting the final load in place of the fill.
+pub type Warning =
+  | heavier_than_fill(Kpa)  // the fill's weight, rounded down
+  | unsafe(Factor)          // the final load's safety factor when the target is reached
+
+// The weight of the lifts that go on, in hundred-thousandths of a kPa.
+spec fn fill_weight(site: Site, plan: Plan) -> Int {
+  require is_plan_for(site, plan)
+
+  lifts_m = site.fill.lifts_m[..plan.stages.size]
+  site.fill.unit_weight_kn_m3.units * lifts_m.sum(thickness => thickness.units)
+}
+
+pub spec fn final_load_outweighs_fill(site: Site, plan: Plan) -> Bool {
+  require is_plan_for(site, plan)
+
+  site.final_load_kpa.units * 1000 > fill_weight(site, plan)
+}
+
+// Safety factor × final load > 5.14 × strength, on the last morning.
+pub spec fn final_load_is_unsafe(site: Site, plan: Plan) -> Bool {
+  require is_plan_for(site, plan)
+
+  strength = plan.readings[plan.readings.size - 1].strength_kpa
+  site.fill.safety_factor.units * site.final_load_kpa.units > 514 * strength.units
+}
+
+pub fn Plan.warnings(self, site: Site) -> List<Warning> {
+  proved require is_plan_for(site, self)
+
+  // A removal date comes with each warning that's true, and no other.
+  claim result.any(warning => warning is :heavier_than_fill(_))
+    == (@removal_day is not none and final_load_outweighs_fill(site, self))
+  claim result.any(warning => warning is :unsafe(_))
+    == (@removal_day is not none and final_load_is_unsafe(site, self))
+  claim every warning in result {
+    match warning {
+      :heavier_than_fill(weight) => weight.units == fill_weight(site, self) / 1000
+      :unsafe(factor) => is_factor_under(
+        site.final_load_kpa.units * 1000,
+        @readings[@readings.size - 1].strength_kpa,
+        factor,
+      )
+    }
+  }
+
+  var warnings = List<Warning>()
+  if @removal_day is none or site.final_load_kpa == 0 { return warnings }
+
+  load = ExactKpa.units(site.final_load_kpa.units * 1000)
+  weight = site.fill.load_kpa(height_after(@stages))
+  if load > weight {
+    warnings.push(:heavier_than_fill(Kpa.units(weight.units / 1000)))
+  }
+
+  factor = safety_under(load, @readings[@last_day()].strength_kpa)
+  if factor < site.fill.safety_factor { warnings.push(:unsafe(factor)) }
+  warnings
+}
 
 // Why the engineer's last lifts aren't in a plan.
 pub type LeftOut =

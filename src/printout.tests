@@ -185,7 +185,8 @@ fn expect_outlook(site: Site, plan: Plan, report: Str) {
   last = plan.readings[plan.readings.size - 1]
   expect day_at_end(site, only_line(report, "STILL TO COME")) == plan.readings.size - 1
   expect millimetres_in(report, "Settled so far") == last.settlement_mm
-  expect millimetres_in(report, "final load of {site.final_load_kpa} kPa") == last.still_to_come_mm
+  expect millimetres_in(report, "under the final load of {site.final_load_kpa} kPa")
+    == last.still_to_come_mm
 
   height_m = site.fill.lifts_m[..plan.stages.size].sum()
   load_kpa = F64(height_m) * F64(site.fill.unit_weight_kn_m3)

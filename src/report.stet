@@ -6,7 +6,8 @@ import ./calendar { weekday }
 import ./chart { Curve }
 import ./fill { CubicMetres, Factor, Kpa, is_safety_factor }
 import ./plan {
-  LeftOut, Plan, Reading, can_reach_target, final_settlement_mm, height_after, is_plan_for,
+  LeftOut, Plan, Reading, Warning, can_reach_target, final_load_is_unsafe,
+  final_load_outweighs_fill, final_settlement_mm, height_after, is_plan_for,
 }
 import ./site { Millimetres, Site }
 import ./soil { Metres }
@@ -29,7 +30,31 @@ fn day_text(site: Site, day: Int) -> Text {
 
 fn volume_text(volume: CubicMetres) -> Text { volume.text().without_trailing_zeros().with_commas() }
 
+fn warning_text(site: Site, warning: Warning) -> Text {
+  claim result.starts_with("Warning: the final load ")
+
+  what = match warning {
+    :heavier_than_fill(weight) =>
+      "of {site.final_load_kpa} kPa is heavier than the fill's {weight} kPa"
+    :unsafe(factor) => "would have a safety factor of {factor}, below {site.fill.safety_factor}"
+  }
+
+  "Warning: the final load {what}.\n"
+}
+
+// Whether there's a removal date, and the final load is too heavy in either way.
+spec fn needs_warning(site: Site, plan: Plan) -> Bool {
+  require is_plan_for(site, plan)
+
+  plan.removal_day is not none
+    and (final_load_outweighs_fill(site, plan) or final_load_is_unsafe(site, plan))
+}
+
 fn verdict(site: Site, plan: Plan) -> Text {
+  proved require is_plan_for(site, plan)
+
+  claim if needs_warning(site, plan) { result.contains("Warning: the final load ") }
+
   target = "The settlement target of {site.target_settlement_mm} mm"
   last_day = day_text(site, plan.last_day())
   removal_day = plan.removal_day
@@ -41,6 +66,7 @@ fn verdict(site: Site, plan: Plan) -> Text {
     text.add("That meets the deadline, but the next working day comes after it.\n")
   }
 
+  for warning in plan.warnings(site) { text.add(warning_text(site, warning)) }
   text
 }
 
@@ -210,6 +236,8 @@ fn outlook_section(site: Site, plan: Plan) -> Text {
 
 pub fn text(site: Site, plan: Plan) -> Text {
   proved require is_plan_for(site, plan)
+
+  claim if needs_warning(site, plan) { result.contains("Warning: the final load ") }
 
   var sections = List<Text>()
   if site.name is some(name) { sections.push("{printf.replace_control_chars(name)}\n") }
