@@ -62,6 +62,39 @@ test "a final load that's too heavy for the example draws a warning" with scenar
   })
 }
 
+// The soft clay would have 11 + 0.25 × 27 = 17.75 kPa at best, under 81 kPa of fill.
+test "the builders aren't sent for sand for a lift that the clay could never carry" with scenarios {
+  with_tool(() => {
+    input = example
+      .replace("[1.5, 1.0, 1.0, 0.75, 0.5]", "[1.5, 3, 0.5]")
+      .replace("30000", "14000")
+      .replace(`mm": 650`, `mm": 200`)
+      .replace(`kpa": 70`, `kpa": 25`)
+    result = run_command("-", input: input)
+    expect result.exit_code == 0
+    expect result.stdout.contains("""
+      Sun 2027-05-09   97  Remove extra fill
+      Lifts 2 to 3 are left out: lift 2 needs 13,000 m³ more sand than there is.
+      The clay could never carry lift 2: its safety factor would be 1.12 at best.
+      The safety factor must be at least 1.50. The plan uses 9,000 of 14,000 m³ of sand.
+      """)
+  })
+}
+
+test "nor are they left to think that a later deadline would get it on" with scenarios {
+  with_tool(() => {
+    input =
+      example.replace("[1.5, 1.0, 1.0, 0.75, 0.5]", "[1.5, 3]").replace(`kpa": 70`, `kpa": 200`)
+    result = run_command("-", input: input)
+    expect result.exit_code == 1 and not result.stdout.contains("Warning")
+    expect result.stdout.contains("""
+      Lift 2 is left out: even on the deadline, lift 2 would have a safety factor of 1.12.
+      The clay could never carry lift 2: its safety factor would be 1.12 at best.
+      The safety factor must be at least 1.50. The plan uses 9,000 of 30,000 m³ of sand.
+      """)
+  })
+}
+
 test "a missed target exits with 1, and still prints the lifts" with scenarios {
   with_tool(() => {
     result = run_command("-", input: example.replace("2028-03-31", "2027-03-01"))
