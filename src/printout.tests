@@ -160,6 +160,42 @@ fn expect_left_out(site: Site, plan: Plan, report: Str) {
   }
 }
 
+// The weakest layer's strength under the whole weight of the first lifts. The samples' strengths
+// and gains are whole hundredths, so this is exact until it's rounded down.
+pub fn best_strength(site: Site, lifts: Int) -> Kpa {
+  weight = site.fill.unit_weight_kn_m3.units * site.fill.lifts_m[..lifts].sum().units
+  strengths = site.soil.layers.map(layer => {
+    gained = number<Factor>("{layer.strength_gain}").units * weight / 100_000
+    number<Kpa>("{layer.strength_kpa}") + Kpa.units(gained)
+  })
+
+  strengths.min() else panic("there's a layer")
+}
+
+// What follows the reason for leaving lifts out, up to the calendar's last line.
+fn expect_advice(site: Site, plan: Plan, report: Str) {
+  next = plan.stages.size + 1
+  var advice = ""
+  if next <= site.fill.lifts_m.size {
+    height = site.fill.lifts_m[..next].sum().units
+    weight = site.fill.unit_weight_kn_m3.units * height
+    best = Factor.units(514_000 * best_strength(site, next - 1).units / weight)
+    is_short = site.fill.area_m2.units * height > site.fill.sand_m3.units
+    if best < site.fill.safety_factor {
+      advice.add("The clay could never carry lift {next}: ")
+      advice.add("its safety factor would be {best} at best.\n")
+    } else if is_short and plan.removal_day is not none {
+      advice.add("The target is still reached, but more sand may bring the removal forward.\n")
+    }
+
+    expect report.contains("{only_line(report, "left out")}\n{advice}The safety factor must")
+  }
+
+  for words in ["never carry", "more sand may"] {
+    expect report.count(words) == advice.count(words)
+  }
+}
+
 fn expect_readings(site: Site, plan: Plan, report: Str) {
   (_, some(rest)) = report.cut_text("To come mm\n") else panic("there's a table of readings")
   var days = List<Int>()
@@ -202,6 +238,7 @@ pub fn expect_report_of(site: Site, plan: Plan, report: Str) {
   expect_warnings(site, plan, report)
   expect_lifts(site, plan, report)
   expect_left_out(site, plan, report)
+  expect_advice(site, plan, report)
   expect_readings(site, plan, report)
   expect_outlook(site, plan, report)
 }

@@ -1,7 +1,7 @@
 import ./calendar { Calendar }
 import ./fill { Fill }
 import ./plan { make }
-import ./printout { expect_report_of }
+import ./printout { best_strength, expect_report_of }
 import ./samples { SampleSite, on, small_site }
 import ./soil { Soil }
 
@@ -126,6 +126,29 @@ test "the builders are told when the clay is too weak" {
   expect report_for(site).contains(
     "Lifts 1 to 3 are left out: even on the deadline, lift 1 would have a safety factor of 1.02.\n"
   )
+}
+
+// The ground is quick enough to settle as far as floats can tell, and the second lift is within a
+// millimetre of the most that the clay could ever carry.
+test "a lift that's said to be beyond the clay stays off, with any sand and any wait" (
+  sample: SampleSite,
+  nudge: Nudge,
+) {
+  var site = sample.site()
+  for edit layer in site.soil.layers { layer.cv_m2_per_year *= 1e5 }
+  first_m = site.fill.lifts_m[0]
+  most_mm = 514_000 * best_strength(site, 1).units
+    / (site.fill.safety_factor.units * site.fill.unit_weight_kn_m3.units)
+  site.fill.lifts_m = [first_m, Metres.units(max(most_mm + nudge - first_m.units, 1))]
+  plan = make(site)
+  report = text(site, plan)
+  expect_report_of(site, plan, report)
+  if not report.contains("could never carry") { return }
+
+  site.fill.sand_m3 = 100_000_000_000
+  site.calendar.deadline = on("2028-06-30")
+  site.target_settlement_mm = 1_000_000
+  expect make(site).stages.size == plan.stages.size
 }
 
 test "a lift that goes on on the deadline counts toward what's still to come" {
