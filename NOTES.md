@@ -2,7 +2,6 @@
 
 ## Open questions about the spec
 - **Should the report give every reason for leaving lifts out?** We give one, for the first lift. So
-  "needs more sand" or "the target is reached first" can hide that the clay could never carry it,
   "no working day is left" can mean just that `min_gap_days` is too long, and the missing sand
   doesn't include the later lifts'.
 
@@ -18,6 +17,8 @@
    weight that the water in it still carries.
 7. I'm never given a removal date without a warning if the final load outweighs the fill or misses
    my safety factor.
+8. A lift that I'm told the clay could never carry doesn't go on with any more sand or any later
+   deadline.
 
 ## Other rules that a user would notice
 - The safety factor is 5.14 times the strength at the clay's weakest depth, over the load. No margin
@@ -40,6 +41,9 @@
 - Once the target is reached, the remaining lifts are left out as not needed. But if the sand
   doesn't cover the next one, the reason given is the missing sand, since that may have delayed the
   target.
+- Whatever the reason, the report adds that the clay could never carry the first lift left out, if
+  the weakest layer would miss the safety factor even after taking up the whole weight of the
+  earlier lifts. It then doesn't say that more sand may bring the removal forward.
 - Strength, settlement and safety factors are rounded down, and the plan is decided on the figures
   as they're printed.
 - The ground only ever nears a fill's final settlement, so a target of all of it is never reached,

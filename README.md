@@ -20,7 +20,8 @@ whole output, which includes:
     Mon 2027-03-01   28  Lift 2: add 1.000 m     2.500        15,000         13.16           1.50
 
 A removal date comes with a warning if the final load is heavier than the fill, and with another if
-it would miss the safety factor.
+it would miss the safety factor. If lifts are left out, the report says why, and whether the first
+of them is more than the clay could ever carry.
 
 It exits with 0 if there's a removal date, 1 if the target isn't reached by the deadline, 2 for bad
 input, and 3 if the output couldn't be written.
@@ -86,6 +87,8 @@ These are proved of every run that finishes, taking the solver's strength and se
 - Until the target is reached, each lift gets the first day that these rules allow.
 - The plan has a true reason for the first lift that it leaves out, though there may be others. If
   the sand doesn't cover that lift, the reason is always the exact amount that's missing for it.
+- The plan finds that the clay could never carry that lift exactly when the best strength under the
+  earlier lifts would miss the safety factor. Working out that strength is only tested.
 - The figures that are worked out for each lift's row in the calendar are the plan's: its day,
   thickness, height, sand, strength and safety factor.
 - Once a site has been read, the command prints its plan's report, and exits with 0 if the plan has
@@ -96,6 +99,8 @@ The proofs stop at the solver, the file and the wording. These are only tested:
 - **The report's words and tables.** For generated sites, a test reads back the printed dates,
   heights, sand, safety factors, warnings, reasons and settlements, and checks them and the exit
   code. The chart's marks are only checked on fixed cases.
+- **The clay's best strength,** and that the solver never passes it. So it's tested, and not proved,
+  that a lift which the clay could never carry stays off with more sand and a later deadline.
 - **The settlement still to come,** and the warning that the fill would never reach the target.
 - **Reading the file,** and that a valid one is accepted. Ranges are checked as it's read.
 - **That no site makes it crash,** on generated, damaged and very large ones.

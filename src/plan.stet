@@ -56,6 +56,12 @@ pub fn can_reach_target(site: Site, fill_m: Metres) -> Bool {
   credited_mm(final_settlement_m(site, fill_m)) >= site.target_settlement_mm
 }
 
+// The most that any morning's strength could be under this much fill. The load gets a billionth
+// more, since floats can put the solver just past the exact figure, and this sum just short of it.
+fn best_strength_kpa(site: Site, fill_m: Metres) -> Strength {
+  kpa(site.soil.final_strength_kpa(F64(site.fill.load_kpa(fill_m)) * (1.0 + 1e-9)), :down)
+}
+
 fn read_ground(site: Site, ground: Ground, fill_m: Metres) -> Reading {
   Reading {
     strength_kpa: kpa(ground.strength_kpa(), :down),
@@ -321,4 +327,22 @@ pub fn Plan.left_out(self, site: Site) -> LeftOut? {
   } else {
     :out_of_days
   }
+}
+
+// If the clay could never carry the first lift that's left out, this is its safety factor at best.
+pub fn Plan.never_carried(self, site: Site) -> Factor? {
+  proved require is_plan_for(site, self)
+
+  claim if @stages.size == site.fill.lifts_m.size {
+    result is none
+  } else {
+    spec height = height_mm(site.fill, @stages.size)
+    spec best = best_strength_kpa(site, height_after(@stages))
+    (result is none) == is_carried(site.fill, height, best)
+      and if result is some(factor) { is_safety_factor(site.fill, height, best, factor) }
+  }
+
+  height_m = height_after(@stages) + try site.fill.lifts_m.get(@stages.size)
+  strength = best_strength_kpa(site, height_after(@stages))
+  if site.fill.is_safe(height_m, strength) { none } else { site.fill.safety_at(height_m, strength) }
 }

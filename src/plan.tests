@@ -5,7 +5,7 @@ import ./layered_theory {
 }
 import ./samples { SampleSoil, on, small_site }
 import ./site { read }
-import ./soil { Layer }
+import ./soil { Layer, Soil }
 import ./theory { share_on_water, share_settled, time_factor }
 
 fn Plan.stage_days(self) -> List<Int> { @stages.map(stage => Int(stage.day)) }
@@ -97,6 +97,38 @@ test "nothing goes on if the first lift is too heavy" {
   expect plan.left_out(site) == :too_weak(1.22)
 }
 
+test "the clay's best strength is that of the layer that ends weakest, under the earlier lifts" {
+  var site = small_site()
+  site.fill.lifts_m = [2.1]
+  expect make(site).never_carried(site) == 1.22
+
+  // Under the first lift, the soft clay would reach 20 kPa, and this layer stays at 12.
+  site.soil.layers.push(Layer { ..site.soil.layers[0], strength_kpa: 12.0, strength_gain: 0.0 })
+  site.fill.lifts_m = [2, 1]
+  expect make(site).never_carried(site) == 1.02
+}
+
+// In floats, 9 + 0.18 × 30 is just under 14.4, but the solver gets to 14.4, which carries 2.96 m.
+test "a lift that a longer wait gets on, by a hair, isn't said to be beyond the clay" {
+  var site = small_site()
+  site.soil.layers[0] = Layer {
+    thickness_m: 0.5,
+    mv_m2_per_mn: 0.2,
+    cv_m2_per_year: 300.0,
+    strength_kpa: 9.0,
+    strength_gain: 0.18,
+  }
+
+  site.fill.lifts_m = [1.5, 1.46]
+  expect make(site).stages.size == 2
+
+  site.calendar.deadline = site.calendar.start
+  expect make(site).never_carried(site) is none
+
+  site.fill.lifts_m = [1.5, 1.461]
+  expect make(site).never_carried(site) == 1.24
+}
+
 test "a lift can run out of working days" {
   var site = small_site()
   site.calendar.deadline = on("2027-02-19")
@@ -114,6 +146,23 @@ test "no more fill goes on once the target is reached" {
 
 type Quarters = Int where 1 <= it <= 8
 type Percent = Int where 1 <= it <= 100
+
+// The proofs stop short of this, and it's what makes "could never carry" true.
+test "in any soil, no morning's strength is above the best for its fill" (
+  soil: Soil,
+  lift: Percent,
+) {
+  var site = small_site()
+  site.fill.lifts_m = [Metres.units(lift * 20)]
+  if not soil.keeps_thickness_under(50.0) { return }  // A site like this is refused as it's read.
+
+  site.soil = soil
+  site.calendar.deadline = on("2027-03-18")
+  site.target_settlement_mm = 1_000_000
+  for reading in make(site).readings {
+    expect reading.strength_kpa <= best_strength_kpa(site, reading.fill_m)
+  }
+}
 
 // The proofs take the solver as given. This checks its readings, by adding up Terzaghi's series for
 // each lift that the plan puts on.

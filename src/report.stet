@@ -162,8 +162,12 @@ fn calendar_section(site: Site, plan: Plan) -> Text {
   var text = "CALENDAR\n"
   if not plan.stages.is_empty() { text.add(stage_table(site, plan)) }
   if plan.left_out(site) is some(reason) {
-    text.add(left_out_text(site, plan.stages.size + 1, reason))
-    if reason is :short_of_sand(_) and plan.removal_day is not none {
+    lift = plan.stages.size + 1
+    text.add(left_out_text(site, lift, reason))
+    if plan.never_carried(site) is some(factor) {
+      text.add("The clay could never carry lift {lift}: ")
+      text.add("its safety factor would be {factor} at best.\n")
+    } else if reason is :short_of_sand(_) and plan.removal_day is not none {
       text.add("The target is still reached, but more sand may bring the removal forward.\n")
     }
   }

@@ -41,6 +41,13 @@ pub fn Soil.final_settlement_m(self, load_kpa: F64) -> F64 {
   @layers.sum(layer => layer.strain_per_kpa() * load_kpa * F64(layer.thickness_m))
 }
 
+// The weakest layer's strength under a load once all of its water pressure has gone.
+pub fn Soil.final_strength_kpa(self, load_kpa: F64) -> F64 {
+  var weakest = F64.infinity()
+  for layer in @layers { weakest = min(weakest, layer.strength_under(load_kpa)) }
+  weakest
+}
+
 // Compression is taken to be linear, so a large enough load would leave a layer no thickness.
 pub fn Soil.keeps_thickness_under(self, load_kpa: F64) -> Bool {
   @layers.all(layer => layer.strain_per_kpa() * load_kpa < 1.0)
