@@ -95,6 +95,26 @@ test "nor are they left to think that a later deadline would get it on" with sce
   })
 }
 
+test "the builders are told how much sand all the lifts are short of" with scenarios {
+  with_tool(() => {
+    input = example
+      .replace("30000", "20000")
+      .replace(`mm": 650`, `mm": 350`)
+      .replace(`kpa": 70`, `kpa": 50`)
+    result = run_command("-", input: input)
+    expect result.exit_code == 0
+    expect result.stdout.contains("""
+      The settlement target of 350.0 mm is reached on Sat 2027-06-05.
+      Warning: the final load of 50.00 kPa is heavier than the fill's 45.00 kPa.
+      """)
+    expect result.stdout.contains("""
+      Lifts 3 to 5 are left out: lift 3 needs 1,000 m³ more sand than there is.
+      All the lifts together need 8,500 m³ more sand than there is.
+      The target is still reached, but more sand may bring the removal forward.
+      """)
+  })
+}
+
 test "a missed target exits with 1, and still prints the lifts" with scenarios {
   with_tool(() => {
     result = run_command("-", input: example.replace("2028-03-31", "2027-03-01"))
