@@ -184,14 +184,22 @@ fn expect_advice(site: Site, plan: Plan, report: Str) {
     if best < site.fill.safety_factor {
       advice.add("The clay could never carry lift {next}: ")
       advice.add("its safety factor would be {best} at best.\n")
-    } else if is_short and plan.removal_day is not none {
-      advice.add("The target is still reached, but more sand may bring the removal forward.\n")
+    } else if is_short {
+      if next < site.fill.lifts_m.size {
+        needed = CubicMetres.units(site.fill.area_m2.units * site.fill.lifts_m.sum().units)
+        missing = (needed - site.fill.sand_m3).text().without_trailing_zeros().with_commas()
+        advice.add("All the lifts together need {missing} m³ more sand than there is.\n")
+      }
+
+      if plan.removal_day is not none {
+        advice.add("The target is still reached, but more sand may bring the removal forward.\n")
+      }
     }
 
     expect report.contains("{only_line(report, "left out")}\n{advice}The safety factor must")
   }
 
-  for words in ["never carry", "more sand may"] {
+  for words in ["never carry", "All the lifts", "more sand may"] {
     expect report.count(words) == advice.count(words)
   }
 }

@@ -74,6 +74,25 @@ test "the builders are told how much sand is missing" {
   expect not report.contains("still reached")
 }
 
+// The last amount of sand that a report says is missing.
+fn sand_to_order(report: Str) -> CubicMetres? {
+  line = try report.lines().last_where(line => line.contains("more sand than there is"))
+  [.., amount, "m³", _, _, _, _, _] = line.words().list() else panic("the line has an amount")
+  CubicMetres.read(amount.replace(",", "")) else panic("it's a number")
+}
+
+test "one order of the sand that's asked for covers every lift, with none over" (
+  sample: SampleSite,
+) {
+  site = sample.site()
+  report = report_for(site)
+  if report.contains("could never carry") { return }
+
+  ordered = sand_to_order(report) else return
+  expect (site.fill.sand_m3 + ordered).units
+    == site.fill.area_m2.units * site.fill.lifts_m.sum().units
+}
+
 // Each of these clays is within a hair of its final settlement in a few weeks, and never gets
 // there.
 test "a target of all the fill's settlement, or a hair more, is never reached" {
