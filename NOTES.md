@@ -1,9 +1,9 @@
 # Notes
 
 ## Open questions about the spec
-- **Should the report give every reason for leaving lifts out?** We give one, for the first lift. So
-  "no working day is left" can mean just that `min_gap_days` is too long, and the missing sand
-  doesn't include the later lifts'.
+- **Should the sand for all the lifts leave out those that can't go on?** It counts every lift, and
+  only the first one left out is checked against the clay's best strength. So the total can include
+  a later lift that the clay could never carry, or that the target wouldn't need.
 
 ## Rules that must always hold
 1. No lift goes on unless the clay, as strong as it is that morning, carries all the fill with the
@@ -44,6 +44,8 @@
 - Whatever the reason, the report adds that the clay could never carry the first lift left out, if
   the weakest layer would miss the safety factor even after taking up the whole weight of the
   earlier lifts. It then doesn't say that more sand may bring the removal forward.
+- Otherwise, if the reason is missing sand and later lifts remain, it adds how much is missing for
+  all the lifts together.
 - Strength, settlement and safety factors are rounded down, and the plan is decided on the figures
   as they're printed.
 - The ground only ever nears a fill's final settlement, so a target of all of it is never reached,

@@ -101,6 +101,7 @@ The proofs stop at the solver, the file and the wording. These are only tested:
   code. The chart's marks are only checked on fixed cases.
 - **The clay's best strength,** and that the solver never passes it. So it's tested, and not proved,
   that a lift which the clay could never carry stays off with more sand and a later deadline.
+- **The sand that's missing for all the lifts together.**
 - **The settlement still to come,** and the warning that the fill would never reach the target.
 - **Reading the file,** and that a valid one is accepted. Ranges are checked as it's read.
 - **That no site makes it crash,** on generated, damaged and very large ones.

@@ -41,6 +41,10 @@ pub fn Fill.sand_for(self, height_m: Metres) -> CubicMetres {
   CubicMetres.units(@area_m2.units * height_m.units)
 }
 
+pub fn Fill.sand_missing_for(self, height_m: Metres) -> CubicMetres {
+  @sand_for(height_m) - @sand_m3
+}
+
 // Area × height <= sand.
 pub spec fn fits_the_sand(fill: Fill, height_mm: Int) -> Bool {
   fill.area_m2.units * height_mm <= fill.sand_m3.units

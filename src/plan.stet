@@ -319,7 +319,7 @@ pub fn Plan.left_out(self, site: Site) -> LeftOut? {
 
   // The sand comes first, since a shortage can delay a target that's still reached.
   if not site.fill.has_sand_for(height_m) {
-    :short_of_sand(site.fill.sand_for(height_m) - site.fill.sand_m3)
+    :short_of_sand(site.fill.sand_missing_for(height_m))
   } else if @removal_day is not none {
     :not_needed
   } else if not site.fill.is_safe(height_m, strength) {

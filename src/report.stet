@@ -83,6 +83,30 @@ fn left_out_text(site: Site, lift: Int, reason: LeftOut) -> Text {
   "{subject} left out: {why}.\n"
 }
 
+// What the builders need to know before they act on the reason for leaving lifts out.
+fn advice_text(site: Site, plan: Plan, reason: LeftOut) -> Text {
+  proved require is_plan_for(site, plan)
+
+  lift = plan.stages.size + 1
+  if plan.never_carried(site) is some(factor) {
+    return "The clay could never carry lift {lift}: its safety factor would be {factor} at best.\n"
+  }
+
+  if reason is not :short_of_sand(_) { return "" }
+
+  var text = ""
+  if lift < site.fill.lifts_m.size {
+    missing = site.fill.sand_missing_for(site.fill.full_height_m())
+    text.add("All the lifts together need {volume_text(missing)} m³ more sand than there is.\n")
+  }
+
+  if plan.removal_day is not none {
+    text.add("The target is still reached, but more sand may bring the removal forward.\n")
+  }
+
+  text
+}
+
 // The figures that the builders are given for one lift.
 data LiftRow {
   day: Size,
@@ -162,14 +186,8 @@ fn calendar_section(site: Site, plan: Plan) -> Text {
   var text = "CALENDAR\n"
   if not plan.stages.is_empty() { text.add(stage_table(site, plan)) }
   if plan.left_out(site) is some(reason) {
-    lift = plan.stages.size + 1
-    text.add(left_out_text(site, lift, reason))
-    if plan.never_carried(site) is some(factor) {
-      text.add("The clay could never carry lift {lift}: ")
-      text.add("its safety factor would be {factor} at best.\n")
-    } else if reason is :short_of_sand(_) and plan.removal_day is not none {
-      text.add("The target is still reached, but more sand may bring the removal forward.\n")
-    }
+    text.add(left_out_text(site, plan.stages.size + 1, reason))
+    text.add(advice_text(site, plan, reason))
   }
 
   used = volume_text(site.fill.sand_for(height_after(plan.stages)))
