@@ -115,6 +115,31 @@ test "the builders are told how much sand all the lifts are short of" with scena
   })
 }
 
+test "a long gap is blamed for the lifts that it keeps off, and the calendar isn't" with scenarios {
+  with_tool(() => {
+    result = run_command("-", input: example.replace(`days": 7`, `days": 500`))
+    expect result.exit_code == 1
+    expect result.stdout.contains("""
+      Lifts 2 to 5 are left out: min_gap_days leaves no working day for lift 2 by the deadline.
+      The safety factor must be at least 1.50. The plan uses 9,000 of 30,000 m³ of sand.
+      """)
+  })
+}
+
+test "the calendar is blamed if the only day left is a Friday" with scenarios {
+  with_tool(() => {
+    input = example
+      .replace("[1.5, 1.0, 1.0, 0.75, 0.5]", "[0.5, 0.5]")
+      .replace("2027-02-01", "2027-02-04")
+      .replace("2028-03-31", "2027-02-05")
+    result = run_command("-", input: input)
+    expect result.exit_code == 1
+    expect result.stdout.contains(
+      "Lift 2 is left out: no working day is left for lift 2 by the deadline.\n"
+    )
+  })
+}
+
 test "a missed target exits with 1, and still prints the lifts" with scenarios {
   with_tool(() => {
     result = run_command("-", input: example.replace("2028-03-31", "2027-03-01"))
