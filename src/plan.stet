@@ -280,6 +280,13 @@ pub type LeftOut =
   | too_weak(Factor)            // the safety factor that the next lift would have on the deadline
   | out_of_days
 
+// Whether the first lift that's left out could have gone on after the one before, but for the gap.
+spec fn has_day_without_gap(site: Site, plan: Plan) -> Bool {
+  plan.stages.last() is some(before) and any day in before.day + 1..plan.readings.size {
+    may_go_on(site, plan.stages.size, day, plan.readings[day])
+  }
+}
+
 // Whether a reason is true of the first lift that's left out.
 spec fn is_true_reason(site: Site, plan: Plan, reason: LeftOut) -> Bool {
   require is_plan_for(site, plan), plan.stages.size < site.fill.lifts_m.size
@@ -296,6 +303,7 @@ spec fn is_true_reason(site: Site, plan: Plan, reason: LeftOut) -> Bool {
       and factor < site.fill.safety_factor
     :out_of_days => plan.removal_day is none
       and is_carried(site.fill, height, last.strength_kpa)
+      and not has_day_without_gap(site, plan)
       and (site.calendar.deadline_day() < ready_day(site.fill, plan.stages, lift)
         or not site.calendar.is_working_day(site.calendar.deadline_day()))
   }

@@ -39,11 +39,12 @@ fn day_of_row(site: Site, words: [Str]) -> Int {
   day
 }
 
-fn expect_working_day(site: Site, date_word: Str) {
-  date = on(date_word)
-  expect not site.calendar.holidays.has(date)
-  expect site.calendar.weekend.all(day_off => day_off.name != day_name(date))
+fn is_worked(site: Site, date: Date) -> Bool {
+  not site.calendar.holidays.has(date)
+    and site.calendar.weekend.all(day_off => day_off.name != day_name(date))
 }
+
+fn expect_working_day(site: Site, date_word: Str) { expect is_worked(site, on(date_word)) }
 
 fn only_line(report: Str, words: Str) -> Text {
   lines = report.lines().filter(line => line.contains(words))
@@ -131,6 +132,31 @@ fn expect_lifts(site: Site, plan: Plan, report: Str) {
   expect number<CubicMetres>(used) == sand_m3 and number<CubicMetres>(there_is) == site.fill.sand_m3
 }
 
+// The gap is blamed if there's a working day on which the clay could have carried the lift, and
+// then it has to cover every working day that's left.
+fn expect_gap_or_calendar(site: Site, plan: Plan, line: Str) {
+  next = plan.stages.size + 1
+  weight = site.fill.unit_weight_kn_m3.units * site.fill.lifts_m[..next].sum().units
+  var has_usable_day = false, has_day_after_gap = false
+  for day, reading in plan.readings {
+    date = site.calendar.start.plus_days(day) else panic("it's by the deadline")
+    if plan.stages.last() is some(before) and day > before.day and is_worked(site, date) {
+      if 514_000 * reading.strength_kpa.units >= site.fill.safety_factor.units * weight {
+        has_usable_day = true
+      }
+
+      if day - before.day >= site.fill.min_gap_days { has_day_after_gap = true }
+    }
+  }
+
+  if has_usable_day {
+    expect line.ends_with(": min_gap_days leaves no working day for lift {next} by the deadline.")
+    expect not has_day_after_gap
+  } else {
+    expect line.ends_with(": no working day is left for lift {next} by the deadline.")
+  }
+}
+
 fn expect_left_out(site: Site, plan: Plan, report: Str) {
   (next, last) = (plan.stages.size + 1, site.fill.lifts_m.size)
   if next > last {
@@ -156,7 +182,7 @@ fn expect_left_out(site: Site, plan: Plan, report: Str) {
     [.., "safety", "factor", "of", printed] = words else panic("the clay is too weak")
     expect -1e-9 <= factor - F64(number<Factor>(printed)) <= 0.01
   } else {
-    expect line.contains("no working day is left for lift {next} ")
+    expect_gap_or_calendar(site, plan, line)
   }
 }
 

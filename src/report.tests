@@ -170,6 +170,24 @@ test "a lift that's said to be beyond the clay stays off, with any sand and any 
   expect make(site).stages.size == plan.stages.size
 }
 
+// There are two lifts, so that the gap moves only the last, and it often runs past the deadline.
+test "the gap is blamed just when the lift would go on without it" (
+  sample: SampleSite,
+  days: OneToTwenty,
+) {
+  var site = sample.site()
+  site.fill.lifts_m.truncate(2)
+  site.fill.sand_m3 = 100_000_000_000
+  site.calendar.deadline = site.calendar.date(days) else panic("it's near 2027")
+  site.target_settlement_mm = 1_000_000
+  plan = make(site)
+  report = text(site, plan)
+  expect_report_of(site, plan, report)
+
+  site.fill.min_gap_days = 1
+  expect report.contains("min_gap_days") == (make(site).stages.size > plan.stages.size)
+}
+
 test "a lift that goes on on the deadline counts toward what's still to come" {
   var site = small_site()
   site.calendar.deadline = site.calendar.start
