@@ -19,6 +19,7 @@
    my safety factor.
 8. A lift that I'm told the clay could never carry doesn't go on with any more sand or any later
    deadline.
+9. Every reason that I'm given for leaving a lift out is true.
 
 ## Other rules that a user would notice
 - The safety factor is 5.14 times the strength at the clay's weakest depth, over the load. No margin
@@ -46,6 +47,9 @@
   earlier lifts. It then doesn't say that more sand may bring the removal forward.
 - Otherwise, if the reason is missing sand and later lifts remain, it adds how much is missing for
   all the lifts together.
+- If the target is missed, and that lift has its sand and is safe by the deadline, `min_gap_days` is
+  blamed when the gap alone kept it off on some working day after the lift before. Otherwise "no
+  working day is left": there was none after the lift before, or none once the clay could carry it.
 - Strength, settlement and safety factors are rounded down, and the plan is decided on the figures
   as they're printed.
 - The ground only ever nears a fill's final settlement, so a target of all of it is never reached,

@@ -86,7 +86,9 @@ These are proved of every run that finishes, taking the solver's strength and se
   warnings just when it's true, with the right figure.
 - Until the target is reached, each lift gets the first day that these rules allow.
 - The plan has a true reason for the first lift that it leaves out, though there may be others. If
-  the sand doesn't cover that lift, the reason is always the exact amount that's missing for it.
+  the sand doesn't cover that lift, the reason is always the exact amount that's missing for it. The
+  gap is blamed only if the lift could otherwise have gone on, on a working day after the one
+  before, and the calendar only if it couldn't.
 - The plan finds that the clay could never carry that lift exactly when the best strength under the
   earlier lifts would miss the safety factor. Working out that strength is only tested.
 - The figures that are worked out for each lift's row in the calendar are the plan's: its day,

@@ -123,6 +123,9 @@ pub spec fn is_plan_for(site: Site, plan: Plan) -> Bool {
     and no_day_is_wasted(site, plan.readings, plan.stages)
     and (plan.removal_day is none)
       == (plan.readings[plan.readings.size - 1].settlement_mm < site.target_settlement_mm)
+    and every day in 0..plan.readings.size - 1 {
+      plan.readings[day].settlement_mm < site.target_settlement_mm
+    }
     and if plan.removal_day is none { plan.readings.size == site.calendar.deadline_day() + 1 }
 }
 
@@ -278,6 +281,7 @@ pub type LeftOut =
   | not_needed
   | short_of_sand(CubicMetres)  // how much more the next lift needs
   | too_weak(Factor)            // the safety factor that the next lift would have on the deadline
+  | gap_too_long                // the gap alone kept the next lift off on some working day
   | out_of_days
 
 // Whether the first lift that's left out could have gone on after the one before, but for the gap.
@@ -301,12 +305,24 @@ spec fn is_true_reason(site: Site, plan: Plan, reason: LeftOut) -> Bool {
     :too_weak(factor) => plan.removal_day is none
       and is_safety_factor(site.fill, height, last.strength_kpa, factor)
       and factor < site.fill.safety_factor
+    :gap_too_long => plan.removal_day is none and has_day_without_gap(site, plan)
     :out_of_days => plan.removal_day is none
       and is_carried(site.fill, height, last.strength_kpa)
       and not has_day_without_gap(site, plan)
       and (site.calendar.deadline_day() < ready_day(site.fill, plan.stages, lift)
         or not site.calendar.is_working_day(site.calendar.deadline_day()))
   }
+}
+
+// Whether the clay would carry this much fill on some working day after the plan's last lift.
+fn Plan.has_safe_day_after_last_lift(self, site: Site, height_m: Metres) -> Bool {
+  last = @stages.last() else return false
+  for day in last.day + 1..@readings.size {
+    strength = @readings[day].strength_kpa
+    if site.calendar.is_working_day(day) and site.fill.is_safe(height_m, strength) { return true }
+  }
+
+  false
 }
 
 // This is none if every lift goes on.
@@ -332,6 +348,8 @@ pub fn Plan.left_out(self, site: Site) -> LeftOut? {
     :not_needed
   } else if not site.fill.is_safe(height_m, strength) {
     :too_weak(site.fill.safety_at(height_m, strength))
+  } else if @has_safe_day_after_last_lift(site, height_m) {
+    :gap_too_long
   } else {
     :out_of_days
   }

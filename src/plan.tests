@@ -135,6 +135,19 @@ test "a lift can run out of working days" {
   expect make(site).left_out(site) == :out_of_days
 }
 
+// The clay can first carry lift 2 on day 26, which is Tuesday 2027-03-16.
+test "the gap isn't blamed for working days on which the clay was too weak anyway" {
+  var site = small_site()
+  site.fill.lifts_m = [2, 1]
+  site.fill.min_gap_days = Int.max_value()
+  site.calendar.weekend = [:tuesday]
+  site.calendar.deadline = on("2027-03-17")
+  expect make(site).left_out(site) == :gap_too_long
+
+  site.calendar.deadline = on("2027-03-16")
+  expect make(site).left_out(site) == :out_of_days
+}
+
 test "no more fill goes on once the target is reached" {
   var site = small_site()
   site.target_settlement_mm = 50

@@ -77,6 +77,7 @@ fn left_out_text(site: Site, lift: Int, reason: LeftOut) -> Text {
     :not_needed => "the target is reached first"
     :short_of_sand(missing) => "lift {lift} needs {volume_text(missing)} m³ more sand than there is"
     :too_weak(factor) => "even on the deadline, lift {lift} would have a safety factor of {factor}"
+    :gap_too_long => "min_gap_days leaves no working day for lift {lift} by the deadline"
     :out_of_days => "no working day is left for lift {lift} by the deadline"
   }
 
