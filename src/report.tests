@@ -197,6 +197,23 @@ test "a lift that goes on on the deadline counts toward what's still to come" {
   expect report.contains("To come under the final load of 50.00 kPa  200.0 mm\n")
 }
 
+test "the least and the greatest final load get their warnings, on the strongest ground" {
+  var site = small_site()
+  site.soil.layers[0].strength_kpa = 1e5
+  site.soil.layers[0].mv_m2_per_mn = 0.009
+  site.fill.safety_factor = 100
+  site.target_settlement_mm = 0.1
+  site.final_load_kpa = 0.01
+  report = report_for(site)
+  expect report.contains("can come off") and not report.contains("Warning")
+
+  site.final_load_kpa = 100_000
+  expect report_for(site).contains("""
+    Warning: the final load of 100000.00 kPa is heavier than the fill's 20.00 kPa.
+    Warning: the final load would have a safety factor of 5.14, below 100.00.
+    """)
+}
+
 test "a site's name can't send commands to the terminal" {
   expect report_for(Site { ..small_site(), name: "ঢাকা\u{1b}[2J" }).starts_with("ঢাকা\u{fffd}[2J\n")
 }
