@@ -4,6 +4,9 @@
 - **Should the sand for all the lifts leave out those that can't go on?** It counts every lift, and
   only the first one left out is checked against the clay's best strength. So the total can include
   a later lift that the clay could never carry, or that the target wouldn't need.
+- **Should a lift that's only safe on the last days off have a reason of its own?** If the clay
+  first carries it after the last working day, the reason is still "no working day is left", though
+  it was the clay that kept it off until then.
 
 ## Rules that must always hold
 1. No lift goes on unless the clay, as strong as it is that morning, carries all the fill with the
