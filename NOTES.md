@@ -1,17 +1,14 @@
 # Notes
 
 ## Open questions about the spec
-- **Should the sand for all the lifts leave out those that can't go on?** It counts every lift, and
-  only the first one left out is checked against the clay's best strength. So the total can include
-  a later lift that the clay could never carry, or that the target wouldn't need.
-- **Should a lift that's only safe on the last days off have a reason of its own?** If the clay
-  first carries it after the last working day, the reason is still "no working day is left", though
-  it was the clay that kept it off until then.
+- **Should missing sand be mentioned once a record's target has been reached?** If the sand doesn't
+  cover the next lift, the report gives that as the reason, and adds that more sand may bring the
+  removal forward, as it does without a record. But if the target was reached by today, no sand can.
 
 ## Rules that must always hold
-1. No lift goes on unless the clay, as strong as it is that morning, carries all the fill with the
-   safety factor that I gave.
-2. Lifts go on in my order, on working days, and never two on one day.
+1. No lift is planned unless the clay, as strong as it is that morning, carries all the fill with
+   the safety factor that I gave.
+2. Lifts go on in my order, and never two on one day. Those that are planned fall on working days.
 3. The plan never uses more sand than I have.
 4. I'm given a removal date only if the settlement target is reached by the deadline, and the date
    is never before it's reached.
@@ -23,6 +20,11 @@
 8. A lift that I'm told the clay could never carry doesn't go on with any more sand or any later
    deadline.
 9. Every reason that I'm given for leaving a lift out is true.
+10. The forecast never credits the clay with more settlement than my latest plate reading shows that
+    morning, nor with faster drainage than I entered.
+11. Nothing is planned before today, and whatever is planned keeps the rules above, on the ground as
+    the recorded lifts left it.
+12. A recorded lift that missed my safety factor always draws a warning.
 
 ## Other rules that a user would notice
 - The safety factor is 5.14 times the strength at the clay's weakest depth, over the load. No margin
@@ -33,13 +35,14 @@
 - The deadline is the target's. If the target is reached in time on a day off, the fill comes off on
   the next working day, even after the deadline.
 - Every site has a deadline, and a far one may be slow, since every day is stepped until the target
-  is reached.
+  is reached. With plate readings, the days up to the latest are stepped again for each pace that's
+  tried, from 100% down.
 - A lift that's short of sand is left out whole, and so is every lift after it.
 - A lift goes on as soon as it's allowed, even if the removal follows closely.
 - The final load is compared with the exact weight of the lifts that go on, which is printed rounded
-  down. Its safety factor is worked out as a lift's is, on the morning that the target is reached.
-  An equal weight, an equal factor or a load of 0 gets no warning, and nor does a plan with no
-  removal date. A warning changes no date or exit code.
+  down. Its safety factor is worked out as a lift's is, on the morning that the target is reached,
+  or today's if that's later. An equal weight, an equal factor or a load of 0 gets no warning of the
+  final load, and nor does a plan with no removal date. A warning changes no date or exit code.
 - Every figure for a day is that of the morning, before any lift. So the target has to be reached
   by the deadline's morning.
 - Once the target is reached, the remaining lifts are left out as not needed. But if the sand
@@ -49,21 +52,37 @@
   the weakest layer would miss the safety factor even after taking up the whole weight of the
   earlier lifts. It then doesn't say that more sand may bring the removal forward.
 - Otherwise, if the reason is missing sand and later lifts remain, it adds how much is missing for
-  all the lifts together.
+  all the lifts together. That counts every lift, even one that the clay could never carry or the
+  target wouldn't need.
 - If the target is missed, and that lift has its sand and is safe by the deadline, `min_gap_days` is
   blamed when the gap alone kept it off on some working day after the lift before. Otherwise "no
   working day is left": there was none after the lift before, or none once the clay could carry it.
+  That's also the reason if the clay first carries it on the last days off. With a record, only days
+  from today count.
 - Strength, settlement and safety factors are rounded down, and the plan is decided on the figures
   as they're printed.
 - The ground only ever nears a fill's final settlement, so a target of all of it is never reached,
   and the report says so.
-- The curves and the settlement still to come stop on the day that the target is reached, or else
-  on the deadline.
+- The curves and the settlement still to come stop on the day that the target is reached, or today
+  if that's later, or else on the deadline.
 - In what's still to come under the final load, a depth that's been squeezed more than that load
   doesn't make up for one that's been squeezed less.
-- Lengths take three decimal places, the target one, the sand five, and the safety factor, unit
-  weight, area and final load two. More are refused, and never rounded.
+- Lengths take three decimal places, the target and plate readings one, the sand five, and the
+  safety factor, unit weight, area and final load two. More are refused, and never rounded.
 - Ranges far beyond any real site keep the arithmetic exact and finite. For example, no length, nor
   the lifts together, may pass 1,000 m.
 - A site is refused if its load would squeeze a layer to no thickness, if its drains' smear zones
   touch, if a holiday is listed twice, or if no working day falls on or after the deadline.
+- Recorded lifts are facts, even on a day off, inside the gap, unsafe, or after the target was
+  reached. The gap to the first planned lift is counted from the last of them.
+- If the target was reached before today, the verdict still gives that day, and the fill comes off
+  on the first working day from today.
+- The pace is the highest whole percentage of cv and ch, from 1 to 100, at which the settlement on
+  the latest reading's morning, as printed, isn't above that reading. It holds for past days too.
+  Earlier readings are only listed, and may be below the forecast.
+- Warnings of recorded lifts follow those of the final load, with or without a removal date. Last
+  comes one if the pace is 100 and the latest reading is more than 10% above its printed forecast.
+  Before any lift, the forecast is 0.0 mm, so any settlement at all draws it.
+- A record is refused if today is outside the start and the deadline, if its dates don't rise
+  strictly or are before the start, if a lift isn't before today or a reading is after it, if it has
+  more lifts than the fill or they need more sand than there is, or if no pace fits.
