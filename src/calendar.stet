@@ -22,6 +22,12 @@ pub fn Calendar.deadline_day(self) -> Int {
   @deadline.day_number() - @start.day_number()
 }
 
+pub fn Calendar.day_of(self, date: Date) -> Int {
+  claim result == time.epoch_day(date) - time.epoch_day(@start)
+
+  date.day_number() - @start.day_number()
+}
+
 // This is none after the year 9999.
 pub fn Calendar.date(self, day: Int) -> Date? { @start.plus_days(day) }
 

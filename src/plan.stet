@@ -25,8 +25,9 @@ pub data Reading {
 pub data Stage { day: Size, height_m: Metres }
 
 pub data Plan {
-  readings: List<Reading>,  // one for each day, until the target is reached or the deadline comes
+  readings: List<Reading>,  // one for each day, up to `last_day`
   stages: List<Stage>,
+  target_day: Size?,  // when the target is first reached
   removal_day: Size?,
 }
 
@@ -133,15 +134,16 @@ pub fn height_after(stages: [Stage]) -> Metres {
   if stages.last() is some(stage) { stage.height_m } else { 0 }
 }
 
-// The next lift, if it can go on today.
-fn next_stage(site: Site, stages: [Stage], today: Size, reading: Reading) -> Stage? {
+// The next lift, if it can go on that day.
+fn next_stage(site: Site, stages: [Stage], day: Size, reading: Reading) -> Stage? {
   lift_m = try site.fill.lifts_m.get(stages.size)
   height_m = height_after(stages) + lift_m
-  if stages.last() is some(last) and today - last.day < site.fill.min_gap_days { return none }
-  if not site.calendar.is_working_day(today) { return none }
+  if day < site.today() { return none }
+  if stages.last() is some(last) and day - last.day < site.fill.min_gap_days { return none }
+  if not site.calendar.is_working_day(day) { return none }
   if not site.fill.has_sand_for(height_m) { return none }
   if not site.fill.is_safe(height_m, reading.strength_kpa) { return none }
-  Stage { day: today, height_m }
+  Stage { day, height_m }
 }
 
 pub fn make(site: Site) -> Plan {
@@ -185,41 +187,45 @@ pub fn make(site: Site) -> Plan {
   }
 
   var ground = Ground(site.soil), readings = List<Reading>(), stages = List<Stage>()
-  for today in 0..site.calendar.deadline_day() + 1 {
-    invariant readings.size == today and every stage in stages { stage.day < today }
+  var target_day: Size? = none
+  for day in 0..site.calendar.deadline_day() + 1 {
+    invariant readings.size == day and every stage in stages { stage.day < day }
     invariant readings_follow_stages(site, readings, stages)
-    invariant if today == 0 { identical(ground_on(site, stages, 0), some(ground)) }
-    invariant if today > 0 {
-      identical(ground_on(site, stages, today), a_day_later(ground))
-    }
+    invariant if day == 0 { identical(ground_on(site, stages, 0), some(ground)) }
+    invariant if day > 0 { identical(ground_on(site, stages, day), a_day_later(ground)) }
 
-    if today > 0 { ground.pass_day() }
-    prove identical(ground_on(site, stages, today), some(ground))
+    if day > 0 { ground.pass_day() }
+    prove identical(ground_on(site, stages, day), some(ground))
     reading = read_ground(site, ground, height_after(stages))
-    prove is_reading_on(site, stages, today, reading)
+    prove is_reading_on(site, stages, day, reading)
     readings.push(reading)
-    if reading.settlement_mm >= site.target_settlement_mm {
-      removal_day = site.calendar.next_working_day(today) else panic("a site has a day for removal")
-      return Plan { readings, stages, removal_day }
+    if target_day is none and reading.settlement_mm >= site.target_settlement_mm {
+      target_day = day
     }
 
-    if next_stage(site, stages, today, reading) is some(stage) {
+    if target_day is not none and day >= site.today() {
+      removal_day = site.calendar.next_working_day(day) else panic("a site has a day for removal")
+      return Plan { readings, stages, target_day, removal_day }
+    }
+
+    if next_stage(site, stages, day, reading) is some(stage) {
       ground.raise_load_to(F64(site.fill.load_kpa(stage.height_m)))
       proof later_stage_changes_no_reading(site, readings, stages, stage)
       stages.push(stage)
     }
   }
 
-  Plan { readings, stages, removal_day: none }
+  Plan { readings, stages, target_day, removal_day: none }
 }
 
-// The day of the last reading, which is when the target is reached, or else the deadline.
+// The day of the last reading. It's when the target is reached, or today if that's later, or else
+// the deadline.
 pub fn Plan.last_day(self) -> Size { @readings.size - 1 }
 
 // What's wrong with putting the final load in place of the fill.
 pub type Warning =
   | heavier_than_fill(Kpa)  // the fill's weight, rounded down
-  | unsafe(Factor)          // the final load's safety factor when the target is reached
+  | unsafe(Factor)          // the final load's safety factor on the last morning
 
 // The weight of the lifts that go on, in hundred-thousandths of a kPa.
 spec fn fill_weight(site: Site, plan: Plan) -> Int {
@@ -314,10 +320,11 @@ spec fn is_true_reason(site: Site, plan: Plan, reason: LeftOut) -> Bool {
   }
 }
 
-// Whether the clay would carry this much fill on some working day after the plan's last lift.
+// Whether the clay would carry this much fill on some working day after the plan's last lift, from
+// today on.
 fn Plan.has_safe_day_after_last_lift(self, site: Site, height_m: Metres) -> Bool {
   last = @stages.last() else return false
-  for day in last.day + 1..@readings.size {
+  for day in max(last.day + 1, site.today())..@readings.size {
     strength = @readings[day].strength_kpa
     if site.calendar.is_working_day(day) and site.fill.is_safe(height_m, strength) { return true }
   }

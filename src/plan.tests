@@ -3,6 +3,7 @@ import ./drains { Drains }
 import ./layered_theory {
   Load, allowed_credit_kpa, allowed_error_kpa, exact_ground, highest_gain, settlement_mm_per_kpa,
 }
+import ./record { Record }
 import ./samples { SampleSoil, on, small_site }
 import ./site { read }
 import ./soil { Layer, Soil }
@@ -155,6 +156,26 @@ test "no more fill goes on once the target is reached" {
   expect plan.stage_days() == [0, 2]
   expect plan.removal_day is not none
   expect plan.left_out(site) == :not_needed
+}
+
+test "nothing is planned before today, and days still count from the start" {
+  var site = small_site()
+  site.record = Record { today: on("2027-02-26") }  // a Friday
+  expect make(site).stage_days()[..2] == [9, 10]
+}
+
+test "a record that begins on the start changes no plan" {
+  var site = small_site()
+  site.record = Record { today: site.calendar.start }
+  expect make(site) == make(small_site())
+}
+
+test "if today is the deadline and a day off, no day is left for the first lift" {
+  var site = small_site()
+  site.calendar.deadline = on("2027-02-26")
+  site.record = Record { today: site.calendar.deadline }
+  plan = make(site)
+  expect plan.stages.is_empty() and plan.left_out(site) == :out_of_days
 }
 
 type Quarters = Int where 1 <= it <= 8

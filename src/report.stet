@@ -50,22 +50,30 @@ spec fn needs_warning(site: Site, plan: Plan) -> Bool {
     and (final_load_outweighs_fill(site, plan) or final_load_is_unsafe(site, plan))
 }
 
+fn removal_text(site: Site, plan: Plan) -> Text {
+  target = "The settlement target of {site.target_settlement_mm} mm"
+  (some(target_day), some(removal_day)) = (plan.target_day, plan.removal_day) else {
+    deadline = day_text(site, plan.last_day())
+    return "No removal date.\n{target} isn't reached by the deadline, {deadline}.\n"
+  }
+
+  var text = "The extra fill can come off on {day_text(site, removal_day)}.\n"
+  text.add("{target} is reached on {day_text(site, target_day)}.\n")
+  if removal_day > site.calendar.deadline_day() {
+    text.add("That meets the deadline, but the next working day comes after it.\n")
+  }
+
+  text
+}
+
 fn verdict(site: Site, plan: Plan) -> Text {
   proved require is_plan_for(site, plan)
 
   claim if needs_warning(site, plan) { result.contains("Warning: the final load ") }
 
-  target = "The settlement target of {site.target_settlement_mm} mm"
-  last_day = day_text(site, plan.last_day())
-  removal_day = plan.removal_day
-    else return "No removal date.\n{target} isn't reached by the deadline, {last_day}.\n"
-
-  var text = "The extra fill can come off on {day_text(site, removal_day)}.\n"
-  text.add("{target} is reached on {last_day}.\n")
-  if removal_day > site.calendar.deadline_day() {
-    text.add("That meets the deadline, but the next working day comes after it.\n")
-  }
-
+  var text = ""
+  if site.record is not none { text.add("Forecast on {day_text(site, site.today())}.\n") }
+  text.add(removal_text(site, plan))
   for warning in plan.warnings(site) { text.add(warning_text(site, warning)) }
   text
 }

@@ -2,6 +2,7 @@ import ./calendar { Calendar }
 import ./fill { Fill }
 import ./plan { make }
 import ./printout { best_strength, expect_report_of }
+import ./record { Record }
 import ./samples { SampleSite, on, small_site }
 import ./soil { Soil }
 
@@ -44,6 +45,15 @@ test "a removal after the deadline is pointed out" {
     The settlement target of 196.0 mm is reached on Fri 2027-04-16.
     That meets the deadline, but the next working day comes after it.
     """)
+}
+
+test "with a record, the verdict begins with today" {
+  var site = small_site()
+  site.record = Record { today: on("2027-02-20") }
+  expect report_for(site).starts_with("Forecast on Sat 2027-02-20.\nThe extra fill can come off")
+
+  site.record = Record { today: site.calendar.deadline }
+  expect report_for(site).starts_with("Forecast on Wed 2027-06-30.\nNo removal date.\n")
 }
 
 type Nudge = Int where -1 <= it <= 1

@@ -80,6 +80,22 @@ test "values that can't go together are refused" {
     == "the load would squeeze a layer to nothing, so check the units of mv_m2_per_mn"
 }
 
+// What's said of the example with a record that has these fields.
+fn record_complaint(fields: Str) -> Text {
+  complaint(`"final_load_kpa": 70`, "\"final_load_kpa\": 70, \"record\": \{{fields}}")
+}
+
+test "today is from the start to the deadline" {
+  for today in ["2027-02-01", "2028-03-31"] {
+    expect record_complaint("\"today\": \"{today}\"") == "accepted"
+  }
+
+  for today in ["2027-01-31", "2028-04-01"] {
+    expect record_complaint("\"today\": \"{today}\"")
+      == "record.today must be from the start to the deadline"
+  }
+}
+
 test "a damaged file is read or refused, and never panics" (position: u16, new_byte: u8?) {
   var source = copy example.bytes
   index = Int(position) % source.size
