@@ -29,7 +29,13 @@ pub data Fill {
   min_gap_days: Gap = 1,  // from one lift to the next
 } where lifts_m.sum(lift => lift.units) <= 1_000_000, "the lifts add up to more than 1000 m"
 
-pub fn Fill.full_height_m(self) -> Metres { Metres.units(@lifts_m.sum(lift => lift.units)) }
+pub fn Fill.height_of_first(self, lifts: Size) -> Metres {
+  require lifts <= @lifts_m.size
+
+  Metres.units(@lifts_m[..lifts].sum(lift => lift.units))
+}
+
+pub fn Fill.full_height_m(self) -> Metres { @height_of_first(@lifts_m.size) }
 
 pub fn Fill.load_kpa(self, height_m: Metres) -> ExactKpa {
   claim result.units == @unit_weight_kn_m3.units * height_m.units

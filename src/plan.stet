@@ -134,10 +134,11 @@ pub fn height_after(stages: [Stage]) -> Metres {
   if stages.last() is some(stage) { stage.height_m } else { 0 }
 }
 
-// The next lift, if it can go on that day.
+// The next lift, if it really went on that day, or can be planned for it.
 fn next_stage(site: Site, stages: [Stage], day: Size, reading: Reading) -> Stage? {
   lift_m = try site.fill.lifts_m.get(stages.size)
   height_m = height_after(stages) + lift_m
+  if site.recorded_day(stages.size) == day { return Stage { day, height_m } }
   if day < site.today() { return none }
   if stages.last() is some(last) and day - last.day < site.fill.min_gap_days { return none }
   if not site.calendar.is_working_day(day) { return none }

@@ -4,7 +4,7 @@ import ./layered_theory {
   Load, allowed_credit_kpa, allowed_error_kpa, exact_ground, highest_gain, settlement_mm_per_kpa,
 }
 import ./record { Record }
-import ./samples { SampleSoil, on, small_site }
+import ./samples { SampleSoil, as_of, on, small_site }
 import ./site { read }
 import ./soil { Layer, Soil }
 import ./theory { share_on_water, share_settled, time_factor }
@@ -160,22 +160,67 @@ test "no more fill goes on once the target is reached" {
 
 test "nothing is planned before today, and days still count from the start" {
   var site = small_site()
-  site.record = Record { today: on("2027-02-26") }  // a Friday
+  site.record = Record { today: on("2027-02-26"), lift_dates: [] }  // a Friday
   expect make(site).stage_days()[..2] == [9, 10]
 }
 
 test "a record that begins on the start changes no plan" {
   var site = small_site()
-  site.record = Record { today: site.calendar.start }
+  site.record = Record { today: site.calendar.start, lift_dates: [] }
   expect make(site) == make(small_site())
 }
 
 test "if today is the deadline and a day off, no day is left for the first lift" {
   var site = small_site()
   site.calendar.deadline = on("2027-02-26")
-  site.record = Record { today: site.calendar.deadline }
+  site.record = Record { today: site.calendar.deadline, lift_dates: [] }
   plan = make(site)
   expect plan.stages.is_empty() and plan.left_out(site) == :out_of_days
+}
+
+// Day 1 is a Friday, and the clay can't carry the third lift until day 27.
+test "recorded lifts are facts, even on a day off, inside the gap or unsafe" {
+  var site = as_of(small_site(), 4, [1, 2, 3])
+  site.fill.min_gap_days = 10
+  plan = make(site)
+  expect plan.stage_days() == [1, 2, 3]
+  expect plan.readings[3].fill_m == 2 and plan.readings[4].fill_m == 3
+}
+
+test "the gap is counted from the last real lift" {
+  var site = as_of(small_site(), 5, [3])
+  site.fill.min_gap_days = 7
+  expect make(site).stage_days()[..2] == [3, 10]
+}
+
+test "work that has followed the plan leaves it as it was" {
+  (today, lift_days): (Int, List<Int>) = each((1, [0]), (27, [0, 2]), (60, [0, 2, 27]))
+  expect make(as_of(small_site(), today, lift_days)) == make(small_site())
+}
+
+// Day 64 is a Friday.
+test "if the target was reached before today, the fill comes off on the next working day" {
+  plan = make(as_of(small_site(), 64, [0, 2, 27]))
+  expect plan.target_day == 60 and plan.last_day() == 64 and plan.removal_day == 65
+}
+
+test "a lift that went on after the target was reached counts, and no more are planned" {
+  var site = as_of(small_site(), 50, [0, 40])
+  site.target_settlement_mm = 20
+  plan = make(site)
+  expect plan.target_day is some(day) and day < 40
+  expect plan.stage_days() == [0, 40] and plan.left_out(site) == :not_needed
+}
+
+test "the gap isn't blamed for working days before today" {
+  var site = small_site()
+  site.fill.min_gap_days = 100
+  site.calendar.deadline = on("2027-02-26")  // a Friday
+  site = as_of(site, 7, [0])
+  expect make(site).left_out(site) == :gap_too_long
+
+  site = as_of(site, 8, [0])
+  expect make(site).left_out(site) == :out_of_days
 }
 
 type Quarters = Int where 1 <= it <= 8

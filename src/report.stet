@@ -171,10 +171,11 @@ fn stage_table(site: Site, plan: Plan) -> Text {
   ]
 
   for lift, row in lift_rows(site, plan) {
+    verb = if lift < site.recorded_lifts() { "added" } else { "add" }
     rows.push([
       day_text(site, row.day),
       "{row.day}",
-      "Lift {lift + 1}: add {row.added_m} m",
+      "Lift {lift + 1}: {verb} {row.added_m} m",
       "{row.height_m}",
       volume_text(row.sand_used_m3),
       "{row.strength_kpa}",

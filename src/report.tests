@@ -3,7 +3,7 @@ import ./fill { Fill }
 import ./plan { make }
 import ./printout { best_strength, expect_report_of }
 import ./record { Record }
-import ./samples { SampleSite, on, small_site }
+import ./samples { SampleSite, as_of, on, small_site }
 import ./soil { Soil }
 
 fn report_for(site: Site) -> Text { text(site, make(site)) }
@@ -49,11 +49,28 @@ test "a removal after the deadline is pointed out" {
 
 test "with a record, the verdict begins with today" {
   var site = small_site()
-  site.record = Record { today: on("2027-02-20") }
+  site.record = Record { today: on("2027-02-20"), lift_dates: [] }
   expect report_for(site).starts_with("Forecast on Sat 2027-02-20.\nThe extra fill can come off")
 
-  site.record = Record { today: site.calendar.deadline }
+  site.record = Record { today: site.calendar.deadline, lift_dates: [] }
   expect report_for(site).starts_with("Forecast on Wed 2027-06-30.\nNo removal date.\n")
+}
+
+test "a recorded lift's row says that it was added" {
+  expect report_for(as_of(small_site(), 2, [0])).contains("""
+    Thu 2027-02-18    0  Lift 1: added 1.000 m     1.000           100         10.00           2.57
+    Sat 2027-02-20    2  Lift 2: add 1.000 m       2.000           200         10.00           1.28
+    """)
+}
+
+test "if the target was reached before today, the verdict still says when" {
+  report = report_for(as_of(small_site(), 64, [0, 2, 27]))
+  expect report.starts_with("""
+    Forecast on Fri 2027-04-23.
+    The extra fill can come off on Sat 2027-04-24.
+    The settlement target of 200.0 mm is reached on Mon 2027-04-19.
+    """)
+  expect report.contains("STILL TO COME, on Fri 2027-04-23\n")
 }
 
 type Nudge = Int where -1 <= it <= 1

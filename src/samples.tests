@@ -3,6 +3,7 @@ import time { Date }
 import ./calendar { Calendar, Weekday }
 import ./drains { Drains, Pattern }
 import ./fill { CubicMetres, Factor, Fill, Hundredths, Kpa }
+import ./record { Record }
 import ./site { Millimetres, Site }
 import ./soil { Drainage, Layer, Metres, Soil }
 
@@ -33,6 +34,13 @@ pub fn small_site() -> Site {
     target_settlement_mm: 200,
     final_load_kpa: 50,
   }
+}
+
+// The site, once its first lifts have gone on on these days.
+pub fn as_of(site: Site, today: Int, lift_days: [Int]) -> Site {
+  start = site.calendar.start
+  lift_dates = lift_days.map(day => days_after(start, day))
+  Site { ..site, record: Record { today: days_after(start, today), lift_dates } }
 }
 
 // A generated Soil can have any figures that a file may give, and is seldom like real ground. These

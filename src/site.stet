@@ -23,13 +23,28 @@ pub data Site {
     soil.keeps_thickness_under(max(F64(fill.load_kpa(fill.full_height_m())), F64(final_load_kpa))),
     "the load would squeeze a layer to nothing, so check the units of mv_m2_per_mn",
     if record is some(done) { 0 <= calendar.day_of(done.today) <= calendar.deadline_day() },
-    "record.today must be from the start to the deadline"
+    "record.today must be from the start to the deadline",
+    if record is some(done) { done.lift_dates.all(date => calendar.day_of(date) >= 0) },
+    "record.lift_dates can't be before the start",
+    (record?.lift_dates.size else 0) <= fill.lifts_m.size,
+    "record.lift_dates has more dates than there are lifts",
+    fill.has_sand_for(fill.height_of_first(record?.lift_dates.size else 0)),
+    "the lifts in record.lift_dates need more sand than sand_m3, which is the whole job's"
 
 Site is Json
 
 // The first day that's still to be planned.
 pub fn Site.today(self) -> Size {
   if @record is some(record) { @calendar.day_of(record.today) } else { 0 }
+}
+
+// How many of the lifts have really gone on.
+pub fn Site.recorded_lifts(self) -> Size { @record?.lift_dates.size else 0 }
+
+// The day on which a lift really went on, if it has.
+pub fn Site.recorded_day(self, lift: Int) -> Int? {
+  record = try @record
+  @calendar.day_of(try record.lift_dates.get(lift))
 }
 
 // This is strict, so that a misspelled "holidays" is refused and not taken for none.

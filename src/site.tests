@@ -1,10 +1,14 @@
 const example: Str = embed "../examples/factory.json"
 
+fn answer_to(source: Str) -> Text {
+  _ = read(source) catch e { return "{e}" }
+  "accepted"
+}
+
 // What's said of the example once one piece of its text has been replaced.
 fn complaint(original: Str, replacement: Str) -> Text {
   expect example.contains(original)
-  _ = read(example.replace(original, replacement)) catch e { return "{e}" }
-  "accepted"
+  answer_to(example.replace(original, replacement))
 }
 
 test "the example is read" {
@@ -80,20 +84,43 @@ test "values that can't go together are refused" {
     == "the load would squeeze a layer to nothing, so check the units of mv_m2_per_mn"
 }
 
-// What's said of the example with a record that has these fields.
-fn record_complaint(fields: Str) -> Text {
-  complaint(`"final_load_kpa": 70`, "\"final_load_kpa\": 70, \"record\": \{{fields}}")
+fn with_record(today: Str, lift_dates: [Str]) -> Text {
+  dates = lift_dates.map(date => json.quote(date)).join(", ")
+  record = "\{\"today\": \"{today}\", \"lift_dates\": [{dates}]}"
+  example.replace(`"final_load_kpa"`, "\"record\": {record}, \"final_load_kpa\"")
 }
 
 test "today is from the start to the deadline" {
-  for today in ["2027-02-01", "2028-03-31"] {
-    expect record_complaint("\"today\": \"{today}\"") == "accepted"
-  }
+  expect answer_to(with_record(each("2027-02-01", "2028-03-31"), [])) == "accepted"
+  expect answer_to(with_record(each("2027-01-31", "2028-04-01"), []))
+    == "record.today must be from the start to the deadline"
+}
 
-  for today in ["2027-01-31", "2028-04-01"] {
-    expect record_complaint("\"today\": \"{today}\"")
-      == "record.today must be from the start to the deadline"
-  }
+test "lift dates rise strictly, from the start to the day before today" {
+  expect answer_to(with_record("2027-03-01", ["2027-02-01", "2027-02-28"])) == "accepted"
+  expect answer_to(with_record("2027-03-01", ["2027-02-10", each("2027-02-10", "2027-02-09")]))
+    == `"record.lift_dates": each date must be after the one before`
+  expect answer_to(with_record("2027-03-01", ["2027-01-31", "2027-02-10"]))
+    == "record.lift_dates can't be before the start"
+  expect answer_to(with_record("2027-03-01", ["2027-02-01", each("2027-03-01", "2027-03-02")]))
+    == `"record": lift_dates must be before today`
+}
+
+test "recorded lifts have to be among the fill's, and within its sand" {
+  dates = ["2027-02-01", "2027-02-02", "2027-02-03", "2027-02-04", "2027-02-05", "2027-02-06"]
+  expect answer_to(with_record("2027-03-01", dates[..5])) == "accepted"
+  expect answer_to(with_record("2027-03-01", dates))
+    == "record.lift_dates has more dates than there are lifts"
+
+  two_lifts = with_record("2027-03-01", dates[..2])
+  expect answer_to(two_lifts.replace("30000", "15000")) == "accepted"
+  expect answer_to(two_lifts.replace("30000", "14999.99999"))
+    == "the lifts in record.lift_dates need more sand than sand_m3, which is the whole job's"
+}
+
+test "a record needs its lift dates, even if there are none" {
+  expect answer_to(with_record("2027-03-01", []).replace(`, "lift_dates": []`, ""))
+    == `"record.lift_dates": is needed`
 }
 
 test "a damaged file is read or refused, and never panics" (position: u16, new_byte: u8?) {
