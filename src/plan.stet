@@ -223,10 +223,11 @@ pub fn make(site: Site) -> Plan {
 // the deadline.
 pub fn Plan.last_day(self) -> Size { @readings.size - 1 }
 
-// What's wrong with putting the final load in place of the fill.
+// What's wrong with putting the final load in place of the fill, or with the work so far.
 pub type Warning =
-  | heavier_than_fill(Kpa)  // the fill's weight, rounded down
-  | unsafe(Factor)          // the final load's safety factor on the last morning
+  | heavier_than_fill(Kpa)                   // the fill's weight, rounded down
+  | unsafe(Factor)                           // the final load's safety factor on the last morning
+  | unsafe_lift(lift: Size, factor: Factor)  // a recorded lift, counted from 0
 
 // The weight of the lifts that go on, in hundred-thousandths of a kPa.
 spec fn fill_weight(site: Site, plan: Plan) -> Int {
@@ -250,7 +251,7 @@ pub spec fn final_load_is_unsafe(site: Site, plan: Plan) -> Bool {
   site.fill.safety_factor.units * site.final_load_kpa.units > 514 * strength.units
 }
 
-pub fn Plan.warnings(self, site: Site) -> List<Warning> {
+fn Plan.final_load_warnings(self, site: Site) -> List<Warning> {
   proved require is_plan_for(site, self)
 
   // A removal date comes with each warning that's true, and no other.
@@ -266,6 +267,7 @@ pub fn Plan.warnings(self, site: Site) -> List<Warning> {
         @readings[@readings.size - 1].strength_kpa,
         factor,
       )
+      else => false
     }
   }
 
@@ -281,6 +283,22 @@ pub fn Plan.warnings(self, site: Site) -> List<Warning> {
   factor = safety_under(load, @readings[@last_day()].strength_kpa)
   if factor < site.fill.safety_factor { warnings.push(:unsafe(factor)) }
   warnings
+}
+
+fn Plan.lift_warnings(self, site: Site) -> List<Warning> {
+  var warnings = List<Warning>()
+  for lift, stage in @stages[..site.recorded_lifts()] {
+    factor = site.fill.safety_at(stage.height_m, @readings[stage.day].strength_kpa)
+    if factor < site.fill.safety_factor { warnings.push(:unsafe_lift(lift, factor)) }
+  }
+
+  warnings
+}
+
+pub fn Plan.warnings(self, site: Site) -> List<Warning> {
+  proved require is_plan_for(site, self)
+
+  @final_load_warnings(site) + @lift_warnings(site)
 }
 
 // Why the engineer's last lifts aren't in a plan.

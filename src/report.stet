@@ -31,15 +31,20 @@ fn day_text(site: Site, day: Int) -> Text {
 fn volume_text(volume: CubicMetres) -> Text { volume.text().without_trailing_zeros().with_commas() }
 
 fn warning_text(site: Site, warning: Warning) -> Text {
-  claim result.starts_with("Warning: the final load ")
-
-  what = match warning {
-    :heavier_than_fill(weight) =>
-      "of {site.final_load_kpa} kPa is heavier than the fill's {weight} kPa"
-    :unsafe(factor) => "would have a safety factor of {factor}, below {site.fill.safety_factor}"
+  claim if warning is :heavier_than_fill(_) | :unsafe(_) {
+    result.starts_with("Warning: the final load ")
   }
 
-  "Warning: the final load {what}.\n"
+  least = site.fill.safety_factor
+  what = match warning {
+    :heavier_than_fill(weight) =>
+      "the final load of {site.final_load_kpa} kPa is heavier than the fill's {weight} kPa"
+    :unsafe(factor) => "the final load would have a safety factor of {factor}, below {least}"
+    :unsafe_lift(lift, factor) =>
+      "lift {lift + 1} went on with a safety factor of {factor}, below {least}"
+  }
+
+  "Warning: {what}.\n"
 }
 
 // Whether there's a removal date, and the final load is too heavy in either way.

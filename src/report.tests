@@ -73,6 +73,31 @@ test "if the target was reached before today, the verdict still says when" {
   expect report.contains("STILL TO COME, on Fri 2027-04-23\n")
 }
 
+// The clay has gained nothing yet, so the three lifts have factors of 2.57, 1.28 and 0.85.
+test "each recorded lift that missed the safety factor draws a warning, with no removal date too" {
+  var site = as_of(small_site(), 3, [0, 1, 2])
+  site.calendar.deadline = on("2027-02-21")
+  site.fill.safety_factor = 1.29
+  expect report_for(site).contains("""
+    isn't reached by the deadline, Sun 2027-02-21.
+    Warning: lift 2 went on with a safety factor of 1.28, below 1.29.
+    Warning: lift 3 went on with a safety factor of 0.85, below 1.29.
+
+    CALENDAR
+    """)
+
+  site.fill.safety_factor = 1.28
+  expect report_for(site).count("Warning") == 1
+}
+
+test "the warnings of recorded lifts follow those of the final load" {
+  site = Site { ..as_of(small_site(), 3, [0, 1, 2]), final_load_kpa: 61 }
+  expect report_for(site).contains("""
+    Warning: the final load of 61.00 kPa is heavier than the fill's 60.00 kPa.
+    Warning: lift 3 went on with a safety factor of 0.85, below 1.25.
+    """)
+}
+
 type Nudge = Int where -1 <= it <= 1
 
 // A drawn final load is seldom near either limit, so this moves it to each one and to either side.
