@@ -15,6 +15,9 @@ const steps_per_day = 24
 const fewest_cells_per_side = 20
 const most_cells_per_side = 300
 
+// The percentage of the entered cv and ch that the ground drains at.
+pub type Pace = Int where 1 <= it <= 100
+
 // A thin slice of one layer. Flows are in metres of water for each kPa of difference, in one step.
 type Cell {
   layer: Size,
@@ -44,17 +47,17 @@ fn cell_top(index: Int, count: Int) -> F64 { (1.0 - (pi * F64(index) / F64(count
 // thick to follow that let too little into the next layer, which then seems stronger than it is. So
 // there are enough to make the outermost, which is (π / 2 / count)² of the band, a twentieth of the
 // skin. The count is odd so that a cell sits at the middle, where the water stays longest.
-fn cell_count(layer: Layer, band_m: Metres) -> Int {
-  skin_m = (layer.cv_m2_per_year / days_per_year).sqrt()
+fn cell_count(cv_m2_per_year: F64, band_m: Metres) -> Int {
+  skin_m = (cv_m2_per_year / days_per_year).sqrt()
   count = pi / 2.0 * (20.0 * F64(band_m) / skin_m).sqrt()
   2 * (count / 2.0).to_int_clamped(fewest_cells_per_side, most_cells_per_side) + 1
 }
 
 // The cells for a thickness of one layer, which drains run through from top to bottom or not at
 // all.
-fn cut_band(index: Size, layer: Layer, band_m: Metres, decay_per_year: F64) -> List<Cell> {
-  permeability = per_step(layer.cv_m2_per_year) * layer.strain_per_kpa()
-  count = cell_count(layer, band_m)
+fn cut_band(index: Size, layer: Layer, band_m: Metres, cv: F64, decay_per_year: F64) -> List<Cell> {
+  permeability = per_step(cv) * layer.strain_per_kpa()
+  count = cell_count(cv, band_m)
   List.filled_by(count, at => {
     thickness = F64(band_m) * (cell_top(at + 1, count) - cell_top(at, count))
     storage = layer.strain_per_kpa() * thickness
@@ -68,18 +71,20 @@ fn cut_band(index: Size, layer: Layer, band_m: Metres, decay_per_year: F64) -> L
 }
 
 // A layer in which the drains end is cut there, and treated as two.
-fn cut_into_cells(soil: Soil) -> List<Cell> {
+fn cut_into_cells(soil: Soil, pace: Pace) -> List<Cell> {
+  share = F64(pace) / 100.0  // This is exactly 1 at full pace.
   var cells = List<Cell>(), top_m: Metres = 0
   for index, layer in soil.layers {
+    cv = share * layer.cv_m2_per_year
     var undrained_m: Metres = layer.thickness_m
     if soil.drains is some(drains) and drains.depth_m > top_m {
       drained_m = min(drains.depth_m - top_m, layer.thickness_m)
-      decay = drains.decay_per_year(layer.ch_m2_per_year else layer.cv_m2_per_year)
-      cells.append(cut_band(index, layer, drained_m, decay))
+      decay = drains.decay_per_year(share * (layer.ch_m2_per_year else layer.cv_m2_per_year))
+      cells.append(cut_band(index, layer, drained_m, cv, decay))
       undrained_m -= drained_m
     }
 
-    if undrained_m > 0 { cells.append(cut_band(index, layer, undrained_m, 0.0)) }
+    if undrained_m > 0 { cells.append(cut_band(index, layer, undrained_m, cv, 0.0)) }
     top_m += layer.thickness_m
   }
 
@@ -106,8 +111,8 @@ fn eliminate(cells: [Cell], is_base_open: Bool) -> List<Equation> {
   equations
 }
 
-pub fn Ground.new(soil: Soil) -> Ground {
-  cells = cut_into_cells(soil)
+pub fn Ground.new(soil: Soil, pace: Pace = 100) -> Ground {
+  cells = cut_into_cells(soil, pace)
   equations = eliminate(cells, soil.drainage is :top_and_bottom)
   Ground { layers: soil.layers, cells, equations }
 }

@@ -2,7 +2,7 @@ import ./drains { Drains }
 import ./layered_theory {
   Load, allowed_credit_kpa, allowed_error_kpa, exact_ground, highest_gain, settlement_mm_per_kpa,
 }
-import ./samples { SampleSoil }
+import ./samples { SampleSoil, slowed }
 import ./soil { Drainage, Length }
 import ./theory { share_left_by_drains, share_on_water, share_settled, time_factor }
 
@@ -21,8 +21,8 @@ fn Ground.pass_days(edit self, days: Int) {
   for _ in 0..days { @pass_day() }
 }
 
-fn under_100_kpa(soil: Soil, days: Int) -> Ground {
-  var ground = Ground(soil)
+fn under_100_kpa(soil: Soil, days: Int, pace: Pace = 100) -> Ground {
+  var ground = Ground(soil, pace)
   ground.raise_load_to(100.0)
   ground.pass_days(days)
   ground
@@ -179,6 +179,16 @@ test "layers and drains follow the exact solution" (sample: SampleSoil, days: Da
   // Too much settlement would bring the removal forward, so there's far less room on that side.
   excess_kpa = (ground.settlement_m() * 1000.0 - exact.settlement_mm) / settlement_mm_per_kpa(soil)
   expect -error_kpa <= excess_kpa <= 0.05
+}
+
+test "a pace is as if every cv and ch had been entered at it" (sample: SampleSoil, pace: Pace) {
+  expect under_100_kpa(sample.soil(), 3, pace).cells
+    == under_100_kpa(slowed(sample.soil(), pace), 3).cells
+}
+
+test "a pace may take cv and ch below the least that can be entered" {
+  soil = Soil { layers: [clay(4, 1e-6)], drainage: :top, drains: drains_to(4) }
+  expect 0.0 < under_100_kpa(soil, 3, 1).settlement_m() < under_100_kpa(soil, 3).settlement_m()
 }
 
 // Only the weakest layer shows in the strength, so each takes a turn at that. With a gain of 1, its

@@ -112,6 +112,17 @@ pub fn SampleSoil.soil(self) -> Soil {
   }
 }
 
+// The soil as it would be entered with every cv and ch at this percentage.
+pub fn slowed(take soil: Soil, percent: Int) -> Soil {
+  share = F64(percent) / 100.0
+  for edit layer in soil.layers {
+    layer.cv_m2_per_year *= share
+    if layer.ch_m2_per_year is some(ch) { layer.ch_m2_per_year = ch * share }
+  }
+
+  soil
+}
+
 type LiftMillimetres = Int where 100 <= it <= 1500
 type WeightHundredths = Int where 1400 <= it <= 2200
 type AreaHundredths = Int where 1 <= it <= 5_000_000
