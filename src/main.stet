@@ -11,6 +11,9 @@ const no_removal_date = 1
 const bad_input = 2
 const output_lost = 3
 
+const no_pace_fits =
+  "the latest reading in record.plate is less than the forecast, even at 1% of cv and ch"
+
 // Plans when each lift of sand can go onto soft clay, and when the extra weight can come off.
 data Options {
   site: cli.FileOrDash,  // a JSON file that describes the site, or - for standard input
@@ -46,7 +49,7 @@ fn main() -> u8 {
   }
 
   given = site.read(source) catch e { return complain(bad_input, "{e}") }
-  planned = plan.make(given)
+  planned = plan.make(given) catch _ { return complain(bad_input, no_pace_fits) }
   output = report.text(given, planned)
   io.with_stdout(add => add(output)) catch e {
     return complain(output_lost, "the output is incomplete: {e}")

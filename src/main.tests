@@ -148,6 +148,32 @@ test "a missed target exits with 1, and still prints the lifts" with scenarios {
   })
 }
 
+// Runs the example, with a record.
+fn forecast(record: Str, final_load_kpa: Int = 70) -> CommandResult {
+  fields = "\"final_load_kpa\": {final_load_kpa}, \"record\": {record}"
+  run_command("-", input: example.replace(`"final_load_kpa": 70`, fields))
+}
+
+test "a record that can't be true, or that no pace fits, is refused" with scenarios {
+  with_tool(() => {
+    expect forecast(`{"today": "2027-03-01", "lift_dates": ["2027-02-01", "2027-03-01"]}`)
+      == CommandResult {
+        exit_code: 2,
+        stderr: "preload: \"record\": lift_dates must be before today\n",
+      }
+
+    result = forecast(
+      `{"today": "2027-04-05", "lift_dates": ["2027-02-01", "2027-03-01"], "plate": [`
+        + `{"date": "2027-02-28", "settled_mm": 54.5}, {"date": "2027-04-04", "settled_mm": 2.0}]}`
+    )
+    expect result == CommandResult {
+      exit_code: 2,
+      stderr: "preload: the latest reading in record.plate is less than the forecast, "
+        + "even at 1% of cv and ch\n",
+    }
+  })
+}
+
 test "any site's printed calendar and exit code are its plan's" (sample: SampleSite)
     with scenarios {
   given = sample.site()

@@ -5,7 +5,7 @@ import ./fill {
   CubicMetres, ExactKpa, Factor, Fill, Kpa, fits_the_sand, is_carried, is_factor_under,
   is_safety_factor, safety_under,
 }
-import ./ground { Ground }
+import ./ground { Ground, Pace }
 import ./site { Millimetres, Site }
 import ./soil { Metres }
 
@@ -25,6 +25,7 @@ pub data Reading {
 pub data Stage { day: Size, height_m: Metres }
 
 pub data Plan {
+  pace: Pace,
   readings: List<Reading>,  // one for each day, up to `last_day`
   stages: List<Stage>,
   target_day: Size?,  // when the target is first reached
@@ -147,23 +148,35 @@ fn next_stage(site: Site, stages: [Stage], day: Size, reading: Reading) -> Stage
   Stage { day, height_m }
 }
 
+// Whether a morning's settlement is more than the latest plate reading showed on it.
+fn outruns_plate(site: Site, day: Size, reading: Reading) -> Bool {
+  plate = site.latest_plate() else return false
+  day == site.calendar.day_of(plate.date) and reading.settlement_mm > plate.settled_mm
+}
+
+// Even the slowest pace settles more than the latest plate reading shows.
+pub data NoPaceFits {}
+
 pub fn make(site: Site) -> Plan {
-  claim stages_are_allowed(site, result.readings, result.stages)
-  claim no_day_is_wasted(site, result.readings, result.stages)
-  claim is_plan_for(site, result)
+  claim if succeeds { stages_are_allowed(site, result.readings, result.stages) }
+  claim if succeeds { no_day_is_wasted(site, result.readings, result.stages) }
+  claim if succeeds { is_plan_for(site, result) }
 
   // Each reading is the solver's answer for that morning, under this plan's own lifts.
-  claim readings_follow_stages(site, result.readings, result.stages)
+  claim if succeeds { readings_follow_stages(site, result.readings, result.stages) }
 
   // There's a removal date exactly when the target is reached by the deadline.
-  claim 1 <= result.readings.size <= site.calendar.deadline_day() + 1
-  claim if result.removal_day is none {
+  claim if succeeds {
+    1 <= result.readings.size <= site.calendar.deadline_day() + 1
+  }
+
+  claim if succeeds and result.removal_day is none {
     result.readings.size == site.calendar.deadline_day() + 1
       and every reading in result.readings { reading.settlement_mm < site.target_settlement_mm }
   }
 
   // It's the first working day from the one on which the target is first reached.
-  claim if result.removal_day is some(removal) {
+  claim if succeeds and result.removal_day is some(removal) {
     spec reached = result.readings.size - 1
     result.readings[reached].settlement_mm >= site.target_settlement_mm
       and every day in 0..reached {
@@ -175,19 +188,32 @@ pub fn make(site: Site) -> Plan {
   }
 
   // Whatever the rules are, no two jobs share a day or swap places, and the sand never runs out.
-  claim every lift in 1..result.stages.size {
-    result.stages[lift - 1].day < result.stages[lift].day
+  claim if succeeds {
+    every lift in 1..result.stages.size { result.stages[lift - 1].day < result.stages[lift].day }
   }
 
-  claim if result.removal_day is some(removal) {
+  claim if succeeds and result.removal_day is some(removal) {
     every stage in result.stages { stage.day < removal }
   }
 
-  claim every stage in result.stages {
-    site.fill.area_m2.units * stage.height_m.units <= site.fill.sand_m3.units
+  claim if succeeds {
+    every stage in result.stages {
+      site.fill.area_m2.units * stage.height_m.units <= site.fill.sand_m3.units
+    }
   }
 
-  var ground = Ground(site.soil), readings = List<Reading>(), stages = List<Stage>()
+  // Each pace is tried in turn. Halving the range would trust that a slower pace never settles
+  // more, but the solver cuts the ground differently for each.
+  for pace in reverse 1..=100 {
+    if make_at(site, pace) is some(plan) { return plan }
+  }
+
+  fail NoPaceFits {}
+}
+
+// This is none if the pace is too fast for the plate.
+fn make_at(site: Site, pace: Pace) -> Plan? {
+  var ground = Ground(site.soil, pace), readings = List<Reading>(), stages = List<Stage>()
   var target_day: Size? = none
   for day in 0..site.calendar.deadline_day() + 1 {
     invariant readings.size == day and every stage in stages { stage.day < day }
@@ -199,6 +225,7 @@ pub fn make(site: Site) -> Plan {
     prove identical(ground_on(site, stages, day), some(ground))
     reading = read_ground(site, ground, height_after(stages))
     prove is_reading_on(site, stages, day, reading)
+    if outruns_plate(site, day, reading) { return none }
     readings.push(reading)
     if target_day is none and reading.settlement_mm >= site.target_settlement_mm {
       target_day = day
@@ -206,7 +233,7 @@ pub fn make(site: Site) -> Plan {
 
     if target_day is not none and day >= site.today() {
       removal_day = site.calendar.next_working_day(day) else panic("a site has a day for removal")
-      return Plan { readings, stages, target_day, removal_day }
+      return Plan { pace, readings, stages, target_day, removal_day }
     }
 
     if next_stage(site, stages, day, reading) is some(stage) {
@@ -216,7 +243,7 @@ pub fn make(site: Site) -> Plan {
     }
   }
 
-  Plan { readings, stages, target_day, removal_day: none }
+  Plan { pace, readings, stages, target_day, removal_day: none }
 }
 
 // The day of the last reading. It's when the target is reached, or today if that's later, or else

@@ -4,7 +4,7 @@ import ./layered_theory {
   Load, allowed_credit_kpa, allowed_error_kpa, exact_ground, highest_gain, settlement_mm_per_kpa,
 }
 import ./record { Record }
-import ./samples { SampleSoil, as_of, on, small_site }
+import ./samples { SampleSoil, as_of, on, slowed, small_site }
 import ./site { read }
 import ./soil { Layer, Soil }
 import ./theory { share_on_water, share_settled, time_factor }
@@ -221,6 +221,43 @@ test "the gap isn't blamed for working days before today" {
 
   site = as_of(site, 8, [0])
   expect make(site).left_out(site) == :out_of_days
+}
+
+// The morning of day 20 under one lift, if cv had been entered at this percentage.
+fn settled_at(percent: Int) -> Millimetres {
+  site = Site { ..small_site(), soil: slowed(small_site().soil, percent) }
+  make(as_of(site, 20, [0])).readings[20].settlement_mm
+}
+
+fn pace_for(settled_mm: Millimetres) -> Int {
+  make(as_of(small_site(), 25, [0], [(20, settled_mm)])).pace
+}
+
+test "the pace is the highest at which the printed settlement isn't above the plate's" {
+  percent = each(2, 50, 100)
+  expect pace_for(settled_at(percent)) == percent
+  expect pace_for(settled_at(percent) - 0.1) == percent - 1
+}
+
+test "the pace is never above 100, nor below 1" {
+  expect pace_for(1_000_000) == 100
+  expect pace_for(settled_at(1)) == 1
+  expect pace_for(settled_at(1) - 0.1) fails NoPaceFits {}
+}
+
+test "only the latest reading sets the pace, and a lift on its day or after doesn't count" {
+  plate: List<(Int, Millimetres)> = [(5, each(0, 1000)), (20, settled_at(50))]
+  expect make(as_of(small_site(), 25, [0, 20, 22], plate)).pace == 50
+}
+
+test "a reading of nothing, before any lift, leaves the full pace" {
+  expect make(as_of(small_site(), 5, [3], [(each(0, 3), 0)])).pace == 100
+}
+
+test "a reading that's taken after the forecast has reached the target still sets the pace" {
+  plan = make(as_of(small_site(), 100, [0, 2, 27], [(100, 150)]))
+  expect plan.pace < 100 and plan.readings[100].settlement_mm <= 150
+  expect plan.removal_day is none
 }
 
 type Quarters = Int where 1 <= it <= 8

@@ -3,7 +3,7 @@ import time { Date }
 import ./calendar { Calendar, Weekday }
 import ./drains { Drains, Pattern }
 import ./fill { CubicMetres, Factor, Fill, Hundredths, Kpa }
-import ./record { Record }
+import ./record { PlateReading, Record }
 import ./site { Millimetres, Site }
 import ./soil { Drainage, Layer, Metres, Soil }
 
@@ -36,11 +36,18 @@ pub fn small_site() -> Site {
   }
 }
 
-// The site, once its first lifts have gone on on these days.
-pub fn as_of(site: Site, today: Int, lift_days: [Int]) -> Site {
+// The site, once its first lifts have gone on on these days, with what its plate showed on others.
+pub fn as_of(
+  site: Site,
+  today: Int,
+  lift_days: [Int],
+  plate_mm: [(Int, Millimetres)] = [],
+) -> Site {
   start = site.calendar.start
   lift_dates = lift_days.map(day => days_after(start, day))
-  Site { ..site, record: Record { today: days_after(start, today), lift_dates } }
+  plate =
+    plate_mm.map(((day, settled_mm)) => PlateReading { date: days_after(start, day), settled_mm })
+  Site { ..site, record: Record { today: days_after(start, today), lift_dates, plate } }
 }
 
 // A generated Soil can have any figures that a file may give, and is seldom like real ground. These

@@ -2,7 +2,7 @@
 import json { Json }
 import ./calendar { Calendar }
 import ./fill { Fill, Kpa }
-import ./record { Record }
+import ./record { PlateReading, Record }
 import ./soil { Soil }
 
 pub type Millimetres = Decimal(1)
@@ -26,6 +26,9 @@ pub data Site {
     "record.today must be from the start to the deadline",
     if record is some(done) { done.lift_dates.all(date => calendar.day_of(date) >= 0) },
     "record.lift_dates can't be before the start",
+    if record is some(done) {
+      done.plate.all(reading => calendar.day_of(reading.date) >= 0)
+    }, "record.plate can't have a reading before the start",
     (record?.lift_dates.size else 0) <= fill.lifts_m.size,
     "record.lift_dates has more dates than there are lifts",
     fill.has_sand_for(fill.height_of_first(record?.lift_dates.size else 0)),
@@ -46,6 +49,8 @@ pub fn Site.recorded_day(self, lift: Int) -> Int? {
   record = try @record
   @calendar.day_of(try record.lift_dates.get(lift))
 }
+
+pub fn Site.latest_plate(self) -> PlateReading? { (try @record).plate.last() }
 
 // This is strict, so that a misspelled "holidays" is refused and not taken for none.
 pub fn read(source: [u8]) -> Site { json.decode_strict<Site>(source) }

@@ -123,6 +123,30 @@ test "a record needs its lift dates, even if there are none" {
     == `"record.lift_dates": is needed`
 }
 
+fn with_plate(readings: [(Str, Str)]) -> Text {
+  plate = readings.map(((date, mm)) => "\{\"date\": \"{date}\", \"settled_mm\": {mm}}").join(", ")
+  with_record("2027-03-01", []).replace(`"lift_dates"`, "\"plate\": [{plate}], \"lift_dates\"")
+}
+
+test "plate readings' dates rise strictly, from the start to today" {
+  expect answer_to(with_plate([])) == "accepted"
+  expect answer_to(with_plate([("2027-02-01", "5"), ("2027-03-01", "4")])) == "accepted"
+  expect answer_to(with_plate([("2027-02-10", "4"), (each("2027-02-10", "2027-02-09"), "5")]))
+    == `"record.plate": each date must be after the one before`
+  expect answer_to(with_plate([("2027-01-31", "0"), ("2027-02-10", "5")]))
+    == "record.plate can't have a reading before the start"
+  expect answer_to(with_plate([("2027-03-02", "5")]))
+    == `"record": plate readings can't be after today`
+}
+
+test "a plate reading is from 0 to 1,000,000 mm, with one decimal place" {
+  expect answer_to(with_plate([("2027-02-10", each("0", "0.1", "1000000"))])) == "accepted"
+  expect answer_to(with_plate([("2027-02-10", each("-0.1", "1000000.1"))]))
+    == `"record.plate[0].settled_mm": must be from 0 to 1000000`
+  expect answer_to(with_plate([("2027-02-10", "0.05")]))
+    == `"record.plate[0].settled_mm": must have at most 1 digits after the point`
+}
+
 test "a damaged file is read or refused, and never panics" (position: u16, new_byte: u8?) {
   var source = copy example.bytes
   index = Int(position) % source.size
