@@ -252,9 +252,10 @@ pub fn Plan.last_day(self) -> Size { @readings.size - 1 }
 
 // What's wrong with putting the final load in place of the fill, or with the work so far.
 pub type Warning =
-  | heavier_than_fill(Kpa)                   // the fill's weight, rounded down
-  | unsafe(Factor)                           // the final load's safety factor on the last morning
+  | heavier_than_fill(Kpa)  // the fill's weight, rounded down
+  | unsafe(Factor)  // the final load's safety factor on the last morning
   | unsafe_lift(lift: Size, factor: Factor)  // a recorded lift, counted from 0
+  | plate_ahead(plate_mm: Millimetres, forecast_mm: Millimetres)  // on the latest reading's morning
 
 // The weight of the lifts that go on, in hundred-thousandths of a kPa.
 spec fn fill_weight(site: Site, plan: Plan) -> Int {
@@ -322,10 +323,19 @@ fn Plan.lift_warnings(self, site: Site) -> List<Warning> {
   warnings
 }
 
+fn Plan.plate_warning(self, site: Site) -> Warning? {
+  plate = try site.latest_plate()
+  forecast_mm = @readings[site.calendar.day_of(plate.date)].settlement_mm
+  if @pace < 100 or plate.settled_mm * 10 <= forecast_mm * 11 { return none }
+  :plate_ahead(plate.settled_mm, forecast_mm)
+}
+
 pub fn Plan.warnings(self, site: Site) -> List<Warning> {
   proved require is_plan_for(site, self)
 
-  @final_load_warnings(site) + @lift_warnings(site)
+  var warnings = @final_load_warnings(site) + @lift_warnings(site)
+  if @plate_warning(site) is some(warning) { warnings.push(warning) }
+  warnings
 }
 
 // Why the engineer's last lifts aren't in a plan.

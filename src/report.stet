@@ -9,6 +9,7 @@ import ./plan {
   LeftOut, Plan, Reading, Warning, can_reach_target, final_load_is_unsafe,
   final_load_outweighs_fill, final_settlement_mm, height_after, is_plan_for,
 }
+import ./record { PlateReading }
 import ./site { Millimetres, Site }
 import ./soil { Metres }
 
@@ -42,6 +43,8 @@ fn warning_text(site: Site, warning: Warning) -> Text {
     :unsafe(factor) => "the final load would have a safety factor of {factor}, below {least}"
     :unsafe_lift(lift, factor) =>
       "lift {lift + 1} went on with a safety factor of {factor}, below {least}"
+    :plate_ahead(plate_mm, forecast_mm) =>
+      "the plate shows {plate_mm} mm against a forecast of {forecast_mm} mm"
   }
 
   "Warning: {what}.\n"
@@ -211,6 +214,20 @@ fn calendar_section(site: Site, plan: Plan) -> Text {
   text
 }
 
+fn plate_section(site: Site, plan: Plan, plate: [PlateReading]) -> Text {
+  var rows: List<List<Text>> = [["Morning of", "Day", "Plate mm", "Forecast mm"]]
+  for reading in plate {
+    day = site.calendar.day_of(reading.date)
+    forecast_mm = plan.readings[day].settlement_mm
+    rows.push([day_text(site, day), "{day}", "{reading.settled_mm}", "{forecast_mm}"])
+  }
+
+  var text = "PLATE READINGS\n"
+  text.add(unicode.format_table(rows, [:left, :right, :right, :right]))
+  text.add("The forecast uses {plan.pace}% of the cv and ch that were entered.\n")
+  text
+}
+
 fn curve(plan: Plan, mark: u8, value: fn(Reading) -> Millimetres) -> Curve {
   Curve { mark, millimetres: plan.readings.map(reading => F64(value(reading))) }
 }
@@ -280,6 +297,10 @@ pub fn text(site: Site, plan: Plan) -> Text {
   if site.name is some(name) { sections.push("{printf.replace_control_chars(name)}\n") }
   sections.push(verdict(site, plan))
   sections.push(calendar_section(site, plan))
+  if site.record is some(record) and not record.plate.is_empty() {
+    sections.push(plate_section(site, plan, record.plate))
+  }
+
   sections.push(curves_section(site, plan))
   sections.push(outlook_section(site, plan))
   sections.join("\n")

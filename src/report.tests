@@ -98,6 +98,34 @@ test "the warnings of recorded lifts follow those of the final load" {
     """)
 }
 
+test "the plate draws a warning if it's more than 10% above the printed forecast" {
+  var site = small_site()
+  site.soil.layers[0].mv_m2_per_mn = 1.08
+  expect make(site).readings[2].settlement_mm == 16
+  expect not report_for(as_of(site, 2, [0], [(2, 17.6)])).contains("Warning")
+  expect report_for(as_of(site, 2, [0], [(2, 17.7)]))
+    .contains("Warning: the plate shows 17.7 mm against a forecast of 16.0 mm.\n\nCALENDAR")
+
+  // Only the latest reading counts.
+  expect not report_for(as_of(site, 2, [0], [(1, 500), (2, 16)])).contains("Warning")
+}
+
+// The settlement goes by the root of the pace, so there's a wide step from 1% to 2%.
+test "below full pace, the plate draws no warning" {
+  report = report_for(as_of(small_site(), 20, [0], [(20, 6)]))
+  expect report.contains("""
+    Wed 2027-03-10   20       6.0          4.7
+    The forecast uses 1% of the cv and ch that were entered.
+    """)
+  expect not report.contains("Warning")
+}
+
+test "any settlement before the first lift draws the plate's warning" {
+  expect report_for(as_of(small_site(), 2, [], [(2, 0.1)]))
+    .contains("Warning: the plate shows 0.1 mm against a forecast of 0.0 mm.\n")
+  expect not report_for(as_of(small_site(), 2, [], [(2, 0)])).contains("Warning")
+}
+
 type Nudge = Int where -1 <= it <= 1
 
 // A drawn final load is seldom near either limit, so this moves it to each one and to either side.
