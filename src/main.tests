@@ -2,7 +2,7 @@
 import json
 import server/scenarios { CommandResult, run_command, start_command }
 import ./printout { expect_report_of }
-import ./samples { SampleSite }
+import ./samples { SampleRecord, SampleSite }
 
 const example: Str = embed "../examples/factory.json"
 const example_report: Str = embed "../examples/factory.txt"
@@ -174,9 +174,7 @@ test "a record that can't be true, or that no pace fits, is refused" with scenar
   })
 }
 
-test "any site's printed calendar and exit code are its plan's" (sample: SampleSite)
-    with scenarios {
-  given = sample.site()
+fn expect_plan_is_printed(given: site.Site) {
   planned = plan.make(given)
   with_tool(() => {
     result = run_command("-", input: json.encode(given))
@@ -184,6 +182,15 @@ test "any site's printed calendar and exit code are its plan's" (sample: SampleS
     expect result.stderr == ""
     expect_report_of(given, planned, result.stdout)
   })
+}
+
+test "any site's printed calendar and exit code are its plan's" (sample: SampleSite)
+    with scenarios {
+  expect_plan_is_printed(sample.site())
+}
+
+test "so are those of any site with a record" (sample: SampleRecord) with scenarios {
+  expect_plan_is_printed(sample.site())
 }
 
 test "bad input exits with 2, and prints no plan" with scenarios {

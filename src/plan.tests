@@ -4,7 +4,7 @@ import ./layered_theory {
   Load, allowed_credit_kpa, allowed_error_kpa, exact_ground, highest_gain, settlement_mm_per_kpa,
 }
 import ./record { Record }
-import ./samples { SampleSoil, as_of, on, slowed, small_site }
+import ./samples { SampleRecord, SampleSoil, as_of, on, slowed, small_site }
 import ./site { read }
 import ./soil { Layer, Soil }
 import ./theory { share_on_water, share_settled, time_factor }
@@ -260,6 +260,26 @@ test "a reading that's taken after the forecast has reached the target still set
   expect plan.removal_day is none
 }
 
+// The plan if the engineer had entered cv and ch at this percentage, and no plate readings.
+fn entered_at(take site: Site, percent: Int) -> Plan {
+  site.soil = slowed(site.soil, percent)
+  site.record = site.record.map(record => Record { ..record, plate: [] })
+  make(site)
+}
+
+test "any plan is as if its pace had been entered, and one more percent would pass the plate" (
+  sample: SampleRecord,
+) {
+  site = sample.site()
+  plan = make(site)
+  expect Plan { ..plan, pace: 100 } == entered_at(site, plan.pace)
+  if plan.pace == 100 { return }
+
+  plate = site.latest_plate() else panic("only a reading slows the pace")
+  faster = entered_at(site, plan.pace + 1)
+  expect faster.readings[site.calendar.day_of(plate.date)].settlement_mm > plate.settled_mm
+}
+
 type Quarters = Int where 1 <= it <= 8
 type Percent = Int where 1 <= it <= 100
 
@@ -373,6 +393,14 @@ test "with layers and drains, the readings are those of the plan's own lifts" (
   plan = make(site)
   expect plan.stages.size >= 1
   expect_exact_readings(site, plan)
+}
+
+test "with a record, they're those of the real lifts too, at the plate's pace" (
+  sample: SampleRecord,
+) {
+  site = sample.site()
+  plan = make(site)
+  expect_exact_readings(Site { ..site, soil: slowed(site.soil, plan.pace) }, plan)
 }
 
 // The deep clay gives up its water through a skin a few centimetres thick, and that water holds up

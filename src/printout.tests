@@ -46,6 +46,15 @@ fn is_worked(site: Site, date: Date) -> Bool {
 
 fn expect_working_day(site: Site, date_word: Str) { expect is_worked(site, on(date_word)) }
 
+fn day_of(site: Site, date: Date) -> Int { time.days_between(site.calendar.start, date) }
+
+fn today_of(site: Site) -> Int { day_of(site, site.record?.today else site.calendar.start) }
+
+fn recorded_days(site: Site) -> List<Int> {
+  record = site.record else return []
+  record.lift_dates.map(date => day_of(site, date))
+}
+
 fn only_line(report: Str, words: Str) -> Text {
   lines = report.lines().filter(line => line.contains(words))
   expect lines.size == 1
@@ -55,8 +64,20 @@ fn only_line(report: Str, words: Str) -> Text {
 fn expect_verdict(site: Site, plan: Plan, report: Str) {
   target = only_line(report, "The settlement target of {site.target_settlement_mm} mm")
   deadline = time.days_between(site.calendar.start, site.calendar.deadline)
+  var verdict = report
+  if site.record is not none {
+    (first, some(rest)) = report.cut('\n') else panic("the verdict has several lines")
+    expect first.starts_with("Forecast on ") and day_at_end(site, first) == today_of(site)
+    verdict = rest
+  }
+
   if plan.removal_day is some(removal) {
-    expect target.contains("is reached on") and day_at_end(site, target) == plan.readings.size - 1
+    reached = plan.readings.find_where(
+      reading => reading.settlement_mm >= site.target_settlement_mm
+    ) else panic("the target is reached")
+    expect target.contains("is reached on") and day_at_end(site, target) == reached
+    expect max(reached, today_of(site)) == plan.readings.size - 1 <= removal
+    expect verdict.starts_with("The extra fill can come off on ")
     expect day_at_end(site, only_line(report, "can come off on")) == removal
     expect report.contains("comes after it") == (removal > deadline)
     expect not report.contains("No removal date") and not report.contains("never reach")
@@ -67,7 +88,7 @@ fn expect_verdict(site: Site, plan: Plan, report: Str) {
     expect_working_day(site, words[1])
   } else {
     expect target.contains("isn't reached") and day_at_end(site, target) == deadline
-    expect report.starts_with("No removal date.\n")
+    expect verdict.starts_with("No removal date.\n")
     expect not report.contains("come off") and not report.contains("Remove")
   }
 }
@@ -95,22 +116,48 @@ fn expect_warnings(site: Site, plan: Plan, report: Str) {
     }
   }
 
+  for lift, day in recorded_days(site) {
+    weight = site.fill.unit_weight_kn_m3.units * site.fill.lifts_m[..lift + 1].sum().units
+    factor = Factor.units(514_000 * plan.readings[day].strength_kpa.units / weight)
+    if factor < site.fill.safety_factor {
+      warnings.push(
+        "Warning: lift {lift + 1} went on with a safety factor of {factor}, "
+          + "below {site.fill.safety_factor}.\n"
+      )
+    }
+  }
+
+  if plan.pace == 100 and site.record is some(record) and record.plate.last() is some(latest) {
+    forecast = plan.readings[day_of(site, latest.date)].settlement_mm
+    if 10 * (latest.settled_mm - forecast).units > forecast.units {
+      warnings.push(
+        "Warning: the plate shows {latest.settled_mm} mm against a forecast of {forecast} mm.\n"
+      )
+    }
+  }
+
   expect report.count("Warning") == warnings.size
   expect report.contains(warnings.join("") + "\nCALENDAR\n")
 }
 
 fn expect_lifts(site: Site, plan: Plan, report: Str) {
-  rows = report.lines().filter(line => line.contains(": add "))
-  expect rows.size == plan.stages.size
+  rows = report.lines().filter(line => line.contains(": add"))
+  expect rows.size == plan.stages.size >= recorded_days(site).size
 
   var height_m: Metres = 0, sand_m3: CubicMetres = 0
   for lift, row in rows {
     words = row.words().list()
-    [_, date, _, "Lift", count, "add", added, "m", height, sand, strength, factor] =
+    [_, date, _, "Lift", count, verb, added, "m", height, sand, strength, factor] =
       words else panic("a lift's row has these columns")
     day = day_of_row(site, words)
     expect day == plan.stages[lift].day and count == "{lift + 1}:"
-    expect_working_day(site, date)
+    if recorded_days(site).get(lift) is some(recorded) {
+      expect verb == "added" and day == recorded
+    } else {
+      expect verb == "add" and day >= today_of(site)
+      expect_working_day(site, date)
+      expect number<Factor>(factor) >= site.fill.safety_factor
+    }
 
     height_m += site.fill.lifts_m[lift]
     expect number<Metres>(added) == site.fill.lifts_m[lift] and number<Metres>(height) == height_m
@@ -122,7 +169,6 @@ fn expect_lifts(site: Site, plan: Plan, report: Str) {
     expect number<Kpa>(strength) == plan.readings[day].strength_kpa
     exact = 5.14 * F64(number<Kpa>(strength)) / (F64(site.fill.unit_weight_kn_m3) * F64(height_m))
     expect -1e-9 <= exact - F64(number<Factor>(factor)) <= 0.01
-    expect number<Factor>(factor) >= site.fill.safety_factor
   }
 
   totals = only_line(report, "The plan uses")
@@ -139,6 +185,7 @@ fn expect_gap_or_calendar(site: Site, plan: Plan, line: Str) {
   weight = site.fill.unit_weight_kn_m3.units * site.fill.lifts_m[..next].sum().units
   var has_usable_day = false, has_day_after_gap = false
   for day, reading in plan.readings {
+    if day < today_of(site) { continue }
     date = site.calendar.start.plus_days(day) else panic("it's by the deadline")
     if plan.stages.last() is some(before) and day > before.day and is_worked(site, date) {
       if 514_000 * reading.strength_kpa.units >= site.fill.safety_factor.units * weight {
@@ -230,6 +277,24 @@ fn expect_advice(site: Site, plan: Plan, report: Str) {
   }
 }
 
+fn expect_plate(site: Site, plan: Plan, report: Str) {
+  plate = site.record?.plate else []
+  expect report.contains("PLATE") == not plate.is_empty()
+  latest = plate.last() else return
+  (_, some(rest)) = report.cut_text(" of sand.\n\nPLATE READINGS\n") else panic("it has readings")
+  lines = rest.cut_text("\n\nSETTLEMENT CURVES").0.lines()
+  rows = lines[1..lines.size - 1]
+  expect lines.last() == "The forecast uses {plan.pace}% of the cv and ch that were entered."
+  expect rows.size == plate.size
+  for at, row in rows {
+    words = row.words().list()
+    day = day_of_row(site, words)
+    expect day == day_of(site, plate[at].date)
+    expect words[3..].join(" ") == "{plate[at].settled_mm} {plan.readings[day].settlement_mm}"
+    if at == rows.size - 1 { expect number<Millimetres>(words[4]) <= latest.settled_mm }
+  }
+}
+
 fn expect_readings(site: Site, plan: Plan, report: Str) {
   (_, some(rest)) = report.cut_text("To come mm\n") else panic("there's a table of readings")
   var days = List<Int>()
@@ -273,6 +338,7 @@ pub fn expect_report_of(site: Site, plan: Plan, report: Str) {
   expect_lifts(site, plan, report)
   expect_left_out(site, plan, report)
   expect_advice(site, plan, report)
+  expect_plate(site, plan, report)
   expect_readings(site, plan, report)
   expect_outlook(site, plan, report)
 }

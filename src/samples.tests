@@ -3,6 +3,7 @@ import time { Date }
 import ./calendar { Calendar, Weekday }
 import ./drains { Drains, Pattern }
 import ./fill { CubicMetres, Factor, Fill, Hundredths, Kpa }
+import ./plan { make }
 import ./record { PlateReading, Record }
 import ./site { Millimetres, Site }
 import ./soil { Drainage, Layer, Metres, Soil }
@@ -188,4 +189,42 @@ pub fn SampleSite.site(self) -> Site {
     target_settlement_mm: Millimetres.units(target_units),
     final_load_kpa: Kpa.units(@final_load),
   }
+}
+
+type DaysBack = Int where 0 <= it <= 12
+type Today = Int where 0 <= it <= 16  // The days up to a reading are stepped for each pace.
+type PercentSlower = Int where 0 <= it <= 30
+type PercentOver = Int where 0 <= it <= 20
+
+pub data SampleRecord {
+  job: SampleSite,
+  today: Today,
+  lifts_back: [DaysBack; 4],     // from yesterday
+  readings_back: [DaysBack; 2],  // from today
+  readings_left_out: ZeroToThree,
+  slower: PercentSlower,  // how the clay really drains
+  plate_over: PercentOver,
+  target_divisor: OneToFour,  // so that some reach it before today
+}
+
+// Different days in order, counted back from the last. Those before the start are dropped.
+fn days_back_from(last: Int, counts: [DaysBack]) -> List<Int> {
+  Set.of(counts.map(count => last - count)).keys().filter(day => day >= 0).sorted()
+}
+
+pub fn SampleRecord.site(self) -> Site {
+  var site = @job.site()
+  site.target_settlement_mm = site.target_settlement_mm.div(@target_divisor, :up)
+  today = min(@today, site.calendar.deadline_day())
+  var lift_days = days_back_from(today - 1, @lifts_back)
+  while not site.fill.has_sand_for(site.fill.height_of_first(lift_days.size)) {
+    _ = lift_days.pop()
+  }
+
+  real = make(as_of(Site { ..site, soil: slowed(site.soil, 100 - @slower) }, today, lift_days))
+  plate_mm = days_back_from(today, @readings_back[@readings_left_out % 3..]).map(day => {
+    (day, Millimetres.units(real.readings[day].settlement_mm.units * (100 + @plate_over) / 100))
+  })
+
+  as_of(site, today, lift_days, plate_mm)
 }

@@ -148,7 +148,8 @@ test "a plate reading is from 0 to 1,000,000 mm, with one decimal place" {
 }
 
 test "a damaged file is read or refused, and never panics" (position: u16, new_byte: u8?) {
-  var source = copy example.bytes
+  recorded = with_plate([("2027-02-10", "5")]).replace("[]", `["2027-02-02"]`)
+  var source = copy each(example, recorded[..]).bytes
   index = Int(position) % source.size
   if new_byte is some(byte) { source[index] = byte } else { source.truncate(index) }
   _ = read(source) catch e { expect not "{e}".is_empty() }
