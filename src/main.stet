@@ -26,16 +26,21 @@ fn complain(exit_code: u8, message: Str) -> u8 {
 }
 
 fn main() -> u8 {
-  // Once a site has been read, what's printed is the report of its plan, and the exit code says
-  // whether that has a removal date. The only other outcome is that the output was lost.
-  claim every site.read(_) returned entered {
+  // Once a site has been read, it's planned just as it was entered.
+  claim after site.read(_) returned entered { plan.make(entered) called }
+
+  // What's printed is the report of its plan, and the exit code says whether that has a removal
+  // date. The only other outcomes are that the output was lost, or that no pace fits its plate.
+  claim every plan.make(entered) returned made {
     if io.with_stdout failed _ {
       result == 3
     } else {
-      io.printed() == report.text(entered, plan.make(entered)).bytes
-        and result == if plan.make(entered).removal_day is none { 1 } else { 0 }
+      io.printed() == report.text(entered, made).bytes
+        and result == if made.removal_day is none { 1 } else { 0 }
     }
   }
+
+  claim if plan.make failed _ { result == 2 and io.with_stdout never called }
 
   // A run reads no site only after --help, a wrong command line, or input that was refused.
   claim site.read returned _

@@ -83,7 +83,7 @@ spec fn height_mm(fill: Fill, lift: Int) -> Int {
 
 spec fn may_go_on(site: Site, lift: Int, day: Int, reading: Reading) -> Bool {
   0 <= lift < site.fill.lifts_m.size
-    and 0 <= day <= site.calendar.deadline_day()
+    and site.today() <= day <= site.calendar.deadline_day()
     and site.calendar.is_working_day(day)
     and fits_the_sand(site.fill, height_mm(site.fill, lift))
     and is_carried(site.fill, height_mm(site.fill, lift), reading.strength_kpa)
@@ -97,20 +97,29 @@ spec fn ready_day(fill: Fill, stages: [Stage], lift: Int) -> Int {
   if lift == 0 { 0 } else { stages[lift - 1].day + fill.min_gap_days }
 }
 
-// Each stage is the engineer's next lift, on a day when it may go on.
+// Each stage is the engineer's next lift, on the day that it really went on, or else on one when it
+// may.
 spec fn stages_are_allowed(site: Site, readings: [Reading], stages: [Stage]) -> Bool {
   every lift, stage in stages {
-    ready_day(site.fill, stages, lift) <= stage.day < readings.size
-      and may_go_on(site, lift, stage.day, readings[stage.day])
+    stage.day < readings.size
+      and lift < site.fill.lifts_m.size
       and stage.height_m.units == height_mm(site.fill, lift)
+      and fits_the_sand(site.fill, stage.height_m.units)
+      and if lift < site.recorded_lifts() {
+        site.recorded_day(lift) == stage.day
+      } else {
+        ready_day(site.fill, stages, lift) <= stage.day
+          and may_go_on(site, lift, stage.day, readings[stage.day])
+      }
   }
 }
 
-// No lift could have gone on sooner, and nor could the first one that was left out.
-spec fn no_day_is_wasted(site: Site, readings: [Reading], stages: [Stage]) -> Bool {
-  every lift in 0..=stages.size {
+// Before the day `end`, no planned lift could have gone on sooner, and nor could the first one that
+// was left out.
+spec fn no_day_is_wasted(site: Site, readings: [Reading], stages: [Stage], end: Int) -> Bool {
+  every lift in site.recorded_lifts()..=stages.size {
     every day, reading in readings {
-      if ready_day(site.fill, stages, lift) <= day
+      if ready_day(site.fill, stages, lift) <= day < end
           and (lift == stages.size or day < stages[lift].day) {
         not may_go_on(site, lift, day, reading)
       }
@@ -118,17 +127,52 @@ spec fn no_day_is_wasted(site: Site, readings: [Reading], stages: [Stage]) -> Bo
   }
 }
 
+// Whether this is the first of the readings that reaches the target, or none if none does.
+spec fn is_target_day(site: Site, readings: [Reading], target_day: Size?) -> Bool {
+  (if target_day is some(reached) {
+    reached < readings.size and readings[reached].settlement_mm >= site.target_settlement_mm
+  })
+    and every day in 0..(target_day else readings.size) {
+      readings[day].settlement_mm < site.target_settlement_mm
+    }
+}
+
+// There's a removal date exactly when the target is reached by the deadline. It's the first working
+// day from then on that isn't before today, and no lift is planned once the target is reached.
+spec fn removal_follows_target(site: Site, plan: Plan) -> Bool {
+  last = plan.readings.size - 1
+  is_target_day(site, plan.readings, plan.target_day)
+    and if plan.target_day is some(reached) {
+      last == max(reached, site.today())
+        and plan.removal_day is some(removal)
+        and last <= removal
+        and site.calendar.is_working_day(removal)
+        and every day in last..removal { not site.calendar.is_working_day(day) }
+        and every lift in site.recorded_lifts()..plan.stages.size {
+          plan.stages[lift].day < reached
+        }
+    } else {
+      last == site.calendar.deadline_day() and plan.removal_day is none
+    }
+}
+
+// The forecast credits the clay with no more than the latest plate reading shows that morning.
+spec fn stays_within_plate(site: Site, readings: [Reading]) -> Bool {
+  if site.latest_plate() is some(plate) {
+    every day, reading in readings {
+      if day == site.calendar.day_of(plate.date) { reading.settlement_mm <= plate.settled_mm }
+    }
+  }
+}
+
 // The rules that the report relies on. Its callers have to prove them.
 pub spec fn is_plan_for(site: Site, plan: Plan) -> Bool {
-  1 <= plan.readings.size <= site.calendar.deadline_day() + 1
+  site.today() < plan.readings.size <= site.calendar.deadline_day() + 1
+    and site.recorded_lifts() <= plan.stages.size
     and stages_are_allowed(site, plan.readings, plan.stages)
-    and no_day_is_wasted(site, plan.readings, plan.stages)
-    and (plan.removal_day is none)
-      == (plan.readings[plan.readings.size - 1].settlement_mm < site.target_settlement_mm)
-    and every day in 0..plan.readings.size - 1 {
-      plan.readings[day].settlement_mm < site.target_settlement_mm
-    }
-    and if plan.removal_day is none { plan.readings.size == site.calendar.deadline_day() + 1 }
+    and no_day_is_wasted(site, plan.readings, plan.stages, plan.target_day else plan.readings.size)
+    and removal_follows_target(site, plan)
+    and stays_within_plate(site, plan.readings)
 }
 
 pub fn height_after(stages: [Stage]) -> Metres {
@@ -158,33 +202,27 @@ fn outruns_plate(site: Site, day: Size, reading: Reading) -> Bool {
 pub data NoPaceFits {}
 
 pub fn make(site: Site) -> Plan {
-  claim if succeeds { stages_are_allowed(site, result.readings, result.stages) }
-  claim if succeeds { no_day_is_wasted(site, result.readings, result.stages) }
   claim if succeeds { is_plan_for(site, result) }
 
-  // Each reading is the solver's answer for that morning, under this plan's own lifts.
-  claim if succeeds { readings_follow_stages(site, result.readings, result.stages) }
-
-  // There's a removal date exactly when the target is reached by the deadline.
+  // Each reading is the solver's answer for that morning, at this plan's pace and under its lifts.
   claim if succeeds {
-    1 <= result.readings.size <= site.calendar.deadline_day() + 1
+    readings_follow_stages(site, result.pace, result.readings, result.stages)
   }
 
-  claim if succeeds and result.removal_day is none {
-    result.readings.size == site.calendar.deadline_day() + 1
-      and every reading in result.readings { reading.settlement_mm < site.target_settlement_mm }
+  // The pace is the highest that fits the plate, and a site is refused only if none does.
+  claim if succeeds {
+    every faster in result.pace + 1..=100 { is_too_fast(site, faster) }
   }
 
-  // It's the first working day from the one on which the target is first reached.
-  claim if succeeds and result.removal_day is some(removal) {
-    spec reached = result.readings.size - 1
-    result.readings[reached].settlement_mm >= site.target_settlement_mm
-      and every day in 0..reached {
-        result.readings[day].settlement_mm < site.target_settlement_mm
-      }
-      and reached <= removal
-      and site.calendar.is_working_day(removal)
-      and every day in reached..removal { not site.calendar.is_working_day(day) }
+  claim if fails {
+    every pace in 1..=100 { is_too_fast(site, pace) }
+  }
+
+  // Nothing is planned before today.
+  claim if succeeds {
+    every lift in site.recorded_lifts()..result.stages.size {
+      result.stages[lift].day >= site.today()
+    } and if result.removal_day is some(removal) { removal >= site.today() }
   }
 
   // Whatever the rules are, no two jobs share a day or swap places, and the sand never runs out.
@@ -213,18 +251,33 @@ pub fn make(site: Site) -> Plan {
 
 // This is none if the pace is too fast for the plate.
 fn make_at(site: Site, pace: Pace) -> Plan? {
+  claim if result is some(plan) {
+    plan.pace == pace
+      and is_plan_for(site, plan)
+      and readings_follow_stages(site, pace, plan.readings, plan.stages)
+  } else {
+    is_too_fast(site, pace)
+  }
+
   var ground = Ground(site.soil, pace), readings = List<Reading>(), stages = List<Stage>()
   var target_day: Size? = none
   for day in 0..site.calendar.deadline_day() + 1 {
     invariant readings.size == day and every stage in stages { stage.day < day }
-    invariant readings_follow_stages(site, readings, stages)
-    invariant if day == 0 { identical(ground_on(site, stages, 0), some(ground)) }
-    invariant if day > 0 { identical(ground_on(site, stages, day), a_day_later(ground)) }
+    invariant stages_are_allowed(site, readings, stages)
+    invariant if site.recorded_day(stages.size) is some(next) { day <= next }
+    invariant no_day_is_wasted(site, readings, stages, target_day else day)
+    invariant is_target_day(site, readings, target_day) and stays_within_plate(site, readings)
+    invariant if target_day is not none { day <= site.today() }
+    invariant readings_follow_stages(site, pace, readings, stages)
+    invariant if day == 0 { identical(ground_on(site, pace, stages, 0), some(ground)) }
+    invariant if day > 0 {
+      identical(ground_on(site, pace, stages, day), a_day_later(ground))
+    }
 
     if day > 0 { ground.pass_day() }
-    prove identical(ground_on(site, stages, day), some(ground))
+    prove identical(ground_on(site, pace, stages, day), some(ground))
     reading = read_ground(site, ground, height_after(stages))
-    prove is_reading_on(site, stages, day, reading)
+    prove is_reading_on(site, pace, stages, day, reading)
     if outruns_plate(site, day, reading) { return none }
     readings.push(reading)
     if target_day is none and reading.settlement_mm >= site.target_settlement_mm {
@@ -238,7 +291,7 @@ fn make_at(site: Site, pace: Pace) -> Plan? {
 
     if next_stage(site, stages, day, reading) is some(stage) {
       ground.raise_load_to(F64(site.fill.load_kpa(stage.height_m)))
-      proof later_stage_changes_no_reading(site, readings, stages, stage)
+      proof later_stage_changes_no_reading(site, pace, readings, stages, stage)
       stages.push(stage)
     }
   }
@@ -313,7 +366,36 @@ fn Plan.final_load_warnings(self, site: Site) -> List<Warning> {
   warnings
 }
 
+// Whether this is a recorded lift, and the clay that morning didn't carry it with the safety
+// factor.
+pub spec fn lift_was_unsafe(site: Site, plan: Plan, lift: Int) -> Bool {
+  require is_plan_for(site, plan)
+
+  site.recorded_day(lift) is some(day)
+    and not is_carried(site.fill, height_mm(site.fill, lift), plan.readings[day].strength_kpa)
+}
+
 fn Plan.lift_warnings(self, site: Site) -> List<Warning> {
+  proved require is_plan_for(site, self)
+
+  // Each recorded lift that missed the safety factor has a warning with its factor, and no other.
+  claim every lift in 0..site.recorded_lifts() {
+    if lift_was_unsafe(site, self, lift) {
+      result.any(warning => warning is :unsafe_lift(at, _) and at == lift)
+    }
+  }
+
+  claim every warning in result {
+    warning is :unsafe_lift(lift, factor)
+      and lift_was_unsafe(site, self, lift)
+      and is_safety_factor(
+        site.fill,
+        height_mm(site.fill, lift),
+        @readings[@stages[lift].day].strength_kpa,
+        factor,
+      )
+  }
+
   var warnings = List<Warning>()
   for lift, stage in @stages[..site.recorded_lifts()] {
     factor = site.fill.safety_at(stage.height_m, @readings[stage.day].strength_kpa)
@@ -324,6 +406,22 @@ fn Plan.lift_warnings(self, site: Site) -> List<Warning> {
 }
 
 fn Plan.plate_warning(self, site: Site) -> Warning? {
+  proved require is_plan_for(site, self)
+
+  // There's one just when the pace is 100, and the plate is ahead by over a tenth of the forecast.
+  claim if site.latest_plate() is some(plate) {
+    spec forecast = @readings[site.calendar.day_of(plate.date)].settlement_mm
+    if @pace == 100 and 10 * (plate.settled_mm.units - forecast.units) > forecast.units {
+      result is some(:plate_ahead(shown, expected))
+        and shown == plate.settled_mm
+        and expected == forecast
+    } else {
+      result is none
+    }
+  } else {
+    result is none
+  }
+
   plate = try site.latest_plate()
   forecast_mm = @readings[site.calendar.day_of(plate.date)].settlement_mm
   if @pace < 100 or plate.settled_mm * 10 <= forecast_mm * 11 { return none }
@@ -332,6 +430,11 @@ fn Plan.plate_warning(self, site: Site) -> Warning? {
 
 pub fn Plan.warnings(self, site: Site) -> List<Warning> {
   proved require is_plan_for(site, self)
+
+  claim result
+    == @final_load_warnings(site)
+      + @lift_warnings(site)
+      + if @plate_warning(site) is some(warning) { [warning] } else { [] }
 
   var warnings = @final_load_warnings(site) + @lift_warnings(site)
   if @plate_warning(site) is some(warning) { warnings.push(warning) }
@@ -361,7 +464,7 @@ spec fn is_true_reason(site: Site, plan: Plan, reason: LeftOut) -> Bool {
   height = height_mm(site.fill, lift)
   last = plan.readings[plan.readings.size - 1]
   match reason {
-    :not_needed => last.settlement_mm >= site.target_settlement_mm
+    :not_needed => plan.target_day is not none
     :short_of_sand(missing) =>
       missing > 0 and site.fill.sand_m3.units + missing.units == site.fill.area_m2.units * height
     :too_weak(factor) => plan.removal_day is none

@@ -3,7 +3,7 @@
 part of plan
 
 // The solver's steps, as functions that a claim can call. They have to be optional for that.
-fn unloaded(site: Site) -> Ground? { Ground(site.soil) }
+fn unloaded(site: Site, pace: Pace) -> Ground? { Ground(site.soil, pace) }
 
 fn loaded(site: Site, ground: Ground, height_m: Metres) -> Ground? {
   load_kpa = F64(site.fill.load_kpa(height_m))
@@ -24,17 +24,17 @@ fn reading_of(site: Site, ground: Ground, fill_m: Metres) -> Reading? {
 }
 
 // The ground on a morning, if each stage went on just after the morning of its own day.
-spec fn ground_on(site: Site, stages: [Stage], day: Int) -> Ground? {
+spec fn ground_on(site: Site, pace: Pace, stages: [Stage], day: Int) -> Ground? {
   opaque
 
   decreases max(day, 0) + stages.size
 
   if stages.last() is some(last) and last.day >= day {
-    return ground_on(site, stages[..stages.size - 1], day)
+    return ground_on(site, pace, stages[..stages.size - 1], day)
   }
 
-  if day <= 0 { return unloaded(site) }
-  var ground = try ground_on(site, stages, day - 1)
+  if day <= 0 { return unloaded(site, pace) }
+  var ground = try ground_on(site, pace, stages, day - 1)
   if stages.last() is some(last) and last.day == day - 1 {
     ground = try loaded(site, ground, last.height_m)
   }
@@ -47,24 +47,53 @@ spec fn fill_on(stages: [Stage], day: Int) -> Metres {
   if last.day < day { last.height_m } else { fill_on(stages[..stages.size - 1], day) }
 }
 
-spec fn is_reading_on(site: Site, stages: [Stage], day: Int, reading: Reading) -> Bool {
+spec fn is_reading_on(site: Site, pace: Pace, stages: [Stage], day: Int, reading: Reading) -> Bool {
   opaque
 
-  ground_on(site, stages, day) is some(ground)
+  ground_on(site, pace, stages, day) is some(ground)
     and reading_of(site, ground, fill_on(stages, day)) is some(expected)
     and reading == expected
 }
 
-spec fn readings_follow_stages(site: Site, readings: [Reading], stages: [Stage]) -> Bool {
-  every day, reading in readings { is_reading_on(site, stages, day, reading) }
+spec fn readings_follow_stages(
+  site: Site,
+  pace: Pace,
+  readings: [Reading],
+  stages: [Stage],
+) -> Bool {
+  every day, reading in readings { is_reading_on(site, pace, stages, day, reading) }
+}
+
+// Whether these are just the recorded lifts that went on before a day.
+spec fn are_recorded_before(site: Site, stages: [Stage], day: Int) -> Bool {
+  stages.size <= site.recorded_lifts()
+    and every lift, stage in stages {
+      site.recorded_day(lift) == stage.day
+        and stage.day < day
+        and stage.height_m.units == height_mm(site.fill, lift)
+    }
+    and if site.recorded_day(stages.size) is some(next) { day <= next }
+}
+
+// Whether the solver, at this pace and under the recorded lifts, settles more than the latest plate
+// reading shows that morning.
+spec fn is_too_fast(site: Site, pace: Pace) -> Bool {
+  plate = site.latest_plate() else return false
+  day = site.calendar.day_of(plate.date)
+  any stages: List<Stage> {
+    are_recorded_before(site, stages, day) and any reading: Reading {
+      is_reading_on(site, pace, stages, day, reading) and reading.settlement_mm > plate.settled_mm
+    }
+  }
 }
 
 proof fn later_stage_changes_no_reading(
   site: Site,
+  pace: Pace,
   readings: [Reading],
   stages: [Stage],
   stage: Stage,
 ) {
-  require readings_follow_stages(site, readings, stages), readings.size <= stage.day + 1
-  claim readings_follow_stages(site, readings, stages + [stage])
+  require readings_follow_stages(site, pace, readings, stages), readings.size <= stage.day + 1
+  claim readings_follow_stages(site, pace, readings, stages + [stage])
 }

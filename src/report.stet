@@ -7,7 +7,7 @@ import ./chart { Curve }
 import ./fill { CubicMetres, Factor, Kpa, is_safety_factor }
 import ./plan {
   LeftOut, Plan, Reading, Warning, can_reach_target, final_load_is_unsafe,
-  final_load_outweighs_fill, final_settlement_mm, height_after, is_plan_for,
+  final_load_outweighs_fill, final_settlement_mm, height_after, is_plan_for, lift_was_unsafe,
 }
 import ./record { PlateReading }
 import ./site { Millimetres, Site }
@@ -36,6 +36,10 @@ fn warning_text(site: Site, warning: Warning) -> Text {
     result.starts_with("Warning: the final load ")
   }
 
+  claim if warning is :unsafe_lift(lift, _) {
+    result.starts_with("Warning: lift {lift + 1} went on ")
+  }
+
   least = site.fill.safety_factor
   what = match warning {
     :heavier_than_fill(weight) =>
@@ -48,6 +52,20 @@ fn warning_text(site: Site, warning: Warning) -> Text {
   }
 
   "Warning: {what}.\n"
+}
+
+fn warning_lines(site: Site, warnings: [Warning]) -> Text {
+  claim every warning in warnings {
+    match warning {
+      :heavier_than_fill(_) | :unsafe(_) => result.contains("Warning: the final load ")
+      :unsafe_lift(lift, _) => result.contains("Warning: lift {lift + 1} went on ")
+      :plate_ahead(_, _) => true
+    }
+  }
+
+  var text = ""
+  for warning in warnings { text.add(warning_text(site, warning)) }
+  text
 }
 
 // Whether there's a removal date, and the final load is too heavy in either way.
@@ -78,11 +96,14 @@ fn verdict(site: Site, plan: Plan) -> Text {
   proved require is_plan_for(site, plan)
 
   claim if needs_warning(site, plan) { result.contains("Warning: the final load ") }
+  claim every lift in 0..site.recorded_lifts() {
+    if lift_was_unsafe(site, plan, lift) { result.contains("Warning: lift {lift + 1} went on ") }
+  }
 
   var text = ""
   if site.record is not none { text.add("Forecast on {day_text(site, site.today())}.\n") }
   text.add(removal_text(site, plan))
-  for warning in plan.warnings(site) { text.add(warning_text(site, warning)) }
+  text.add(warning_lines(site, plan.warnings(site)))
   text
 }
 
@@ -148,11 +169,12 @@ fn lift_rows(site: Site, plan: Plan) -> List<LiftRow> {
       and is_safety_factor(site.fill, row.height_m.units, row.strength_kpa, row.safety_factor)
   }
 
-  // Builders who add just what each row says reach its height, with enough sand and strength.
+  // Builders who add just what each row says reach its height, with enough sand, and with enough
+  // strength for each lift that's still to go on.
   claim every lift, row in result {
     row.height_m.units == site.fill.lifts_m[..lift + 1].sum(added => added.units)
       and row.sand_used_m3 <= site.fill.sand_m3
-      and row.safety_factor >= site.fill.safety_factor
+      and if lift >= site.recorded_lifts() { row.safety_factor >= site.fill.safety_factor }
   }
 
   var rows = List<LiftRow>()
@@ -292,6 +314,9 @@ pub fn text(site: Site, plan: Plan) -> Text {
   proved require is_plan_for(site, plan)
 
   claim if needs_warning(site, plan) { result.contains("Warning: the final load ") }
+  claim every lift in 0..site.recorded_lifts() {
+    if lift_was_unsafe(site, plan, lift) { result.contains("Warning: lift {lift + 1} went on ") }
+  }
 
   var sections = List<Text>()
   if site.name is some(name) { sections.push("{printf.replace_control_chars(name)}\n") }

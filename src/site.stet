@@ -1,5 +1,6 @@
 // Everything that the engineer enters, and how it's read from JSON.
 import json { Json }
+import time
 import ./calendar { Calendar }
 import ./fill { Fill, Kpa }
 import ./record { PlateReading, Record }
@@ -38,6 +39,9 @@ Site is Json
 
 // The first day that's still to be planned.
 pub fn Site.today(self) -> Size {
+  claim result
+    == time.epoch_day(@record?.today else @calendar.start) - time.epoch_day(@calendar.start)
+
   if @record is some(record) { @calendar.day_of(record.today) } else { 0 }
 }
 
@@ -46,6 +50,12 @@ pub fn Site.recorded_lifts(self) -> Size { @record?.lift_dates.size else 0 }
 
 // The day on which a lift really went on, if it has.
 pub fn Site.recorded_day(self, lift: Int) -> Int? {
+  claim if @record is some(record) and record.lift_dates.get(lift) is some(date) {
+    result is some(day) and day == time.epoch_day(date) - time.epoch_day(@calendar.start)
+  } else {
+    result is none
+  }
+
   record = try @record
   @calendar.day_of(try record.lift_dates.get(lift))
 }
