@@ -23,6 +23,9 @@ A removal date comes with a warning if the final load is heavier than the fill, 
 it would miss the safety factor. If lifts are left out, the report says why, and whether the first
 of them is more than the clay could ever carry.
 
+Once work has begun, add a `record` of the lifts so far and the settlement plate's readings, and the
+rest is [planned afresh](#forecasting-again).
+
 It exits with 0 if there's a removal date, 1 if the target isn't reached by the deadline, 2 for bad
 input, and 3 if the output couldn't be written.
 
@@ -59,6 +62,40 @@ or out of range is refused by name.
 | `calendar.holidays` | Optional. Other dates off |
 | `target_settlement_mm` | The settlement at which the extra fill can come off |
 | `final_load_kpa` | The factory, and any fill that stays. What's still to come is worked out under this |
+| `record` | Optional, with the next three fields |
+| · `today` | The first day that's still to be planned, from the start to the deadline |
+| · `lift_dates` | When each of the first lifts went on, in order and before today. It may be empty |
+| · `plate` | Optional. Readings up to today, in order, each with a `date` and that morning's `settled_mm` |
+
+## Forecasting again
+    "record": {
+      "today": "2027-04-05",
+      "lift_dates": ["2027-02-01", "2027-03-01"],
+      "plate": [{"date": "2027-04-04", "settled_mm": 150.5}]
+    }
+
+With this record, the example's verdict is:
+
+    Forecast on Mon 2027-04-05.
+    The extra fill can come off on Thu 2028-02-24.
+    The settlement target of 650.0 mm is reached on Thu 2028-02-24.
+    Warning: lift 2 went on with a safety factor of 1.38, below 1.50.
+
+Recorded lifts are taken as facts, and each one that missed the safety factor draws a warning. The
+others are planned from today. Leave `lifts_m` and `sand_m3` as they are for the whole job.
+
+The latest plate reading sets the pace, which here is 49%. That's the highest whole percentage of
+every cv and ch at which the forecast for that morning isn't above the reading, and the whole report
+uses it, past days too. If even 1% settles more, the site is refused. The pace never passes 100,
+since extra settlement may mean softer clay and not stronger, but a reading that's then more than
+10% ahead draws a warning. The forecast, and not the plate, decides every date.
+
+**A plate can't tell slow clay from stiff clay.** Both settle less than was forecast, and the pace
+puts it all down to slow drainage. Clay that's both slower and softer than entered can even seem to
+be on time. A piezometer can tell them apart.
+
+The days up to the latest reading are stepped once for each pace that's tried, from 100% down, so
+with many layers and years of readings a slow pace can take many seconds to find.
 
 ## The method
 Water flows vertically by Terzaghi's equation, and to the drains by Hansbo's, in steps of an hour
@@ -74,38 +111,49 @@ averages over the ground that a drain serves, so a piezometer midway between the
 
 ## What's proved, and what's tested
 These are proved of every run that finishes, taking the solver's strength and settlement as true:
-- Each morning's strength and settlement are the solver's, run from the start with just the plan's
-  own lifts, each from its own day.
-- A lift goes on only when that morning's strength meets the safety factor, with the lift on.
-- Lifts go on in order, on working days from the start to the deadline, and at least the gap apart.
+- Each morning's strength and settlement are the solver's, run from the start at the plan's pace
+  with just the plan's own lifts, recorded or planned, each from its own day.
+- Every recorded lift is in the plan, on its own date.
+- A lift is planned only when that morning's strength meets the safety factor, with the lift on.
+- Lifts go on in order. Those that are planned fall on working days from today to the deadline, at
+  least the gap after the one before. With no record, today is the start.
+- The settlement on the latest plate reading's morning isn't above that reading. The pace is the
+  highest from 1 to 100 for which that's so, and a site is refused for its pace only if there's
+  none.
 - The plan never uses more sand than there is.
 - There's a removal date exactly when the target is reached by the deadline. It's the first working
-  day from then on, and comes after every lift.
+  day from then on that isn't before today, and comes after every lift.
 - A report with a removal date has a warning if the final load outweighs the lifts that go on, or
-  misses the safety factor on the morning that the target is reached. The plan has each of the two
-  warnings just when it's true, with the right figure.
-- Until the target is reached, each lift gets the first day that these rules allow.
+  misses the safety factor on the morning that the target is reached, or today's if that's later.
+  The plan has each of the two warnings just when it's true, with the right figure.
+- The report has a warning that names each recorded lift that missed the safety factor. The plan has
+  those warnings, and the plate's, just when they're true, with the right figures.
+- Until the target is reached, each planned lift gets the first day that these rules allow.
 - The plan has a true reason for the first lift that it leaves out, though there may be others. If
   the sand doesn't cover that lift, the reason is always the exact amount that's missing for it. The
   gap is blamed only if the lift could otherwise have gone on, on a working day after the one
-  before, and the calendar only if it couldn't.
+  before and not before today, and the calendar only if it couldn't.
 - The plan finds that the clay could never carry that lift exactly when the best strength under the
   earlier lifts would miss the safety factor. Working out that strength is only tested.
 - The figures that are worked out for each lift's row in the calendar are the plan's: its day,
   thickness, height, sand, strength and safety factor.
 - Once a site has been read, the command prints its plan's report, and exits with 0 if the plan has
-  a removal date and 1 if not, unless the output is lost.
+  a removal date and 1 if not, unless the output is lost. If no pace fits, it prints no report and
+  exits with 2.
 
 The proofs stop at the solver, the file and the wording. These are only tested:
 - **That the solver follows consolidation theory,** as below, and that its figures are rounded down.
-- **The report's words and tables.** For generated sites, a test reads back the printed dates,
-  heights, sand, safety factors, warnings, reasons and settlements, and checks them and the exit
-  code. The chart's marks are only checked on fixed cases.
+- **That a pace is as if cv and ch had been entered at it,** and so that the clay never drains
+  faster than was entered.
+- **The report's words and tables.** For generated sites and records, a test reads back the printed
+  dates, heights, sand, safety factors, warnings, reasons, plate readings and settlements, and
+  checks them and the exit code. The chart's marks are only checked on fixed cases.
 - **The clay's best strength,** and that the solver never passes it. So it's tested, and not proved,
   that a lift which the clay could never carry stays off with more sand and a later deadline.
 - **The sand that's missing for all the lifts together.**
 - **The settlement still to come,** and the warning that the fill would never reach the target.
-- **Reading the file,** and that a valid one is accepted. Ranges are checked as it's read.
+- **Reading the file,** and that a valid one is accepted. Ranges, and a record's dates and sand, are
+  checked as it's read.
 - **That no site makes it crash,** on generated, damaged and very large ones.
 
 ### How close the solver is to theory
@@ -113,7 +161,7 @@ It's tested against exact solutions, and not against field data. With either pat
 none, and with staged loads, it agrees to within **0.5% of a lift's full effect, plus 2% divided by
 the days since that lift.** That's 2.5% after a day, and 0.7% after ten. The tests generate up to
 four layers of 0.5 to 40 m, with mv from 0.1 to 2 and cv from 0.125 to 4,096. Beyond those, the error
-can be larger.
+can be larger, and a slow pace can take cv below them.
 
 - Ground that drains within days lags theory, which is the safe side. A day after 100 kPa goes on a
   4 m layer with cv 2500, drained at the top, the water pressure is 45.31 kPa and not 44.31.

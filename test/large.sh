@@ -5,8 +5,8 @@ set -eu
 # Repeats a JSON value, with commas between the copies.
 copies() { yes "$2" | head -n "$1" | paste -sd, -; }
 
-# Takes the layers, the lifts, the unit weight, the start and the deadline. The target is out of
-# reach, so every day is stepped.
+# Takes the layers, the lifts, the unit weight, the start, the deadline and any record. The target
+# is out of reach, so every day is stepped.
 site() {
   cat <<END
 {
@@ -15,7 +15,8 @@ site() {
            "sand_m3": 100000000000, "safety_factor": 1},
   "calendar": {"start": "$4", "deadline": "$5"},
   "target_settlement_mm": 1000000,
-  "final_load_kpa": 100
+  "final_load_kpa": 100,
+  "record": ${6:-null}
 }
 END
 }
@@ -38,3 +39,18 @@ expect_plan 'Lift 1000: add' 'Settled so far  *359.9 mm'
 rock='{"thickness_m": 1000, "mv_m2_per_mn": 0.009, "cv_m2_per_year": 1e9, "strength_kpa": 100000, "strength_gain": 1}'
 site "$rock" "500, 500" 100 9999-12-01 9999-12-30 > site.json
 expect_plan 'uses 100,000,000,000 of 100,000,000,000' 'final load of 100.00 kPa  *0.0 mm'
+
+# Prints a date for each of the first 28 days of every month in these years.
+dates() {
+  for year in "$@"; do
+    for month in $(seq -w 1 12); do seq -f "\"$year-$month-%02g\"" 1 28; done
+  done
+}
+
+# 1,000 recorded lifts and 1,008 plate readings, on clay so slow that every pace is tried. By theory,
+# it has settled about 14 mm at 1% and 16 mm at 2%.
+lifts=$(dates 2027 2028 2029 | head -n 1000 | paste -sd, -)
+plate=$(dates 2027 2028 2029 | sed 's/.*/{"date": &, "settled_mm": 15}/' | paste -sd, -)
+record="{\"today\": \"2030-01-01\", \"lift_dates\": [$lifts], \"plate\": [$plate]}"
+site "$clay" "$(copies 1000 0.001)" 18 2027-01-01 2077-01-01 "$record" > site.json
+expect_plan 'Lift 1000: added' '2029-12-28  1092  *15.0 ' 'uses 1% of the cv'
