@@ -46,7 +46,11 @@ pub fn Site.today(self) -> Size {
 }
 
 // How many of the lifts have really gone on.
-pub fn Site.recorded_lifts(self) -> Size { @record?.lift_dates.size else 0 }
+pub fn Site.recorded_lifts(self) -> Size {
+  claim every lift: Int { (@recorded_day(lift) is not none) == (0 <= lift < result) }
+
+  @record?.lift_dates.size else 0
+}
 
 // The day on which a lift really went on, if it has.
 pub fn Site.recorded_day(self, lift: Int) -> Int? {
@@ -60,7 +64,17 @@ pub fn Site.recorded_day(self, lift: Int) -> Int? {
   @calendar.day_of(try record.lift_dates.get(lift))
 }
 
-pub fn Site.latest_plate(self) -> PlateReading? { (try @record).plate.last() }
+pub fn Site.latest_plate(self) -> PlateReading? {
+  claim if result is some(latest) {
+    @record is some(record)
+      and record.plate.has(latest)
+      and every reading in record.plate { not reading.date.is_after(latest.date) }
+  } else {
+    (@record?.plate.size else 0) == 0
+  }
+
+  (try @record).plate.last()
+}
 
 // This is strict, so that a misspelled "holidays" is refused and not taken for none.
 pub fn read(source: [u8]) -> Site { json.decode_strict<Site>(source) }
