@@ -1,13 +1,18 @@
 # Notes
 
 ## Open questions about the spec
-- **Should missing sand be mentioned once a record's target has been reached?** If the sand doesn't
-  cover the next lift, the report gives that as the reason, and adds that more sand may bring the
-  removal forward, as it does without a record. But if the target was reached by today, no sand can.
+- **What should happen to a top-up that's short of sand, or that the clay can't carry?** The ticket
+  brings the fill to the height that's needed on the removal day, but rules 1 and 3 forbid that
+  top-up. They're kept: none of it goes on, and the report says why. By rule 14 the date stays and
+  the exit code is still 0, so only the report shows that the level isn't met.
+- **Should the height that's needed allow for more settlement than is printed?** It goes by "Settled
+  so far", as the ticket says. But the ground goes on sinking over any days off before the removal,
+  by about 2 mm a day on the example, and a plate that's ahead of the forecast has sunk further
+  already. In either case the top can end up that much below the finished level.
 
 ## Rules that must always hold
-1. No lift is planned unless the clay, as strong as it is that morning, carries all the fill with
-   the safety factor that I gave.
+1. No lift or top-up is planned unless the clay, as strong as it is that morning, carries all the
+   fill with the safety factor that I gave.
 2. Lifts go on in my order, and never two on one day. Those that are planned fall on working days.
 3. The plan never uses more sand than I have.
 4. I'm given a removal date only if the settlement target is reached by the deadline, and the date
@@ -25,6 +30,8 @@
 11. Nothing is planned before today, and whatever is planned keeps the rules above, on the ground as
     the recorded lifts left it.
 12. A recorded lift that missed my safety factor always draws a warning.
+13. I'm never told to take off fill that my finished level needs.
+14. A finished level changes no lift, no date and no exit code.
 
 ## Other rules that a user would notice
 - The safety factor is 5.14 times the strength at the clay's weakest depth, over the load. No margin
@@ -47,7 +54,8 @@
   by the deadline's morning.
 - Once the target is reached, the remaining lifts are left out as not needed. But if the sand
   doesn't cover the next one, the reason given is the missing sand, since that may have delayed the
-  target.
+  target. The report adds that more sand may bring the removal forward, unless the target is reached
+  by a record's today, that morning included.
 - Whatever the reason, the report adds that the clay could never carry the first lift left out, if
   the weakest layer would miss the safety factor even after taking up the whole weight of the
   earlier lifts. It then doesn't say that more sand may bring the removal forward.
@@ -86,3 +94,13 @@
 - A record is refused if today is outside the start and the deadline, if its dates don't rise
   strictly or are before the start, if a lift isn't before today or a reading is after it, if it has
   more lifts than the fill or they need more sand than there is, or if no pace fits.
+- The height that a finished level needs is that level, plus "Settled so far" and "To come under the
+  final load" as they're printed, rounded up to a millimetre. With no removal date, a level changes
+  nothing.
+- A top-up is judged by the strength on the removal day's own morning, even if the curves stop
+  before it. `min_gap_days` doesn't hold it back, and like any removal it may follow the deadline.
+- A top-up that can't go on is given with each reason that's true, the sand first. The verdict then
+  says that the fill can't be levelled, the removal day's row says "Leave as it is" at the lifts'
+  height, and "The plan uses" doesn't count it.
+- The curves, what's still to come, the final load's warnings and the sand that's missing for lifts
+  all go by the lifts alone, with or without a top-up.
