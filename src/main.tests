@@ -174,6 +174,31 @@ test "a record that can't be true, or that no pace fits, is refused" with scenar
   })
 }
 
+// The example with four lifts on and sand for no more. It reaches the target on 2027-09-16.
+fn short_of_sand_on(today: Str) -> Text {
+  lift_dates = `["2027-02-01", "2027-03-01", "2027-05-02", "2027-06-17"]`
+  record = "\"record\": \{\"today\": \"{today}\", \"lift_dates\": {lift_dates}}"
+  example.replace("30000", "26000").replace(`"final_load_kpa"`, "{record}, \"final_load_kpa\"")
+}
+
+test "more sand may bring the removal forward only until the target's morning" with scenarios {
+  with_tool(() => {
+    expect run_command("-", input: short_of_sand_on("2027-09-15")).stdout.contains("""
+      Thu 2027-09-16  227  Remove extra fill
+      Lift 5 is left out: lift 5 needs 2,500 m³ more sand than there is.
+      The target is still reached, but more sand may bring the removal forward.
+      The safety factor must be at least 1.50. The plan uses 25,500 of 26,000 m³ of sand.
+      """)
+
+    for today in ["2027-09-16", "2027-09-17"] {
+      expect run_command("-", input: short_of_sand_on(today)).stdout.contains("""
+        Lift 5 is left out: lift 5 needs 2,500 m³ more sand than there is.
+        The safety factor must be at least 1.50. The plan uses 25,500 of 26,000 m³ of sand.
+        """)
+    }
+  })
+}
+
 fn expect_plan_is_printed(given: site.Site) {
   planned = plan.make(given)
   with_tool(() => {

@@ -264,7 +264,10 @@ fn expect_advice(site: Site, plan: Plan, report: Str) {
         advice.add("All the lifts together need {missing} m³ more sand than there is.\n")
       }
 
-      if plan.removal_day is not none {
+      is_reached_by_today = plan.readings[..today_of(site) + 1].any(
+        reading => reading.settlement_mm >= site.target_settlement_mm
+      )
+      if plan.removal_day is not none and not is_reached_by_today {
         advice.add("The target is still reached, but more sand may bring the removal forward.\n")
       }
     }

@@ -138,7 +138,7 @@ fn advice_text(site: Site, plan: Plan, reason: LeftOut) -> Text {
     text.add("All the lifts together need {volume_text(missing)} m³ more sand than there is.\n")
   }
 
-  if plan.removal_day is not none {
+  if plan.target_day is some(reached) and reached > site.today() {
     text.add("The target is still reached, but more sand may bring the removal forward.\n")
   }
 

@@ -154,6 +154,17 @@ test "the builders are told how much sand is missing" {
   expect not report.contains("still reached")
 }
 
+test "once the target is reached, all the missing sand is still given, with no hope of a date" {
+  var site = as_of(small_site(), 30, [0])
+  site.fill.sand_m3 = 150
+  site.target_settlement_mm = 20
+  expect report_for(site).contains("""
+    Lifts 2 to 3 are left out: lift 2 needs 50 m³ more sand than there is.
+    All the lifts together need 150 m³ more sand than there is.
+    The safety factor must
+    """)
+}
+
 // The last amount of sand that a report says is missing.
 fn sand_to_order(report: Str) -> CubicMetres? {
   line = try report.lines().last_where(line => line.contains("more sand than there is"))
