@@ -30,6 +30,7 @@ pub data Plan {
   stages: List<Stage>,
   target_day: Size?,  // when the target is first reached
   removal_day: Size?,
+  removal_reading: Reading?,  // that morning's, which days off can put after the last of `readings`
 }
 
 fn kpa(value: F64, rounding: Round) -> Kpa {
@@ -286,7 +287,9 @@ fn make_at(site: Site, pace: Pace) -> Plan? {
 
     if target_day is not none and day >= site.today() {
       removal_day = site.calendar.next_working_day(day) else panic("a site has a day for removal")
-      return Plan { pace, readings, stages, target_day, removal_day }
+      for _ in day..removal_day { ground.pass_day() }
+      removal_reading = read_ground(site, ground, height_after(stages))
+      return Plan { pace, readings, stages, target_day, removal_day, removal_reading }
     }
 
     if next_stage(site, stages, day, reading) is some(stage) {
@@ -296,7 +299,7 @@ fn make_at(site: Site, pace: Pace) -> Plan? {
     }
   }
 
-  Plan { pace, readings, stages, target_day, removal_day: none }
+  Plan { pace, readings, stages, target_day, removal_day: none, removal_reading: none }
 }
 
 // The day of the last reading. It's when the target is reached, or today if that's later, or else

@@ -71,6 +71,21 @@ test "a target that's reached on a Friday deadline gives the Saturday" {
   expect plan.removal_day == 58
 }
 
+test "the removal has its own morning's reading, even if the readings stop before it" {
+  var site = small_site()
+  whole = make(site)
+  expect whole.removal_reading == whole.readings[60]
+
+  site.target_settlement_mm = 196
+  site.calendar.holidays.add(on("2027-04-17"))
+  plan = make(site)
+  expect plan.last_day() == 57 and plan.removal_day == 59
+  expect plan.removal_reading == whole.readings[59]
+
+  site.calendar.deadline = on("2027-04-15")
+  expect make(site).removal_reading is none
+}
+
 test "a lift that's short of sand is left out, and so is a smaller one after it" {
   var site = small_site()
   site.fill.lifts_m = [1, 1, 1, 0.1]
