@@ -4,12 +4,13 @@ import time
 import ./calendar { Calendar }
 import ./fill { Fill, Kpa }
 import ./record { PlateReading, Record }
-import ./soil { Soil }
+import ./soil { Metres, Soil }
 
 pub type Millimetres = Decimal(1)
 
 type Target = Millimetres where 0 < it <= 1_000_000, "must be from 0.1 to 1000000"
 type FinalLoad = Kpa where 0 <= it <= 100_000, "must be from 0 to 100000"
+type Level = Metres where 0 <= it <= 1000, "must be from 0 to 1000"
 
 pub data Site {
   name: Text? = none,
@@ -17,7 +18,8 @@ pub data Site {
   fill: Fill,
   calendar: Calendar,
   target_settlement_mm: Target,
-  final_load_kpa: FinalLoad,  // the factory, and any fill that stays under it
+  final_load_kpa: FinalLoad,        // the factory, and any fill that stays under it
+  finished_level_m: Level? = none,  // where the fill's top should end up, above the original ground
   record: Record? = none,
 }
   where calendar.has_day_for_removal(), "the calendar has no working day on or after the deadline",

@@ -84,6 +84,22 @@ test "values that can't go together are refused" {
     == "the load would squeeze a layer to nothing, so check the units of mv_m2_per_mn"
 }
 
+fn with_level(level_m: Str) -> Text {
+  example.replace(`"final_load_kpa"`, "\"finished_level_m\": {level_m}, \"final_load_kpa\"")
+}
+
+test "a finished level is from 0 to 1,000 m, with three decimal places" {
+  expect read(example).finished_level_m is none
+  expect read(with_level("3.913")).finished_level_m == 3.913
+  expect answer_to(with_level(each("0", "0.001", "1000"))) == "accepted"
+  expect answer_to(with_level(each("-0.5", "-0.001", "1000.001")))
+    == `"finished_level_m": must be from 0 to 1000`
+  expect answer_to(with_level("2.0001"))
+    == `"finished_level_m": must have at most 3 digits after the point`
+  expect answer_to(with_level(each("true", "[2]", `"high"`, "1e30")))
+    .starts_with(`"finished_level_m": `)
+}
+
 fn with_record(today: Str, lift_dates: [Str]) -> Text {
   dates = lift_dates.map(date => json.quote(date)).join(", ")
   record = "\{\"today\": \"{today}\", \"lift_dates\": [{dates}]}"
