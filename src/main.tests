@@ -199,6 +199,135 @@ test "more sand may bring the removal forward only until the target's morning" w
   })
 }
 
+fn with_level(source: Str, level_m: Str, final_load_kpa: Int = 70) -> CommandResult {
+  fields = "\"final_load_kpa\": {final_load_kpa}, \"finished_level_m\": {level_m}"
+  run_command("-", input: source.replace(`"final_load_kpa": 70`, fields))
+}
+
+// Checks the verdict's sentence, and the calendar from its last row. The level has to leave the
+// exit code, the curves and what's still to come as they were.
+fn expect_levelling(source: Str, level_m: Str, final_load_kpa: Int, verdict: Str, ending: Str) {
+  result = with_level(source, level_m, final_load_kpa)
+  expect result.exit_code == 0
+  expect result.stdout.contains("\n{verdict}\nThe settlement target")
+  expect result.stdout.contains("\n{ending}\n\nSETTLEMENT CURVES")
+
+  plain = with_level(source, "null", final_load_kpa)
+  expect result.stdout.cut_text("CURVES").1 == plain.stdout.cut_text("CURVES").1
+}
+
+test "the builders are told how much fill to remove" with scenarios {
+  with_tool(() => {
+    expect_levelling(
+      example,
+      "2",
+      70,
+      "The fill can be levelled to 2.000 m on Tue 2027-08-17.",
+      """
+        Sat 2027-07-17  166  Lift 5: add 0.500 m            4.750        28,500         24.98           1.50
+        Tue 2027-08-17  197  Remove 2.080 m (12,480 m³)     2.670
+        The safety factor must be at least 1.50. The plan uses 28,500 of 30,000 m³ of sand.
+        """,
+    )
+  })
+}
+
+test "a top-up counts toward the sand, and not toward the fill's weight" with scenarios {
+  with_tool(() => {
+    input = example.replace("30000", "32000")
+    expect_levelling(
+      input,
+      "4.2",
+      93,
+      "The fill can be levelled to 4.200 m on Tue 2027-08-17.",
+      """
+        Tue 2027-08-17  197  Top up 0.315 m (1,890 m³)     5.065
+        The safety factor must be at least 1.50. The plan uses 30,390 of 32,000 m³ of sand.
+        """,
+    )
+    expect with_level(input, "4.2", 93).stdout
+      .contains("Warning: the final load of 93.00 kPa is heavier than the fill's 85.50 kPa.\n")
+  })
+}
+
+test "fill that's just high enough is left as it is" with scenarios {
+  with_tool(() => {
+    verdict = "The fill can be levelled to 3.913 m on Tue 2027-08-17."
+    expect_levelling(example, "3.913", 90, verdict, """
+      Tue 2027-08-17  197  Leave as it is          4.750
+      The safety factor must be at least 1.50. The plan uses 28,500 of 30,000 m³ of sand.
+      """)
+  })
+}
+
+test "a level of 0 keeps the fill that had sunk by the target's day off" with scenarios {
+  with_tool(() => {
+    input = example.replace("6000", "5912.5").replace(`mm": 650`, `mm": 657`)
+    expect_levelling(
+      input,
+      "0",
+      30,
+      "The fill can be levelled to 0.000 m on Sat 2027-08-21.",
+      """
+        Sat 2027-08-21  201  Remove 4.092 m (24,193.95 m³)     0.658
+        The safety factor must be at least 1.50. The plan uses 28,084.375 of 30,000 m³ of sand.
+        """,
+    )
+  })
+}
+
+test "with a record, the fill to move goes by the lifts that went on" with scenarios {
+  with_tool(() => {
+    verdict = "The fill can be levelled to 1.500 m on Thu 2027-09-16."
+    expect_levelling(short_of_sand_on("2027-09-16"), "1.5", 70, verdict, """
+      Thu 2027-09-16  227  Remove 2.088 m (12,528 m³)     2.162
+      Lift 5 is left out: lift 5 needs 2,500 m³ more sand than there is.
+      The safety factor must be at least 1.50. The plan uses 25,500 of 26,000 m³ of sand.
+      """)
+  })
+}
+
+test "a top-up that's short of sand doesn't go on, and no fill comes off" with scenarios {
+  with_tool(() => {
+    verdict = "The fill can't be levelled to 4.200 m on Tue 2027-08-17."
+    expect_levelling(example, "4.2", 93, verdict, """
+      Tue 2027-08-17  197  Leave as it is          4.750
+      The top-up of 0.315 m can't go on: it needs 390 m³ more sand than there is.
+      The safety factor must be at least 1.50. The plan uses 28,500 of 30,000 m³ of sand.
+      """)
+  })
+}
+
+// The clay's 27.56 kPa gives 5.670 m of fill a safety factor of 1.38.
+test "nobody is sent for a top-up's sand without hearing that it's unsafe" with scenarios {
+  with_tool(() => {
+    verdict = "The fill can't be levelled to 5.000 m on Tue 2027-08-17."
+    expect_levelling(example.replace("30000", "34019.95"), "5", 70, verdict, """
+      Tue 2027-08-17  197  Leave as it is          4.750
+      The top-up of 0.920 m can't go on: it needs 0.05 m³ more sand than there is.
+      The top-up of 0.920 m can't go on: it would have a safety factor of 1.38.
+      The safety factor must be at least 1.50. The plan uses 28,500 of 34,019.95 m³ of sand.
+      """)
+  })
+}
+
+test "with no removal date, a finished level changes nothing" with scenarios {
+  with_tool(() => {
+    input = example.replace("2028-03-31", "2027-07-31")
+    result = with_level(input, "2")
+    expect result.exit_code == 1 and result == run_command("-", input: input)
+  })
+}
+
+test "a finished level below the ground is refused by name" with scenarios {
+  with_tool(() => {
+    expect with_level(example, "-0.5") == CommandResult {
+      exit_code: 2,
+      stderr: "preload: \"finished_level_m\": must be from 0 to 1000\n",
+    }
+  })
+}
+
 fn expect_plan_is_printed(given: site.Site) {
   planned = plan.make(given)
   with_tool(() => {

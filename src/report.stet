@@ -5,6 +5,7 @@ import unicode
 import ./calendar { weekday }
 import ./chart { Curve }
 import ./fill { CubicMetres, Factor, Kpa, is_safety_factor }
+import ./levelling { Levelling, Obstacle, level_fill, sand_used_m3 }
 import ./plan {
   LeftOut, Plan, Reading, Warning, can_reach_target, final_load_is_unsafe,
   final_load_outweighs_fill, final_settlement_mm, height_after, is_plan_for, lift_was_unsafe,
@@ -30,6 +31,11 @@ fn day_text(site: Site, day: Int) -> Text {
 }
 
 fn volume_text(volume: CubicMetres) -> Text { volume.text().without_trailing_zeros().with_commas() }
+
+// The same, for hundred-thousandths of a m³.
+fn wide_volume_text(units: i128) -> Text {
+  "{units / 100_000}.{Int(units % 100_000).zero_pad(5)}".without_trailing_zeros().with_commas()
+}
 
 fn warning_text(site: Site, warning: Warning) -> Text {
   claim if warning is :heavier_than_fill(_) | :unsafe(_) {
@@ -76,6 +82,12 @@ spec fn needs_warning(site: Site, plan: Plan) -> Bool {
     and (final_load_outweighs_fill(site, plan) or final_load_is_unsafe(site, plan))
 }
 
+fn removal_clause(levelling: Levelling?) -> Text {
+  Levelling { level_m, work, .. } = levelling else return "The extra fill can come off"
+  verb = if work is :held_back(_, _) { "can't" } else { "can" }
+  "The fill {verb} be levelled to {level_m} m"
+}
+
 fn removal_text(site: Site, plan: Plan) -> Text {
   target = "The settlement target of {site.target_settlement_mm} mm"
   (some(target_day), some(removal_day)) = (plan.target_day, plan.removal_day) else {
@@ -83,7 +95,7 @@ fn removal_text(site: Site, plan: Plan) -> Text {
     return "No removal date.\n{target} isn't reached by the deadline, {deadline}.\n"
   }
 
-  var text = "The extra fill can come off on {day_text(site, removal_day)}.\n"
+  var text = "{removal_clause(level_fill(site, plan))} on {day_text(site, removal_day)}.\n"
   text.add("{target} is reached on {day_text(site, target_day)}.\n")
   if removal_day > site.calendar.deadline_day() {
     text.add("That meets the deadline, but the next working day comes after it.\n")
@@ -193,6 +205,32 @@ fn lift_rows(site: Site, plan: Plan) -> List<LiftRow> {
   rows
 }
 
+// Such as "0.315 m (1,890 m³)".
+fn amount_text(site: Site, thickness_m: Metres) -> Text {
+  "{thickness_m} m ({volume_text(site.fill.sand_for(thickness_m))} m³)"
+}
+
+// What follows the date and the day in the calendar's last row.
+fn removal_cells(site: Site, plan: Plan) -> List<Text> {
+  levelling = level_fill(site, plan) else return ["Remove extra fill"]
+  work = match levelling.work {
+    :remove(thickness_m) => "Remove {amount_text(site, thickness_m)}"
+    :top_up(thickness_m) => "Top up {amount_text(site, thickness_m)}"
+    :leave | :held_back(_, _) => "Leave as it is"
+  }
+
+  [work, "{levelling.height_m}"]
+}
+
+fn obstacle_text(top_up_m: Metres, obstacle: Obstacle) -> Text {
+  why = match obstacle {
+    :short_of_sand(missing) => "it needs {wide_volume_text(missing)} m³ more sand than there is"
+    :too_weak(factor) => "it would have a safety factor of {factor}"
+  }
+
+  "The top-up of {top_up_m} m can't go on: {why}.\n"
+}
+
 fn stage_table(site: Site, plan: Plan) -> Text {
   proved require is_plan_for(site, plan)
 
@@ -214,7 +252,7 @@ fn stage_table(site: Site, plan: Plan) -> Text {
   }
 
   if plan.removal_day is some(day) {
-    rows.push([day_text(site, day), "{day}", "Remove extra fill"])
+    rows.push([day_text(site, day), "{day}"] + removal_cells(site, plan))
   }
 
   unicode.format_table(rows, [:left, :right, :left, :right, :right, :right, :right])
@@ -230,7 +268,11 @@ fn calendar_section(site: Site, plan: Plan) -> Text {
     text.add(advice_text(site, plan, reason))
   }
 
-  used = volume_text(site.fill.sand_for(height_after(plan.stages)))
+  if level_fill(site, plan)?.work is some(:held_back(top_up_m, obstacles)) {
+    for obstacle in obstacles { text.add(obstacle_text(top_up_m, obstacle)) }
+  }
+
+  used = volume_text(sand_used_m3(site, plan))
   text.add("The safety factor must be at least {site.fill.safety_factor}. ")
   text.add("The plan uses {used} of {volume_text(site.fill.sand_m3)} m³ of sand.\n")
   text
