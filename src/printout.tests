@@ -61,6 +61,55 @@ fn only_line(report: Str, words: Str) -> Text {
   lines[0]
 }
 
+// The removal day's work, as the builders should be told it.
+data Removal {
+  verdict: Text = "The extra fill can come off",
+  row: Text = "Remove extra fill",
+  top_up_m: Metres = 0,
+  obstacle_lines: Text = "",
+}
+
+fn volume(units: Int) -> Text {
+  CubicMetres.units(units).text().without_trailing_zeros().with_commas()
+}
+
+// This works from the settlements that the report prints, in whole millimetres.
+fn expected_removal(site: Site, plan: Plan, report: Str) -> Removal {
+  (some(level_m), some(morning)) = (site.finished_level_m, plan.removal_reading)
+    else return Removal {}
+  sunk =
+    millimetres_in(report, "Settled so far") + millimetres_in(report, "under the final load of")
+  needed_m = level_m + Metres.units((sunk.units + 9) / 10)
+  lifts_m = site.fill.lifts_m[..plan.stages.size].sum()
+  moved_m = (needed_m - lifts_m).abs()
+  amount = "{moved_m} m ({volume(site.fill.area_m2.units * moved_m.units)} m³)"
+  verdict = "The fill can be levelled to {level_m} m"
+  if needed_m < lifts_m {
+    return Removal { verdict, row: "Remove {amount} {needed_m}" }
+  }
+
+  if needed_m == lifts_m { return Removal { verdict, row: "Leave as it is {needed_m}" } }
+
+  var reasons = List<Text>()
+  missing = site.fill.area_m2.units * needed_m.units - site.fill.sand_m3.units
+  if missing > 0 {
+    reasons.push("it needs {volume(missing)} m³ more sand than there is")
+  }
+
+  weight = site.fill.unit_weight_kn_m3.units * needed_m.units
+  factor = Factor.units(514_000 * morning.strength_kpa.units / weight)
+  if factor < site.fill.safety_factor { reasons.push("it would have a safety factor of {factor}") }
+  if reasons.is_empty() {
+    return Removal { verdict, row: "Top up {amount} {needed_m}", top_up_m: moved_m }
+  }
+
+  Removal {
+    verdict: "The fill can't be levelled to {level_m} m",
+    row: "Leave as it is {lifts_m}",
+    obstacle_lines: reasons.map(why => "The top-up of {moved_m} m can't go on: {why}.\n").join(""),
+  }
+}
+
 fn expect_verdict(site: Site, plan: Plan, report: Str) {
   target = only_line(report, "The settlement target of {site.target_settlement_mm} mm")
   deadline = time.days_between(site.calendar.start, site.calendar.deadline)
@@ -77,19 +126,23 @@ fn expect_verdict(site: Site, plan: Plan, report: Str) {
     ) else panic("the target is reached")
     expect target.contains("is reached on") and day_at_end(site, target) == reached
     expect max(reached, today_of(site)) == plan.readings.size - 1 <= removal
-    expect verdict.starts_with("The extra fill can come off on ")
-    expect day_at_end(site, only_line(report, "can come off on")) == removal
+    expected = expected_removal(site, plan, report)
+    expect verdict.starts_with("{expected.verdict} on ")
+    expect day_at_end(site, only_line(report, expected.verdict)) == removal
+    expect report.count("extra fill") == if site.finished_level_m is none { 2 } else { 0 }
     expect report.contains("comes after it") == (removal > deadline)
     expect not report.contains("No removal date") and not report.contains("never reach")
 
-    row = only_line(report, "Remove extra fill")
-    words = row.words().list()
-    expect day_of_row(site, words) == removal
+    (_, some(rows)) = report.cut_text("Safety factor\n") else panic("the calendar has a table")
+    words = rows.lines()[plan.stages.size].words().list()
+    expect day_of_row(site, words) == removal and words[3..].join(" ") == expected.row
     expect_working_day(site, words[1])
   } else {
     expect target.contains("isn't reached") and day_at_end(site, target) == deadline
     expect verdict.starts_with("No removal date.\n")
-    expect not report.contains("come off") and not report.contains("Remove")
+    for words in ["come off", "Remove", "levelled", "Top up", "Leave as it is"] {
+      expect not report.contains(words)
+    }
   }
 }
 
@@ -175,7 +228,9 @@ fn expect_lifts(site: Site, plan: Plan, report: Str) {
   [.., required, "The", "plan", "uses", used, "of", there_is, _, _, _] =
     totals.words().list() else panic("the totals have these words")
   expect required == "{site.fill.safety_factor}."
-  expect number<CubicMetres>(used) == sand_m3 and number<CubicMetres>(there_is) == site.fill.sand_m3
+  top_up_m = expected_removal(site, plan, report).top_up_m
+  expect number<CubicMetres>(used).units == sand_m3.units + site.fill.area_m2.units * top_up_m.units
+  expect number<CubicMetres>(used) <= number<CubicMetres>(there_is) == site.fill.sand_m3
 }
 
 // The gap is blamed if there's a working day on which the clay could have carried the lift, and
@@ -248,6 +303,10 @@ pub fn best_strength(site: Site, lifts: Int) -> Kpa {
 // What follows the reason for leaving lifts out, up to the calendar's last line.
 fn expect_advice(site: Site, plan: Plan, report: Str) {
   next = plan.stages.size + 1
+  obstacles = expected_removal(site, plan, report).obstacle_lines
+  expect report.contains("\n{obstacles}The safety factor must")
+  expect report.count("top-up") == obstacles.count("top-up")
+
   var advice = ""
   if next <= site.fill.lifts_m.size {
     height = site.fill.lifts_m[..next].sum().units
@@ -272,7 +331,9 @@ fn expect_advice(site: Site, plan: Plan, report: Str) {
       }
     }
 
-    expect report.contains("{only_line(report, "left out")}\n{advice}The safety factor must")
+    expect report.contains(
+      "{only_line(report, "left out")}\n{advice}{obstacles}The safety factor must"
+    )
   }
 
   for words in ["never carry", "All the lifts", "more sand may"] {

@@ -3,7 +3,7 @@ import ./fill { Fill }
 import ./plan { make }
 import ./printout { best_strength, expect_report_of }
 import ./record { Record }
-import ./samples { SampleSite, as_of, on, small_site }
+import ./samples { SampleRecord, SampleSite, as_of, on, small_site }
 import ./soil { Soil }
 
 fn report_for(site: Site) -> Text { text(site, make(site)) }
@@ -142,6 +142,33 @@ test "a final load is warned of exactly when it's over the fill's weight or the 
     site.final_load_kpa = Kpa.units(max(hundredths + nudge, 0))
     expect_report_of(site, make(site), report_for(site))
   }
+}
+
+// A drawn level is seldom near a limit, so this moves it to each one and to either side.
+fn expect_levels_are_reported(take site: Site, nudge: Nudge) {
+  plan = make(site)
+  last = plan.readings[plan.last_day()]
+  sunk_mm = (last.settlement_mm + last.still_to_come_mm).units.ceil_div(10)
+  sand_mm = site.fill.sand_m3.units / site.fill.area_m2.units
+  carried_mm = 514_000 * (plan.removal_reading else last).strength_kpa.units
+    / (site.fill.safety_factor.units * site.fill.unit_weight_kn_m3.units)
+  for height_mm in [0, height_after(plan.stages).units, sand_mm, carried_mm] {
+    site.finished_level_m = Metres.units(max(height_mm + nudge - sunk_mm, 0))
+    expect_report_of(site, plan, text(site, plan))
+  }
+}
+
+test "any level gets the fill that it needs, within the sand and the clay's limit" (
+  sample: SampleSite,
+  nudge: Nudge,
+) {
+  var site = sample.site()
+  site.target_settlement_mm = site.target_settlement_mm.div(10, :up)  // so that most reach it
+  expect_levels_are_reported(site, nudge)
+}
+
+test "so does any level with a record" (sample: SampleRecord, nudge: Nudge) {
+  expect_levels_are_reported(sample.site(), nudge)
 }
 
 test "the builders are told how much sand is missing" {
@@ -322,4 +349,5 @@ test "any soil and any fill get a report" (soil: Soil, fill: Fill, is_target_sma
   }
 
   expect report_for(site).contains("SETTLEMENT STILL TO COME")
+  expect report_for(Site { ..site, finished_level_m: 1000 }).contains("SETTLEMENT STILL TO COME")
 }

@@ -40,6 +40,13 @@ rock='{"thickness_m": 1000, "mv_m2_per_mn": 0.009, "cv_m2_per_year": 1e9, "stren
 site "$rock" "500, 500" 100 9999-12-01 9999-12-30 > site.json
 expect_plan 'uses 100,000,000,000 of 100,000,000,000' 'final load of 100.00 kPa  *0.0 mm'
 
+# A top-up whose sand is past what 64 bits hold, since 1,000 km of clay would sink by 990 km.
+peat='{"thickness_m": 1000, "mv_m2_per_mn": 9.9, "cv_m2_per_year": 50, "strength_kpa": 10, "strength_gain": 0.25}'
+site "$(copies 1000 "$peat")" 1 18 2027-01-02 2027-02-01 |
+  sed 's/"target_settlement_mm": 1000000/"target_settlement_mm": 1, "finished_level_m": 1000/' > site.json
+"$PROGRAM" site.json > out
+grep -q "can't go on: it needs 99,000,000,[0-9,]* m³ more sand" out || { head -n 20 out; exit 1; }
+
 # Prints a date for each of the first 28 days of every month in these years.
 dates() {
   for year in "$@"; do
