@@ -1,7 +1,7 @@
 // Brings the fill to the finished level on the removal day. It only reads the plan, so it moves no
 // lift and no date.
-import ./fill { CubicMetres, Factor }
-import ./plan { Plan, Reading, height_after }
+import ./fill { CubicMetres, Factor, fits_the_sand, is_carried, is_safety_factor }
+import ./plan { Plan, Reading, height_after, is_plan_for }
 import ./site { Site }
 import ./soil { Metres }
 
@@ -21,12 +21,51 @@ pub type Work =
 // The height is that of all the fill, once the work is done.
 pub data Levelling { level_m: Metres, work: Work, height_m: Metres }
 
+// The height of the lifts that go on.
+spec fn lifts_mm(site: Site, plan: Plan) -> Int {
+  require is_plan_for(site, plan)
+
+  site.fill.lifts_m[..plan.stages.size].sum(thickness => thickness.units)
+}
+
+// Where the top of this much fill would end up, in tenths of a millimetre above the original
+// ground.
+spec fn final_top(site: Site, plan: Plan, height_mm: Int) -> Int {
+  require is_plan_for(site, plan)
+
+  last = plan.readings[plan.readings.size - 1]
+  10 * height_mm - last.settlement_mm.units - last.still_to_come_mm.units
+}
+
+// Whether this is the least fill, in whole millimetres, whose top ends up at the level or above.
+spec fn is_needed_height(site: Site, plan: Plan, level_m: Metres, height_mm: Int) -> Bool {
+  require is_plan_for(site, plan)
+
+  final_top(site, plan, height_mm - 1) < 10 * level_m.units <= final_top(site, plan, height_mm)
+}
+
+// Whether these are all that keeps the fill from being raised to a height, with the right figures.
+spec fn are_obstacles_to(site: Site, height_mm: Int, morning: Reading, found: [Obstacle]) -> Bool {
+  found.any(obstacle => obstacle is :short_of_sand(_)) == not fits_the_sand(site.fill, height_mm)
+    and found.any(obstacle => obstacle is :too_weak(_))
+      == not is_carried(site.fill, height_mm, morning.strength_kpa)
+    and every obstacle in found {
+      match obstacle {
+        :short_of_sand(missing) =>
+          site.fill.sand_m3.units + missing == site.fill.area_m2.units * height_mm
+        :too_weak(factor) => is_safety_factor(site.fill, height_mm, morning.strength_kpa, factor)
+      }
+    }
+}
+
 fn needed_height_m(level_m: Metres, last: Reading) -> Metres {
-  level_m + Metres.units((last.settlement_mm + last.still_to_come_mm).to_int(:up))
+  level_m + Metres.units((last.settlement_mm + last.still_to_come_mm).units.ceil_div(10))
 }
 
 // A top-up is fill like any other, so it needs the sand and the strength that a lift does.
 fn obstacles_to(site: Site, height_m: Metres, morning: Reading) -> List<Obstacle> {
+  claim are_obstacles_to(site, height_m.units, morning, result)
+
   var obstacles = List<Obstacle>()
   missing = i128(site.fill.area_m2.units) * height_m.units - site.fill.sand_m3.units
   if missing > 0 { obstacles.push(:short_of_sand(missing)) }
@@ -39,6 +78,47 @@ fn obstacles_to(site: Site, height_m: Metres, morning: Reading) -> List<Obstacle
 
 // This is none without a finished level, or without a removal date.
 pub fn level_fill(site: Site, plan: Plan) -> Levelling? {
+  proved require is_plan_for(site, plan)
+
+  claim (result is none) == (site.finished_level_m is none or plan.removal_day is none)
+
+  // The work takes the lifts to the height that's given.
+  claim if result is some(done) {
+    spec change = done.height_m.units - lifts_mm(site, plan)
+    match done.work {
+      :remove(thickness_m) => thickness_m > 0 and change == -thickness_m.units
+      :top_up(thickness_m) => thickness_m > 0 and change == thickness_m.units
+      :leave | :held_back(_, _) => change == 0
+    }
+  }
+
+  // That's the height that the level needs, unless something really keeps the top-up off.
+  claim if result is some(done) and plan.removal_reading is some(morning) {
+    site.finished_level_m == done.level_m
+      and if done.work is :held_back(top_up_m, obstacles) {
+        spec needed = lifts_mm(site, plan) + top_up_m.units
+        top_up_m > 0
+          and is_needed_height(site, plan, done.level_m, needed)
+          and not obstacles.is_empty()
+          and are_obstacles_to(site, needed, morning, obstacles)
+      } else {
+        is_needed_height(site, plan, done.level_m, done.height_m.units)
+      }
+  }
+
+  // Builders who take off what they're told to never end up below the finished level.
+  claim if result?.work is some(:remove(thickness_m)) and site.finished_level_m is some(level_m) {
+    final_top(site, plan, lifts_mm(site, plan) - thickness_m.units) >= 10 * level_m.units
+  }
+
+  // Those who add what they're told to have the sand for it, and that morning's clay carries it.
+  claim if result?.work is some(:top_up(thickness_m)) {
+    spec height = lifts_mm(site, plan) + thickness_m.units
+    fits_the_sand(site.fill, height)
+      and plan.removal_reading is some(morning)
+      and is_carried(site.fill, height, morning.strength_kpa)
+  }
+
   level_m = try site.finished_level_m
   morning = try plan.removal_reading
   lifts_m = height_after(plan.stages)
@@ -58,6 +138,15 @@ pub fn level_fill(site: Site, plan: Plan) -> Levelling? {
 
 // The lifts' sand and any top-up's. Nothing is taken back for sand that comes off.
 pub fn sand_used_m3(site: Site, plan: Plan) -> CubicMetres {
+  proved require is_plan_for(site, plan)
+
+  claim result <= site.fill.sand_m3
+  claim result.units
+    == site.fill.area_m2.units * (
+      lifts_mm(site, plan)
+        + if level_fill(site, plan)?.work is some(:top_up(added_m)) { added_m.units } else { 0 }
+    )
+
   lifts_m = height_after(plan.stages)
   site.fill.sand_for(max(lifts_m, level_fill(site, plan)?.height_m else lifts_m))
 }

@@ -173,6 +173,7 @@ pub spec fn is_plan_for(site: Site, plan: Plan) -> Bool {
     and stages_are_allowed(site, plan.readings, plan.stages)
     and no_day_is_wasted(site, plan.readings, plan.stages, plan.target_day else plan.readings.size)
     and removal_follows_target(site, plan)
+    and (plan.removal_reading is none) == (plan.removal_day is none)
     and stays_within_plate(site, plan.readings)
 }
 
@@ -208,6 +209,7 @@ pub fn make(site: Site) -> Plan {
   // Each reading is the solver's answer for that morning, at this plan's pace and under its lifts.
   claim if succeeds {
     readings_follow_stages(site, result.pace, result.readings, result.stages)
+      and removal_reading_follows_stages(site, result)
   }
 
   // The pace is the highest that fits the plate, and a site is refused only if none does.
@@ -256,6 +258,7 @@ fn make_at(site: Site, pace: Pace) -> Plan? {
     plan.pace == pace
       and is_plan_for(site, plan)
       and readings_follow_stages(site, pace, plan.readings, plan.stages)
+      and removal_reading_follows_stages(site, plan)
   } else {
     is_too_fast(site, pace)
   }
@@ -287,8 +290,14 @@ fn make_at(site: Site, pace: Pace) -> Plan? {
 
     if target_day is not none and day >= site.today() {
       removal_day = site.calendar.next_working_day(day) else panic("a site has a day for removal")
-      for _ in day..removal_day { ground.pass_day() }
+      for day_off in day..removal_day {
+        invariant identical(ground_on(site, pace, stages, day_off), some(ground))
+
+        ground.pass_day()
+      }
+
       removal_reading = read_ground(site, ground, height_after(stages))
+      prove is_reading_on(site, pace, stages, removal_day, removal_reading)
       return Plan { pace, readings, stages, target_day, removal_day, removal_reading }
     }
 

@@ -64,6 +64,12 @@ spec fn readings_follow_stages(
   every day, reading in readings { is_reading_on(site, pace, stages, day, reading) }
 }
 
+spec fn removal_reading_follows_stages(site: Site, plan: Plan) -> Bool {
+  if plan.removal_day is some(day) and plan.removal_reading is some(reading) {
+    is_reading_on(site, plan.pace, plan.stages, day, reading)
+  }
+}
+
 // Whether these are just the recorded lifts that went on before a day.
 spec fn are_recorded_before(site: Site, stages: [Stage], day: Int) -> Bool {
   stages.size <= site.recorded_lifts()

@@ -89,6 +89,8 @@ fn removal_clause(levelling: Levelling?) -> Text {
 }
 
 fn removal_text(site: Site, plan: Plan) -> Text {
+  proved require is_plan_for(site, plan)
+
   target = "The settlement target of {site.target_settlement_mm} mm"
   (some(target_day), some(removal_day)) = (plan.target_day, plan.removal_day) else {
     deadline = day_text(site, plan.last_day())
@@ -212,6 +214,8 @@ fn amount_text(site: Site, thickness_m: Metres) -> Text {
 
 // What follows the date and the day in the calendar's last row.
 fn removal_cells(site: Site, plan: Plan) -> List<Text> {
+  proved require is_plan_for(site, plan)
+
   levelling = level_fill(site, plan) else return ["Remove extra fill"]
   work = match levelling.work {
     :remove(thickness_m) => "Remove {amount_text(site, thickness_m)}"
