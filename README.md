@@ -23,6 +23,9 @@ A removal date comes with a warning if the final load is heavier than the fill, 
 it would miss the safety factor. If lifts are left out, the report says why, and whether the first
 of them is more than the clay could ever carry.
 
+Give a `finished_level_m`, and it says [how much fill to move](#levelling-the-fill) on the removal
+day.
+
 Once work has begun, add a `record` of the lifts so far and the settlement plate's readings, and the
 rest is [planned afresh](#forecasting-again).
 
@@ -62,10 +65,35 @@ or out of range is refused by name.
 | `calendar.holidays` | Optional. Other dates off |
 | `target_settlement_mm` | The settlement at which the extra fill can come off |
 | `final_load_kpa` | The factory, and any fill that stays. What's still to come is worked out under this |
+| `finished_level_m` | Optional. How far above the original ground the fill's top should end up, from 0 to 1,000 |
 | `record` | Optional, with the next three fields |
 | · `today` | The first day that's still to be planned, from the start to the deadline |
 | · `lift_dates` | When each of the first lifts went on, in order and before today. It may be empty |
 | · `plate` | Optional. Readings up to today, in order, each with a `date` and that morning's `settled_mm` |
+
+## Levelling the fill
+With `"finished_level_m": 2`, the example's verdict and the calendar's last row are:
+
+    The fill can be levelled to 2.000 m on Tue 2027-08-17.
+
+    Tue 2027-08-17  197  Remove 2.080 m (12,480 m³)     2.670
+
+The 2.670 m that's needed is the level, plus "Settled so far" and "To come under the final load",
+rounded up to a millimetre. If the lifts come to just that, the row says "Leave as it is". If they
+come to less, it says "Top up", and "The plan uses" counts that sand too. A level changes no lift,
+date or exit code, and `final_load_kpa` still has to include the fill that stays.
+
+A top-up needs the sand and the safety factor that a lift does. If it lacks either, none of it goes
+on, and the report says why. **The exit code is still 0,** so read the verdict. For a level of 4.2 m
+under a final load of 93 kPa:
+
+    The fill can't be levelled to 4.200 m on Tue 2027-08-17.
+
+    Tue 2027-08-17  197  Leave as it is          4.750
+    The top-up of 0.315 m can't go on: it needs 390 m³ more sand than there is.
+
+The height goes by the forecast, and not the plate, on the morning that the curves stop. It doesn't
+allow for a plate that's ahead, or for what settles over any days off before the removal.
 
 ## Forecasting again
     "record": {
@@ -120,7 +148,7 @@ These are proved of every run that finishes, taking the solver's strength and se
 - The settlement on the latest plate reading's morning isn't above that reading. The pace is the
   highest from 1 to 100 for which that's so, and a site is refused for its pace only if there's
   none.
-- The plan never uses more sand than there is.
+- The plan never uses more sand than there is, even with a top-up.
 - There's a removal date exactly when the target is reached by the deadline. It's the first working
   day from then on that isn't before today, and comes after every lift.
 - A report with a removal date has a warning if the final load outweighs the lifts that go on, or
@@ -137,6 +165,12 @@ These are proved of every run that finishes, taking the solver's strength and se
   earlier lifts would miss the safety factor. Working out that strength is only tested.
 - The figures that are worked out for each lift's row in the calendar are the plan's: its day,
   thickness, height, sand, strength and safety factor.
+- Fill to move is worked out exactly when there's a finished level and a removal date. It takes the
+  lifts to the least whole millimetre that covers the level and the last morning's settlement, so
+  far and to come. So the amount to remove never includes fill that those figures need.
+- The one exception is a top-up that's held back. That happens exactly when the sand doesn't cover
+  it, or the strength on the removal day's morning misses the safety factor with it on. It has each
+  of those reasons that's true, with the right figure.
 - Once a site has been read, the command prints its plan's report, and exits with 0 if the plan has
   a removal date and 1 if not, unless the output is lost. If no pace fits, it prints no report and
   exits with 2.
@@ -147,7 +181,9 @@ The proofs stop at the solver, the file and the wording. These are only tested:
   faster than was entered.
 - **The report's words and tables.** For generated sites and records, a test reads back the printed
   dates, heights, sand, safety factors, warnings, reasons, plate readings and settlements, and
-  checks them and the exit code. The chart's marks are only checked on fixed cases.
+  checks them and the exit code. Another reads back the fill to move, its volume and the resulting
+  height, for levels on each side of every limit. The chart's marks are only checked on fixed cases.
+- **That a finished level changes no lift and no date,** and so no exit code.
 - **The clay's best strength,** and that the solver never passes it. So it's tested, and not proved,
   that a lift which the clay could never carry stays off with more sand and a later deadline.
 - **The sand that's missing for all the lifts together.**
