@@ -138,43 +138,67 @@ against settlement plates and piezometers. With drains, the water pressure and t
 averages over the ground that a drain serves, so a piezometer midway between them will read higher.
 
 ## What's proved, and what's tested
-These are proved of every run that finishes, taking the solver's strength and settlement as true:
-- Each morning's strength and settlement are the solver's, run from the start at the plan's pace
-  with just the plan's own lifts, recorded or planned, each from its own day.
+The solver works out the clay's strength and settlement. From those the program makes a plan, and
+then prints it as the report. The rules below are proved of the plan, in every run that finishes,
+taking the solver's figures as true. That the report prints the plan correctly is only tested,
+except where a rule names the report.
+
+The *last morning* is the one on which the target is reached, or today's if that's later. Days off
+can put the removal after it. With no record, today is the start.
+
+**Lifts**
 - Every recorded lift is in the plan, on its own date.
-- A lift is planned only when that morning's strength meets the safety factor, with the lift on.
-- Lifts go on in order. Those that are planned fall on working days from today to the deadline, at
-  least the gap after the one before. With no record, today is the start.
-- The settlement on the latest plate reading's morning isn't above that reading. The pace is the
-  highest from 1 to 100 for which that's so, and a site is refused for its pace only if there's
-  none.
+- A lift is planned only if that morning's strength meets the safety factor, with the lift on.
+- Lifts go on in order. Planned ones fall on working days from today to the deadline, at least
+  `min_gap_days` after the one before.
+- Until the target is reached, each planned lift gets the first day that's allowed.
 - The plan never uses more sand than there is, even with a top-up.
+- Each lift's row in the calendar is given the plan's day, thickness, height, sand, strength and
+  safety factor.
+
+**The forecast and the removal date**
+- Each morning's strength and settlement are what the solver gives at the plan's pace, with each
+  lift put on from its own day.
+- The pace is the highest from 1 to 100 at which the forecast for the latest plate reading's morning
+  isn't above that reading. A site is refused for its pace only if there's none.
 - There's a removal date exactly when the target is reached by the deadline. It's the first working
-  day from then on that isn't before today, and comes after every lift.
-- A report with a removal date has a warning if the final load outweighs the lifts that go on, or
-  misses the safety factor on the morning that the target is reached, or today's if that's later.
-  The plan has each of the two warnings just when it's true, with the right figure.
-- The report has a warning that names each recorded lift that missed the safety factor. The plan has
-  those warnings, and the plate's, just when they're true, with the right figures.
-- Until the target is reached, each planned lift gets the first day that these rules allow.
-- The plan has a true reason for the first lift that it leaves out, though there may be others. If
-  the sand doesn't cover that lift, the reason is always the exact amount that's missing for it. The
-  gap is blamed only if the lift could otherwise have gone on, on a working day after the one
-  before and not before today, and the calendar only if it couldn't.
-- The plan finds that the clay could never carry that lift exactly when the best strength under the
-  earlier lifts would miss the safety factor. Working out that strength is only tested.
-- The figures that are worked out for each lift's row in the calendar are the plan's: its day,
-  thickness, height, sand, strength and safety factor.
-- Fill to move is worked out exactly when there's a finished level and a removal date. It takes the
-  lifts to the least whole millimetre that covers the level and the last morning's settlement, so
-  far and to come. So the amount to remove never includes fill that those figures need.
+  day from the last morning on, and comes after every lift.
+
+**Warnings**
+- With a removal date, the plan warns exactly when the final load outweighs the lifts that go on,
+  and exactly when it misses the safety factor on the last morning.
+- It also warns exactly when a recorded lift missed the safety factor, and exactly when the pace is
+  100 and the latest plate reading is more than 10% ahead.
+- Each of these warnings has the right figures.
+- If the plan warns of the final load, the report prints at least one warning of it. The report also
+  names each recorded lift that missed the safety factor.
+
+**Lifts that are left out**
+- The first lift that's left out is given a true reason, though there may be others.
+- If the sand doesn't cover that lift, the reason is always the exact amount that's missing for it.
+- `min_gap_days` is blamed only if the lift could otherwise have gone on, on a working day from
+  today and after the lift before. The calendar is blamed only if it couldn't.
+- That lift is called one that the clay could never carry exactly when it would miss the safety
+  factor even at the clay's best strength under the earlier lifts.
+
+**Levelling**
+- Fill to move is worked out exactly when there's a finished level and a removal date.
+- The fill is brought to the level plus the last morning's forecast of settlement, so far and to
+  come, rounded up to a millimetre. Fill that this height needs is never taken off.
 - The one exception is a top-up that's held back. That happens exactly when the sand doesn't cover
-  it, or the strength on the removal day's morning misses the safety factor with it on. It has each
-  of those reasons that's true, with the right figure.
-- Once a site has been read, the command prints its plan's report, and exits with 0 if the plan has
-  a removal date and 1 if not, unless the output is lost. If no pace fits, it prints no report and
+  it, or it would miss the safety factor on the removal day's morning. Each of those reasons is
+  given if it's true, with the right figure.
+
+**It isn't proved that the top ends up at the finished level.** It can end up lower if the ground
+settles over days off before the removal, if the plate is ahead of the forecast, or if
+`final_load_kpa` leaves out fill that stays, which nothing checks.
+
+**The exit code**
+- Once a site has been read, the command prints its report, and exits with 0 if there's a removal
+  date and 1 if not, unless the output can't be written. If no pace fits, it prints no report and
   exits with 2.
 
+### What's only tested
 The proofs stop at the solver, the file and the wording. These are only tested:
 - **That the solver follows consolidation theory,** as below, and that its figures are rounded down.
 - **That a pace is as if cv and ch had been entered at it,** and so that the clay never drains
@@ -203,4 +227,4 @@ can be larger, and a slow pace can take cv below them.
   4 m layer with cv 2500, drained at the top, the water pressure is 45.31 kPa and not 44.31.
 - The strength can err on either side, and nothing is taken off for that. In those tests it's never
   overstated by more than 0.2% of what a lift adds to it, plus 0.8% divided by the days since.
-- The settlement is never overstated by more than 0.05% in those tests.
+- In those tests, the settlement is never overstated by more than 0.05% of a lift's full settlement.
