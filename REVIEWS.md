@@ -55,3 +55,64 @@ formula, and still go against "I'm never told to take off fill that my finished 
    target of 545 mm, it asks for 3,000 m³ more for lift 5, and adds that line. With ample sand, the
    removal is still on 2027-07-14 and lift 5 isn't needed, since the clay can't carry it before then.
    Builders could buy that sand for nothing.
+
+## 2027-01-07, a second look at the same code (6832f31)
+No new bug was found. The unnamed field above is still unnamed. This review looked where that one
+didn't: the gaps that README.md names for the plate and the method, unusual ground, and the chart.
+
+### What was tried
+- 1,500 generated sites that go beyond the tested ranges, against another separately written exact
+  solution. They had up to eight layers of peat, sand, tight seams of 2 mm and clay up to 90 m thick.
+  Where the least safety factor was 1.50, no planned lift was below 1.4996, and the last morning's
+  settlement was never overstated.
+- 800 sites, each changed in one way at a time. Entering a plan's own lifts as a record, or moving
+  it by 400 years, changed no day. More sand, fewer holidays, a shorter gap, a lower safety factor
+  or a later deadline never delayed the removal. For 234 with a plate, the report was as if cv and
+  ch had been entered at the pace. Cutting every layer in two moved no day by more than four, though
+  in three sites it changed whether a last lift went on just before the removal.
+- The chart's marks and day labels, read back from 1,000 reports.
+- Every field left out, null, of the wrong type or out of range, in 621 files. Each refusal named
+  its field. Also strengths that a float can't hold exactly, odd dates and weekdays, odd arguments
+  and file names, closed streams, a slow pipe, 4,750 lifts and 100,000 holidays.
+
+### For the owner to decide
+These do as the tickets, README.md and NOTES.md say, but could hurt a user. The first three plan a
+lift that really misses the safety factor, with no warning. Each input is examples/factory.json with
+the changes that are given, and the true figures are from the exact solution.
+
+1. **One mistyped reading overrides all the others.** Add a record with today 2027-04-05, lifts on
+   2027-02-01 and 2027-03-01, and readings of 55 mm on 2027-02-28, 133 on 2027-03-28 and 150.5 on
+   2027-04-04. All three fit a pace of 49%, and lift 3 is on 2027-07-21. Type 250.5 for the last, and
+   the pace is 100%, the warning of lift 2 goes, and lift 3 is on 2027-05-02. It's shown at 1.50 and
+   is really at 1.28. Only the plate's table shows that the earlier readings are about 40% behind.
+   Should an earlier reading that's far behind its forecast draw a warning?
+2. **Clay that's slower and softer than entered passes as on time.** Say that every layer really has
+   half its cv and ch, and 1.5 times its mv. Add a record with today 2027-05-18, lifts on 2027-02-01
+   and 2027-03-06, and that morning's true reading of 343.3 mm. It plans lift 3 for today at 1.55,
+   and it's really at 1.33. With a new reading before each, lifts 4 and 5 go on at 1.27 and 1.26,
+   though by then it warns that the plate is ahead. README.md warns of this, but the builders' report
+   doesn't. Should the plate's section say so?
+3. **A plate can't tell which layer is slow,** and README.md doesn't say that. Say that only the soft
+   grey clay has half its cv and ch, and that every mv is right. Add a record with today 2027-03-17,
+   a lift on 2027-02-01, and that morning's true reading of 99.9 mm. The pace is 64% for all layers,
+   and lift 2 is planned for today at 1.50. It's really at 1.46, as is each later lift, even with a
+   new reading before each. Should README.md say so?
+4. **Planning goes on after the clay should have failed.** Add a record with today 2027-02-05, and
+   lifts on each of the four days before. It warns that lift 4 went on at 0.76, in the words that it
+   would use for 1.49. Then it plans lift 5, brings the removal forward by ten weeks to 2027-06-07,
+   and exits with 0. Clay that has slipped wouldn't gain that strength. Should a factor below 1 get
+   stronger words, or stop the plan?
+5. **Leaving out buoyancy makes the removal early.** With the water table at the surface, as it may
+   be on a delta, the fill that has sunk weighs less. Under the example's own lifts, the ground has
+   then settled 610 mm on the removal day and not 650, and reaches the target 25 days later. A target
+   of 750 mm gets a removal on 2027-11-01, but the settlement would end at about 729 mm. README.md
+   says that buoyancy isn't modelled, but not that this errs on the unsafe side.
+6. **Builders can still be sent for sand that does no good.** With lifts of 1.5, 1, 1 and 3 m and
+   20,000 m³, it says that all the lifts need 19,000 m³ more. Only once that's entered does it say
+   that the clay could never carry lift 4, which takes 18,000 of it. With the example's lifts,
+   20,000 m³ and a target of 900 mm, it asks for 8,500 m³ more, though all five lifts could only ever
+   settle 795 mm. Should it say either of those before the sand is bought?
+7. **A finely cut profile with a plate is slow, even in its first year.** Cut the layers into 600 of
+   2 cm, as a cone test is logged. Add a record with today 2027-12-01, lifts on 2027-02-01,
+   2027-03-01 and 2027-08-01, and 400 mm that morning. It takes 78 s in silence, against 0.6 s with
+   no record. With layers of 10 cm, it takes 14 s.
