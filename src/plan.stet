@@ -1,10 +1,7 @@
 // Steps the ground a day at a time, and decides each morning what the builders can do.
 part replay
 
-import ./fill {
-  CubicMetres, ExactKpa, Factor, Fill, Kpa, fits_the_sand, is_carried, is_factor_under,
-  is_safety_factor, safety_under,
-}
+import ./fill { CubicMetres, Factor, Fill, Kpa, fits_the_sand, is_carried, is_safety_factor }
 import ./ground { Ground, Pace }
 import ./site { Millimetres, Site }
 import ./soil { Metres }
@@ -76,7 +73,7 @@ fn read_ground(site: Site, ground: Ground, fill_m: Metres) -> Reading {
 }
 
 // The height of the fill once the engineer's lifts are on, up to the one at `lift`.
-spec fn height_mm(fill: Fill, lift: Int) -> Int {
+pub spec fn height_mm(fill: Fill, lift: Int) -> Int {
   require 0 <= lift < fill.lifts_m.size
 
   fill.lifts_m[..lift + 1].sum(thickness => thickness.units)
@@ -314,144 +311,6 @@ fn make_at(site: Site, pace: Pace) -> Plan? {
 // The day of the last reading. It's when the target is reached, or today if that's later, or else
 // the deadline.
 pub fn Plan.last_day(self) -> Size { @readings.size - 1 }
-
-// What's wrong with putting the final load in place of the fill, or with the work so far.
-pub type Warning =
-  | heavier_than_fill(Kpa)  // the fill's weight, rounded down
-  | unsafe(Factor)  // the final load's safety factor on the last morning
-  | unsafe_lift(lift: Size, factor: Factor)  // a recorded lift, counted from 0
-  | plate_ahead(plate_mm: Millimetres, forecast_mm: Millimetres)  // on the latest reading's morning
-
-// The weight of the lifts that go on, in hundred-thousandths of a kPa.
-spec fn fill_weight(site: Site, plan: Plan) -> Int {
-  require is_plan_for(site, plan)
-
-  lifts_m = site.fill.lifts_m[..plan.stages.size]
-  site.fill.unit_weight_kn_m3.units * lifts_m.sum(thickness => thickness.units)
-}
-
-pub spec fn final_load_outweighs_fill(site: Site, plan: Plan) -> Bool {
-  require is_plan_for(site, plan)
-
-  site.final_load_kpa.units * 1000 > fill_weight(site, plan)
-}
-
-// Safety factor × final load > 5.14 × strength, on the last morning.
-pub spec fn final_load_is_unsafe(site: Site, plan: Plan) -> Bool {
-  require is_plan_for(site, plan)
-
-  strength = plan.readings[plan.readings.size - 1].strength_kpa
-  site.fill.safety_factor.units * site.final_load_kpa.units > 514 * strength.units
-}
-
-fn Plan.final_load_warnings(self, site: Site) -> List<Warning> {
-  proved require is_plan_for(site, self)
-
-  // A removal date comes with each warning that's true, and no other.
-  claim result.any(warning => warning is :heavier_than_fill(_))
-    == (@removal_day is not none and final_load_outweighs_fill(site, self))
-  claim result.any(warning => warning is :unsafe(_))
-    == (@removal_day is not none and final_load_is_unsafe(site, self))
-  claim every warning in result {
-    match warning {
-      :heavier_than_fill(weight) => weight.units == fill_weight(site, self) / 1000
-      :unsafe(factor) => is_factor_under(
-        site.final_load_kpa.units * 1000,
-        @readings[@readings.size - 1].strength_kpa,
-        factor,
-      )
-      else => false
-    }
-  }
-
-  var warnings = List<Warning>()
-  if @removal_day is none or site.final_load_kpa == 0 { return warnings }
-
-  load = ExactKpa.units(site.final_load_kpa.units * 1000)
-  weight = site.fill.load_kpa(height_after(@stages))
-  if load > weight {
-    warnings.push(:heavier_than_fill(Kpa.units(weight.units / 1000)))
-  }
-
-  factor = safety_under(load, @readings[@last_day()].strength_kpa)
-  if factor < site.fill.safety_factor { warnings.push(:unsafe(factor)) }
-  warnings
-}
-
-// Whether this is a recorded lift, and the clay that morning didn't carry it with the safety
-// factor.
-pub spec fn lift_was_unsafe(site: Site, plan: Plan, lift: Int) -> Bool {
-  require is_plan_for(site, plan)
-
-  site.recorded_day(lift) is some(day)
-    and not is_carried(site.fill, height_mm(site.fill, lift), plan.readings[day].strength_kpa)
-}
-
-fn Plan.lift_warnings(self, site: Site) -> List<Warning> {
-  proved require is_plan_for(site, self)
-
-  // Each recorded lift that missed the safety factor has a warning with its factor, and no other.
-  claim every lift in 0..site.recorded_lifts() {
-    if lift_was_unsafe(site, self, lift) {
-      result.any(warning => warning is :unsafe_lift(at, _) and at == lift)
-    }
-  }
-
-  claim every warning in result {
-    warning is :unsafe_lift(lift, factor)
-      and lift_was_unsafe(site, self, lift)
-      and is_safety_factor(
-        site.fill,
-        height_mm(site.fill, lift),
-        @readings[@stages[lift].day].strength_kpa,
-        factor,
-      )
-  }
-
-  var warnings = List<Warning>()
-  for lift, stage in @stages[..site.recorded_lifts()] {
-    factor = site.fill.safety_at(stage.height_m, @readings[stage.day].strength_kpa)
-    if factor < site.fill.safety_factor { warnings.push(:unsafe_lift(lift, factor)) }
-  }
-
-  warnings
-}
-
-fn Plan.plate_warning(self, site: Site) -> Warning? {
-  proved require is_plan_for(site, self)
-
-  // There's one just when the pace is 100, and the plate is ahead by over a tenth of the forecast.
-  claim if site.latest_plate() is some(plate) {
-    spec forecast = @readings[site.calendar.day_of(plate.date)].settlement_mm
-    if @pace == 100 and 10 * (plate.settled_mm.units - forecast.units) > forecast.units {
-      result is some(:plate_ahead(shown, expected))
-        and shown == plate.settled_mm
-        and expected == forecast
-    } else {
-      result is none
-    }
-  } else {
-    result is none
-  }
-
-  plate = try site.latest_plate()
-  forecast_mm = @readings[site.calendar.day_of(plate.date)].settlement_mm
-  if @pace < 100 or plate.settled_mm * 10 <= forecast_mm * 11 { return none }
-  :plate_ahead(plate.settled_mm, forecast_mm)
-}
-
-pub fn Plan.warnings(self, site: Site) -> List<Warning> {
-  proved require is_plan_for(site, self)
-
-  claim result
-    == @final_load_warnings(site)
-      + @lift_warnings(site)
-      + if @plate_warning(site) is some(warning) { [warning] } else { [] }
-
-  var warnings = @final_load_warnings(site) + @lift_warnings(site)
-  if @plate_warning(site) is some(warning) { warnings.push(warning) }
-  warnings
-}
 
 // Why the engineer's last lifts aren't in a plan.
 pub type LeftOut =

@@ -7,12 +7,14 @@ import ./chart { Curve }
 import ./fill { CubicMetres, Factor, Kpa, is_safety_factor }
 import ./levelling { Levelling, Obstacle, level_fill, sand_used_m3 }
 import ./plan {
-  LeftOut, Plan, Reading, Warning, can_reach_target, final_load_is_unsafe,
-  final_load_outweighs_fill, final_settlement_mm, height_after, is_plan_for, lift_was_unsafe,
+  LeftOut, Plan, Reading, can_reach_target, final_settlement_mm, height_after, is_plan_for,
 }
 import ./record { PlateReading }
 import ./site { Millimetres, Site }
 import ./soil { Metres }
+import ./warnings {
+  Warning, final_load_is_unsafe, final_load_outweighs_fill, lift_was_unsafe, warnings_for,
+}
 
 // These fall on the chart's ticks, and halfway between them.
 const table_rows = 13
@@ -117,7 +119,7 @@ fn verdict(site: Site, plan: Plan) -> Text {
   var text = ""
   if site.record is not none { text.add("Forecast on {day_text(site, site.today())}.\n") }
   text.add(removal_text(site, plan))
-  text.add(warning_lines(site, plan.warnings(site)))
+  text.add(warning_lines(site, warnings_for(site, plan)))
   text
 }
 
