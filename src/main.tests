@@ -148,11 +148,12 @@ test "a missed target exits with 1, and still prints the lifts" with scenarios {
   })
 }
 
-// Runs the example, with a record.
-fn forecast(record: Str, final_load_kpa: Int = 70) -> CommandResult {
-  fields = "\"final_load_kpa\": {final_load_kpa}, \"record\": {record}"
-  run_command("-", input: example.replace(`"final_load_kpa": 70`, fields))
+fn with_record(source: Str, record: Str) -> Text {
+  source.replace(`"final_load_kpa"`, "\"record\": {record}, \"final_load_kpa\"")
 }
+
+// Runs the example, with a record.
+fn forecast(record: Str) -> CommandResult { run_command("-", input: with_record(example, record)) }
 
 test "a record that can't be true, or that no pace fits, is refused" with scenarios {
   with_tool(() => {
@@ -177,8 +178,8 @@ test "a record that can't be true, or that no pace fits, is refused" with scenar
 // The example with four lifts on and sand for no more. It reaches the target on 2027-09-16.
 fn short_of_sand_on(today: Str) -> Text {
   lift_dates = `["2027-02-01", "2027-03-01", "2027-05-02", "2027-06-17"]`
-  record = "\"record\": \{\"today\": \"{today}\", \"lift_dates\": {lift_dates}}"
-  example.replace("30000", "26000").replace(`"final_load_kpa"`, "{record}, \"final_load_kpa\"")
+  record = "\{\"today\": \"{today}\", \"lift_dates\": {lift_dates}}"
+  with_record(example.replace("30000", "26000"), record)
 }
 
 test "more sand may bring the removal forward only until the target's morning" with scenarios {
@@ -325,6 +326,27 @@ test "a finished level below the ground is refused by name" with scenarios {
       exit_code: 2,
       stderr: "preload: \"finished_level_m\": must be from 0 to 1000\n",
     }
+  })
+}
+
+// The first reading is 5.1 mm behind, the second just 5 mm, and the third just 10%.
+test "with no removal date, readings that disagree still draw the last warning" with scenarios {
+  with_tool(() => {
+    input = with_record(example.replace("2028-03-31", "2027-06-30"), """
+      \{"today": "2027-04-05", "lift_dates": ["2027-02-01", "2027-03-01"], "plate": [
+        \{"date": "2027-02-06", "settled_mm": 19.6}, \{"date": "2027-02-08", "settled_mm": 27.8},
+        \{"date": "2027-03-28", "settled_mm": 195.3}, \{"date": "2027-04-04", "settled_mm": 270}]}
+      """)
+    result = with_level(input, "4")
+    expect result.exit_code == 1 and not result.stdout.contains("height allows")
+    expect result.stdout.contains("""
+      No removal date.
+      The settlement target of 650.0 mm isn't reached by the deadline, Wed 2027-06-30.
+      Warning: the plate shows 270.0 mm against a forecast of 238.6 mm.
+      Warning: the readings disagree: 19.6 mm on Sat 2027-02-06 against a forecast of 24.7 mm.
+
+      CALENDAR
+      """)
   })
 }
 

@@ -127,6 +127,30 @@ test "a plate that's well ahead draws a warning, and moves no date" {
     """)
 }
 
+// The plate really read 150.5 mm on the last date.
+test "a mistyped latest reading still sets the pace, and the earlier ones draw a warning" {
+  printed = forecast(
+    "2027-04-05",
+    ["2027-02-01", "2027-03-01"],
+    [("2027-02-28", 55), ("2027-03-28", 133), ("2027-04-04", 250.5)],
+  )
+  expect printed.contains("""
+    Forecast on Mon 2027-04-05.
+    The extra fill can come off on Tue 2027-08-17.
+    The settlement target of 650.0 mm is reached on Tue 2027-08-17.
+    Warning: the readings disagree: 133.0 mm on Sun 2027-03-28 against a forecast of 217.0 mm.
+
+    CALENDAR
+    """)
+  expect printed.contains("Sun 2027-05-02   90  Lift 3: add 1.000 m")
+  expect printed.contains("""
+    Sun 2027-02-28   27      55.0         96.2
+    Sun 2027-03-28   55     133.0        217.0
+    Sun 2027-04-04   62     250.5        238.6
+    The forecast uses 100% of the cv and ch that were entered.
+    """)
+}
+
 test "if the target was reached before today, the last morning is today's" {
   printed = forecast(
     "2027-09-10",
