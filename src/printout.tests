@@ -44,6 +44,11 @@ fn is_worked(site: Site, date: Date) -> Bool {
     and site.calendar.weekend.all(day_off => day_off.name != day_name(date))
 }
 
+// Such as "Thu 2027-02-18".
+fn with_weekday(date: Date) -> Text {
+  "{day_name(date)[..1].upper_ascii()}{day_name(date)[1..3]} {date}"
+}
+
 fn expect_working_day(site: Site, date_word: Str) { expect is_worked(site, on(date_word)) }
 
 fn day_of(site: Site, date: Date) -> Int { time.days_between(site.calendar.start, date) }
@@ -186,6 +191,19 @@ fn expect_warnings(site: Site, plan: Plan, report: Str) {
       warnings.push(
         "Warning: the plate shows {latest.settled_mm} mm against a forecast of {forecast} mm.\n"
       )
+    }
+  }
+
+  plate = site.record?.plate else []
+  for at, earlier in reverse plate {
+    forecast = plan.readings[day_of(site, earlier.date)].settlement_mm
+    shortfall = forecast - earlier.settled_mm
+    if at < plate.size - 1 and shortfall > 5 and shortfall * 10 > forecast {
+      warnings.push(
+        "Warning: the readings disagree: {earlier.settled_mm} mm on {with_weekday(earlier.date)} "
+          + "against a forecast of {forecast} mm.\n"
+      )
+      break
     }
   }
 

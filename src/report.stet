@@ -13,7 +13,8 @@ import ./record { PlateReading }
 import ./site { Millimetres, Site }
 import ./soil { Metres }
 import ./warnings {
-  Warning, final_load_is_unsafe, final_load_outweighs_fill, lift_was_unsafe, warnings_for,
+  Warning, final_load_is_unsafe, final_load_outweighs_fill, lift_was_unsafe, readings_disagree,
+  warnings_for,
 }
 
 // These fall on the chart's ticks, and halfway between them.
@@ -362,6 +363,7 @@ pub fn text(site: Site, plan: Plan) -> Text {
   proved require is_plan_for(site, plan)
 
   claim if needs_warning(site, plan) { result.contains("Warning: the final load ") }
+  claim if readings_disagree(site, plan) { result.contains("Warning: the readings disagree: ") }
   claim every lift in 0..site.recorded_lifts() {
     if lift_was_unsafe(site, plan, lift) { result.contains("Warning: lift {lift + 1} went on ") }
   }

@@ -128,6 +128,42 @@ test "any settlement before the first lift draws the plate's warning" {
 
 type Nudge = Int where -1 <= it <= 1
 
+type Slip = five_mm_low(Nudge) | a_tenth_low(Nudge) | nothing_settled | doubled | not_read
+
+fn Slip.reading_for(self, forecast_mm: Millimetres) -> Millimetres? {
+  tenths = match self {
+    :five_mm_low(nudge) => forecast_mm.units - 50 + nudge
+    :a_tenth_low(nudge) => forecast_mm.units - forecast_mm.units / 10 + nudge
+    :nothing_settled => 0
+    :doubled => forecast_mm.units * 2
+    :not_read => return none
+  }
+
+  Millimetres.units(max(tenths, 0))
+}
+
+type PlateMillimetres = Int where 80 <= it <= 200
+
+// The latest reading can slow the pace or be well ahead. The others' forecasts lie on each side of
+// 50 mm, where 5 mm is a tenth.
+test "the most recent reading that's far behind is warned of, and changes no plan" (
+  latest_mm: PlateMillimetres,
+  slips: [Slip; 4],
+) {
+  latest = (40, Millimetres(latest_mm))
+  plan = make(as_of(small_site(), 40, [0, 2, 27], [latest]))
+  var plate = List<(Int, Millimetres)>()
+  for at, day in [1, 5, 20, 39] {
+    if slips[at].reading_for(plan.readings[day].settlement_mm) is some(settled_mm) {
+      plate.push((day, settled_mm))
+    }
+  }
+
+  site = as_of(small_site(), 40, [0, 2, 27], plate + [latest])
+  expect make(site) == plan
+  expect_report_of(site, plan, text(site, plan))
+}
+
 // A drawn final load is seldom near either limit, so this moves it to each one and to either side.
 test "a final load is warned of exactly when it's over the fill's weight or the clay's limit" (
   sample: SampleSite,

@@ -1,6 +1,7 @@
 // What the builders are warned of. It only reads the plan, so it moves no lift and no date.
 import ./fill { ExactKpa, Factor, Kpa, is_carried, is_factor_under, is_safety_factor, safety_under }
 import ./plan { Plan, height_after, height_mm, is_plan_for }
+import ./record { PlateReading }
 import ./site { Millimetres, Site }
 
 // What's wrong with putting the final load in place of the fill, or with the work so far.
@@ -126,6 +127,21 @@ fn plate_warning(site: Site, plan: Plan) -> Warning? {
   forecast_mm = plan.readings[site.calendar.day_of(plate.date)].settlement_mm
   if plan.pace < 100 or plate.settled_mm * 10 <= forecast_mm * 11 { return none }
   :plate_ahead(plate.settled_mm, forecast_mm)
+}
+
+// Whether a reading came before the latest, and is below its morning's forecast by more than 5 mm
+// and by more than a tenth of that forecast.
+spec fn disagrees(site: Site, plan: Plan, plate: PlateReading) -> Bool {
+  latest = site.latest_plate() else return false
+  morning = plan.readings.get(site.calendar.day_of(plate.date)) else return false
+  shortfall = morning.settlement_mm.units - plate.settled_mm.units
+  plate.date.is_before(latest.date)
+    and shortfall > 50
+    and 10 * shortfall > morning.settlement_mm.units
+}
+
+pub spec fn readings_disagree(site: Site, plan: Plan) -> Bool {
+  site.record is some(record) and any plate in record.plate { disagrees(site, plan, plate) }
 }
 
 pub fn warnings_for(site: Site, plan: Plan) -> List<Warning> {
