@@ -32,6 +32,8 @@
 12. A recorded lift that missed my safety factor always draws a warning.
 13. I'm never told to take off fill that my finished level needs.
 14. A finished level changes no lift, no date and no exit code.
+15. I'm always warned if a plate reading before the latest is below its forecast by both more than
+    5 mm and more than 10%.
 
 ## Other rules that a user would notice
 - The safety factor is 5.14 times the strength at the clay's weakest depth, over the load. No margin
@@ -87,10 +89,11 @@
   on the first working day from today.
 - The pace is the highest whole percentage of cv and ch, from 1 to 100, at which the settlement on
   the latest reading's morning, as printed, isn't above that reading. It holds for past days too.
-  Earlier readings are only listed, and may be below the forecast.
-- Warnings of recorded lifts follow those of the final load, with or without a removal date. Last
+  Earlier readings never change it, even if they disagree.
+- Warnings of recorded lifts follow those of the final load, with or without a removal date. Next
   comes one if the pace is 100 and the latest reading is more than 10% above its printed forecast.
-  Before any lift, the forecast is 0.0 mm, so any settlement at all draws it.
+  Before any lift, the forecast is 0.0 mm, so any settlement at all draws it. Last comes rule 15's,
+  which goes by the printed forecast at any pace, and names only the most recent such reading.
 - A record is refused if today is outside the start and the deadline, if its dates don't rise
   strictly or are before the start, if a lift isn't before today or a reading is after it, if it has
   more lifts than the fill or they need more sand than there is, or if no pace fits.

@@ -118,6 +118,15 @@ uses it, past days too. If even 1% settles more, the site is refused. The pace n
 since extra settlement may mean softer clay and not stronger, but a reading that's then more than
 10% ahead draws a warning. The forecast, and not the plate, decides every date.
 
+A mistyped latest reading would set the wrong pace, so the earlier ones are checked against the
+forecast. If any is below it by both more than 5 mm and more than 10%, the last warning names the
+most recent. With 133 mm read a week before, and 250.5 typed for 150.5:
+
+    Warning: the readings disagree: 133.0 mm on Sun 2027-03-28 against a forecast of 217.0 mm.
+
+The latest reading still sets the pace, so check it before you act on the plan. **A smaller slip, or
+one in a lone reading, can pass unnoticed.** So can a latest reading that's typed too low.
+
 **A plate can't tell slow clay from stiff clay.** Both settle less than was forecast, and the pace
 puts it all down to slow drainage. Clay that's both slower and softer than entered can even seem to
 be on time. A piezometer can tell them apart.
@@ -169,9 +178,11 @@ can put the removal after it. With no record, today is the start.
   and exactly when it misses the safety factor on the last morning.
 - It also warns exactly when a recorded lift missed the safety factor, and exactly when the pace is
   100 and the latest plate reading is more than 10% ahead.
+- It warns that the readings disagree exactly when one before the latest is below its forecast by
+  both more than 5 mm and more than 10%, and names the most recent such reading.
 - Each of these warnings has the right figures.
 - If the plan warns of the final load, the report prints at least one warning of it. The report also
-  names each recorded lift that missed the safety factor.
+  names each recorded lift that missed the safety factor, and says so if the readings disagree.
 
 **Lifts that are left out**
 - The first lift that's left out is given a true reason, though there may be others.

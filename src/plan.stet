@@ -3,6 +3,7 @@ part replay
 
 import ./fill { CubicMetres, Factor, Fill, Kpa, fits_the_sand, is_carried, is_safety_factor }
 import ./ground { Ground, Pace }
+import ./record { PlateReading }
 import ./site { Millimetres, Site }
 import ./soil { Metres }
 
@@ -311,6 +312,11 @@ fn make_at(site: Site, pace: Pace) -> Plan? {
 // The day of the last reading. It's when the target is reached, or today if that's later, or else
 // the deadline.
 pub fn Plan.last_day(self) -> Size { @readings.size - 1 }
+
+// The settlement that's forecast for a plate reading's morning.
+pub fn Plan.forecast_mm(self, site: Site, plate: PlateReading) -> Millimetres {
+  @readings[site.calendar.day_of(plate.date)].settlement_mm
+}
 
 // Why the engineer's last lifts aren't in a plan.
 pub type LeftOut =

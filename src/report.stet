@@ -49,6 +49,8 @@ fn warning_text(site: Site, warning: Warning) -> Text {
     result.starts_with("Warning: lift {lift + 1} went on ")
   }
 
+  claim if warning is :disagreement(_, _) { result.starts_with("Warning: the readings disagree: ") }
+
   least = site.fill.safety_factor
   what = match warning {
     :heavier_than_fill(weight) =>
@@ -58,6 +60,10 @@ fn warning_text(site: Site, warning: Warning) -> Text {
       "lift {lift + 1} went on with a safety factor of {factor}, below {least}"
     :plate_ahead(plate_mm, forecast_mm) =>
       "the plate shows {plate_mm} mm against a forecast of {forecast_mm} mm"
+    :disagreement(plate, forecast_mm) => {
+      shown = "{plate.settled_mm} mm on {day_text(site, site.calendar.day_of(plate.date))}"
+      "the readings disagree: {shown} against a forecast of {forecast_mm} mm"
+    }
   }
 
   "Warning: {what}.\n"
@@ -69,6 +75,7 @@ fn warning_lines(site: Site, warnings: [Warning]) -> Text {
       :heavier_than_fill(_) | :unsafe(_) => result.contains("Warning: the final load ")
       :unsafe_lift(lift, _) => result.contains("Warning: lift {lift + 1} went on ")
       :plate_ahead(_, _) => true
+      :disagreement(_, _) => result.contains("Warning: the readings disagree: ")
     }
   }
 
@@ -113,6 +120,7 @@ fn verdict(site: Site, plan: Plan) -> Text {
   proved require is_plan_for(site, plan)
 
   claim if needs_warning(site, plan) { result.contains("Warning: the final load ") }
+  claim if readings_disagree(site, plan) { result.contains("Warning: the readings disagree: ") }
   claim every lift in 0..site.recorded_lifts() {
     if lift_was_unsafe(site, plan, lift) { result.contains("Warning: lift {lift + 1} went on ") }
   }
@@ -289,7 +297,7 @@ fn plate_section(site: Site, plan: Plan, plate: [PlateReading]) -> Text {
   var rows: List<List<Text>> = [["Morning of", "Day", "Plate mm", "Forecast mm"]]
   for reading in plate {
     day = site.calendar.day_of(reading.date)
-    forecast_mm = plan.readings[day].settlement_mm
+    forecast_mm = plan.forecast_mm(site, reading)
     rows.push([day_text(site, day), "{day}", "{reading.settled_mm}", "{forecast_mm}"])
   }
 

@@ -10,6 +10,7 @@ pub type Warning =
   | unsafe(Factor)  // the final load's safety factor on the last morning
   | unsafe_lift(lift: Size, factor: Factor)  // a recorded lift, counted from 0
   | plate_ahead(plate_mm: Millimetres, forecast_mm: Millimetres)  // on the latest reading's morning
+  | disagreement(plate: PlateReading, forecast_mm: Millimetres)  // an earlier one, far behind
 
 // The weight of the lifts that go on, in hundred-thousandths of a kPa.
 spec fn fill_weight(site: Site, plan: Plan) -> Int {
@@ -124,7 +125,7 @@ fn plate_warning(site: Site, plan: Plan) -> Warning? {
   }
 
   plate = try site.latest_plate()
-  forecast_mm = plan.readings[site.calendar.day_of(plate.date)].settlement_mm
+  forecast_mm = plan.forecast_mm(site, plate)
   if plan.pace < 100 or plate.settled_mm * 10 <= forecast_mm * 11 { return none }
   :plate_ahead(plate.settled_mm, forecast_mm)
 }
@@ -144,15 +145,44 @@ pub spec fn readings_disagree(site: Site, plan: Plan) -> Bool {
   site.record is some(record) and any plate in record.plate { disagrees(site, plan, plate) }
 }
 
+fn disagreement_warning(site: Site, plan: Plan) -> Warning? {
+  proved require is_plan_for(site, plan)
+
+  // There's one just when some reading disagrees, and it names the most recent that does.
+  claim (result is not none) == readings_disagree(site, plan)
+  claim if result is some(warning) and site.record is some(record) {
+    warning is :disagreement(named, forecast_mm)
+      and record.plate.has(named)
+      and disagrees(site, plan, named)
+      and forecast_mm == plan.readings[site.calendar.day_of(named.date)].settlement_mm
+      and every plate in record.plate {
+        if plate.date.is_after(named.date) { not disagrees(site, plan, plate) }
+      }
+  }
+
+  record = try site.record
+  for at, plate in reverse record.plate {
+    forecast_mm = plan.forecast_mm(site, plate)
+    shortfall_mm = forecast_mm - plate.settled_mm
+    if at < record.plate.size - 1 and shortfall_mm > 5 and shortfall_mm * 10 > forecast_mm {
+      return :disagreement(plate, forecast_mm)
+    }
+  }
+
+  none
+}
+
 pub fn warnings_for(site: Site, plan: Plan) -> List<Warning> {
   proved require is_plan_for(site, plan)
 
   claim result
     == final_load_warnings(site, plan)
       + lift_warnings(site, plan)
-      + if plate_warning(site, plan) is some(warning) { [warning] } else { [] }
+      + (if plate_warning(site, plan) is some(warning) { [warning] } else { [] })
+      + (if disagreement_warning(site, plan) is some(warning) { [warning] } else { [] })
 
   var warnings = final_load_warnings(site, plan) + lift_warnings(site, plan)
   if plate_warning(site, plan) is some(warning) { warnings.push(warning) }
+  if disagreement_warning(site, plan) is some(warning) { warnings.push(warning) }
   warnings
 }
