@@ -261,7 +261,7 @@ test "fill that's just high enough is left as it is" with scenarios {
   })
 }
 
-test "a level of 0 keeps the fill that had sunk by the target's day off" with scenarios {
+test "a level of 0 keeps the fill that has sunk by the removal's morning" with scenarios {
   with_tool(() => {
     input = example.replace("6000", "5912.5").replace(`mm": 650`, `mm": 657`)
     expect_levelling(
@@ -270,10 +270,33 @@ test "a level of 0 keeps the fill that had sunk by the target's day off" with sc
       30,
       "The fill can be levelled to 0.000 m on Sat 2027-08-21.",
       """
-        Sat 2027-08-21  201  Remove 4.092 m (24,193.95 m³)     0.658
+        Sat 2027-08-21  201  Remove 4.090 m (24,182.125 m³)     0.660
+        The height allows for 659.2 mm settled and 0.0 mm to come on Sat 2027-08-21.
         The safety factor must be at least 1.50. The plan uses 28,084.375 of 30,000 m³ of sand.
         """,
     )
+  })
+}
+
+test "what settles over the holidays before the removal stays in the fill" with scenarios {
+  with_tool(() => {
+    holidays = List.filled_by(10, at => "\"2027-08-{17 + at}\", ").join("")
+    input = example.replace(`"2027-12-16"`, holidays + `"2027-12-16"`)
+    expect_levelling(
+      input,
+      "2",
+      60,
+      "The fill can be levelled to 2.000 m on Sat 2027-08-28.",
+      """
+        Sat 2027-08-28  208  Remove 2.076 m (12,456 m³)     2.674
+        The height allows for 673.4 mm settled and 0.0 mm to come on Sat 2027-08-28.
+        The safety factor must be at least 1.50. The plan uses 28,500 of 30,000 m³ of sand.
+        """,
+    )
+    expect with_level(input, "2", 60).stdout.contains("""
+      SETTLEMENT STILL TO COME, on Tue 2027-08-17
+      Settled so far                             650.4 mm
+      """)
   })
 }
 
