@@ -29,19 +29,17 @@ spec fn lifts_mm(site: Site, plan: Plan) -> Int {
 }
 
 // Where the top of this much fill would end up, in tenths of a millimetre above the original
-// ground.
-spec fn final_top(site: Site, plan: Plan, height_mm: Int) -> Int {
-  require is_plan_for(site, plan)
-
-  last = plan.readings[plan.readings.size - 1]
-  10 * height_mm - last.settlement_mm.units - last.still_to_come_mm.units
+// ground, if the final load went on that morning.
+spec fn final_top(morning: Reading, height_mm: Int) -> Int {
+  10 * height_mm - morning.settlement_mm.units - morning.still_to_come_mm.units
 }
 
-// Whether this is the least fill, in whole millimetres, whose top ends up at the level or above.
-spec fn is_needed_height(site: Site, plan: Plan, level_m: Metres, height_mm: Int) -> Bool {
-  require is_plan_for(site, plan)
-
-  final_top(site, plan, height_mm - 1) < 10 * level_m.units <= final_top(site, plan, height_mm)
+// Whether this is the least fill, in whole millimetres, whose top ends up at the level or above,
+// going by the removal's morning.
+spec fn is_needed_height(site: Site, plan: Plan, height_mm: Int) -> Bool {
+  site.finished_level_m is some(level_m)
+    and plan.removal_reading is some(morning)
+    and final_top(morning, height_mm - 1) < 10 * level_m.units <= final_top(morning, height_mm)
 }
 
 // Whether these are all that keeps the fill from being raised to a height, with the right figures.
@@ -98,17 +96,18 @@ pub fn level_fill(site: Site, plan: Plan) -> Levelling? {
       and if done.work is :held_back(top_up_m, obstacles) {
         spec needed = lifts_mm(site, plan) + top_up_m.units
         top_up_m > 0
-          and is_needed_height(site, plan, done.level_m, needed)
+          and is_needed_height(site, plan, needed)
           and not obstacles.is_empty()
           and are_obstacles_to(site, needed, morning, obstacles)
       } else {
-        is_needed_height(site, plan, done.level_m, done.height_m.units)
+        is_needed_height(site, plan, done.height_m.units)
       }
   }
 
   // Builders who take off what they're told to never end up below the finished level.
   claim if result?.work is some(:remove(thickness_m)) and site.finished_level_m is some(level_m) {
-    final_top(site, plan, lifts_mm(site, plan) - thickness_m.units) >= 10 * level_m.units
+    plan.removal_reading is some(morning)
+      and final_top(morning, lifts_mm(site, plan) - thickness_m.units) >= 10 * level_m.units
   }
 
   // Those who add what they're told to have the sand for it, and that morning's clay carries it.

@@ -1,3 +1,4 @@
+import ./fill { Kpa }
 import ./plan { make }
 import ./samples { SampleRecord, as_of, on, small_site }
 import ./site { Millimetres }
@@ -77,6 +78,23 @@ test "fill comes off even if what stays is more than the clay should carry" {
   var site = as_of(site_at(2), 28, [0, 2, 27])
   site.fill.safety_factor = 100
   expect levelled(site).work == :remove(0.791)
+}
+
+type DaysOff = Int where 0 <= it <= 30
+type LoadKpa = Int where 0 <= it <= 70
+
+// The target is reached on day 60.
+test "after any days off, the work is what a new forecast on the removal day would give" (
+  days_off: DaysOff,
+  final_load: LoadKpa,
+) {
+  var site = Site { ..site_at(each(2, 3)), final_load_kpa: Kpa(final_load) }
+  for day in 60..60 + days_off {
+    site.calendar.holidays.add(site.calendar.date(day) else panic("it's in 2027"))
+  }
+
+  removal_day = make(site).removal_day else panic("the target is reached")
+  expect levelled(site) == levelled(as_of(site, removal_day, [0, 2, 27]))
 }
 
 type LevelMillimetres = Int where 0 <= it <= 1_000_000

@@ -78,12 +78,11 @@ fn volume(units: Int) -> Text {
   CubicMetres.units(units).text().without_trailing_zeros().with_commas()
 }
 
-// This works from the settlements that the report prints, in whole millimetres.
-fn expected_removal(site: Site, plan: Plan, report: Str) -> Removal {
+// This works from the removal morning's settlements, in whole millimetres.
+fn expected_removal(site: Site, plan: Plan) -> Removal {
   (some(level_m), some(morning)) = (site.finished_level_m, plan.removal_reading)
     else return Removal {}
-  sunk =
-    millimetres_in(report, "Settled so far") + millimetres_in(report, "under the final load of")
+  sunk = morning.settlement_mm + morning.still_to_come_mm
   needed_m = level_m + Metres.units((sunk.units + 9) / 10)
   lifts_m = site.fill.lifts_m[..plan.stages.size].sum()
   moved_m = (needed_m - lifts_m).abs()
@@ -115,6 +114,20 @@ fn expected_removal(site: Site, plan: Plan, report: Str) -> Removal {
   }
 }
 
+// What the height allows for, beyond the figures at the report's end.
+fn expected_allowances(site: Site, plan: Plan) -> Text {
+  (some(_), some(day), some(morning)) =
+    (site.finished_level_m, plan.removal_day, plan.removal_reading) else return ""
+  var lines = ""
+  if day >= plan.readings.size {
+    date = site.calendar.start.plus_days(day) else panic("the removal has a date")
+    lines.add("The height allows for {morning.settlement_mm} mm settled and ")
+    lines.add("{morning.still_to_come_mm} mm to come on {with_weekday(date)}.\n")
+  }
+
+  lines
+}
+
 fn expect_verdict(site: Site, plan: Plan, report: Str) {
   target = only_line(report, "The settlement target of {site.target_settlement_mm} mm")
   deadline = time.days_between(site.calendar.start, site.calendar.deadline)
@@ -131,7 +144,7 @@ fn expect_verdict(site: Site, plan: Plan, report: Str) {
     ) else panic("the target is reached")
     expect target.contains("is reached on") and day_at_end(site, target) == reached
     expect max(reached, today_of(site)) == plan.readings.size - 1 <= removal
-    expected = expected_removal(site, plan, report)
+    expected = expected_removal(site, plan)
     expect verdict.starts_with("{expected.verdict} on ")
     expect day_at_end(site, only_line(report, expected.verdict)) == removal
     expect report.count("extra fill") == if site.finished_level_m is none { 2 } else { 0 }
@@ -246,7 +259,7 @@ fn expect_lifts(site: Site, plan: Plan, report: Str) {
   [.., required, "The", "plan", "uses", used, "of", there_is, _, _, _] =
     totals.words().list() else panic("the totals have these words")
   expect required == "{site.fill.safety_factor}."
-  top_up_m = expected_removal(site, plan, report).top_up_m
+  top_up_m = expected_removal(site, plan).top_up_m
   expect number<CubicMetres>(used).units == sand_m3.units + site.fill.area_m2.units * top_up_m.units
   expect number<CubicMetres>(used) <= number<CubicMetres>(there_is) == site.fill.sand_m3
 }
@@ -321,9 +334,9 @@ pub fn best_strength(site: Site, lifts: Int) -> Kpa {
 // What follows the reason for leaving lifts out, up to the calendar's last line.
 fn expect_advice(site: Site, plan: Plan, report: Str) {
   next = plan.stages.size + 1
-  obstacles = expected_removal(site, plan, report).obstacle_lines
-  expect report.contains("\n{obstacles}The safety factor must")
-  expect report.count("top-up") == obstacles.count("top-up")
+  levelling = expected_allowances(site, plan) + expected_removal(site, plan).obstacle_lines
+  expect report.contains("\n{levelling}The safety factor must")
+  for words in ["height allows", "top-up"] { expect report.count(words) == levelling.count(words) }
 
   var advice = ""
   if next <= site.fill.lifts_m.size {
@@ -350,7 +363,7 @@ fn expect_advice(site: Site, plan: Plan, report: Str) {
     }
 
     expect report.contains(
-      "{only_line(report, "left out")}\n{advice}{obstacles}The safety factor must"
+      "{only_line(report, "left out")}\n{advice}{levelling}The safety factor must"
     )
   }
 

@@ -183,10 +183,10 @@ test "a final load is warned of exactly when it's over the fill's weight or the 
 // A drawn level is seldom near a limit, so this moves it to each one and to either side.
 fn expect_levels_are_reported(take site: Site, nudge: Nudge) {
   plan = make(site)
-  last = plan.readings[plan.last_day()]
-  sunk_mm = (last.settlement_mm + last.still_to_come_mm).units.ceil_div(10)
+  morning = plan.removal_reading else plan.readings[plan.last_day()]
+  sunk_mm = (morning.settlement_mm + morning.still_to_come_mm).units.ceil_div(10)
   sand_mm = site.fill.sand_m3.units / site.fill.area_m2.units
-  carried_mm = 514_000 * (plan.removal_reading else last).strength_kpa.units
+  carried_mm = 514_000 * morning.strength_kpa.units
     / (site.fill.safety_factor.units * site.fill.unit_weight_kn_m3.units)
   for height_mm in [0, height_after(plan.stages).units, sand_mm, carried_mm] {
     site.finished_level_m = Metres.units(max(height_mm + nudge - sunk_mm, 0))
