@@ -78,10 +78,16 @@ With `"finished_level_m": 2`, the example's verdict and the calendar's last row 
 
     Tue 2027-08-17  197  Remove 2.080 m (12,480 m³)     2.670
 
-The 2.670 m that's needed is the level, plus "Settled so far" and "To come under the final load",
-rounded up to a millimetre. If the lifts come to just that, the row says "Leave as it is". If they
-come to less, it says "Top up", and "The plan uses" counts that sand too. A level changes no lift,
-date or exit code, and `final_load_kpa` still has to include the fill that stays.
+The 2.670 m that's needed is the level, plus what's settled and what's to come under the final load
+on the removal day's own morning, rounded up to a millimetre. If the lifts come to just that, the
+row says "Leave as it is". If they come to less, it says "Top up", and "The plan uses" counts that
+sand too. A level changes no lift, date or exit code, and `final_load_kpa` still has to include the
+fill that stays.
+
+Days off can put the removal after the curves stop. A line under the calendar then gives that
+morning's figures:
+
+    The height allows for 673.4 mm settled and 0.0 mm to come on Sat 2027-08-28.
 
 A top-up needs the sand and the safety factor that a lift does. If it lacks either, none of it goes
 on, and the report says why. **The exit code is still 0,** so read the verdict. For a level of 4.2 m
@@ -92,8 +98,7 @@ under a final load of 93 kPa:
     Tue 2027-08-17  197  Leave as it is          4.750
     The top-up of 0.315 m can't go on: it needs 390 m³ more sand than there is.
 
-The height goes by the forecast, and not the plate, on the morning that the curves stop. It doesn't
-allow for a plate that's ahead, or for what settles over any days off before the removal.
+The height goes by the forecast, and doesn't allow for a plate that's ahead.
 
 ## Forecasting again
     "record": {
@@ -194,15 +199,14 @@ can put the removal after it. With no record, today is the start.
 
 **Levelling**
 - Fill to move is worked out exactly when there's a finished level and a removal date.
-- The fill is brought to the level plus the last morning's forecast of settlement, so far and to
+- The fill is brought to the level plus the removal morning's forecast of settlement, so far and to
   come, rounded up to a millimetre. Fill that this height needs is never taken off.
 - The one exception is a top-up that's held back. That happens exactly when the sand doesn't cover
   it, or it would miss the safety factor on the removal day's morning. Each of those reasons is
   given if it's true, with the right figure.
 
-**It isn't proved that the top ends up at the finished level.** It can end up lower if the ground
-settles over days off before the removal, if the plate is ahead of the forecast, or if
-`final_load_kpa` leaves out fill that stays, which nothing checks.
+**It isn't proved that the top ends up at the finished level.** It can end up lower if the plate is
+ahead of the forecast, or if `final_load_kpa` leaves out fill that stays, which nothing checks.
 
 **The exit code**
 - Once a site has been read, the command prints its report, and exits with 0 if there's a removal

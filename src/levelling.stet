@@ -56,8 +56,8 @@ spec fn are_obstacles_to(site: Site, height_mm: Int, morning: Reading, found: [O
     }
 }
 
-fn needed_height_m(level_m: Metres, last: Reading) -> Metres {
-  level_m + Metres.units((last.settlement_mm + last.still_to_come_mm).units.ceil_div(10))
+fn needed_height_m(level_m: Metres, morning: Reading) -> Metres {
+  level_m + Metres.units((morning.settlement_mm + morning.still_to_come_mm).units.ceil_div(10))
 }
 
 // A top-up is fill like any other, so it needs the sand and the strength that a lift does.
@@ -121,7 +121,7 @@ pub fn level_fill(site: Site, plan: Plan) -> Levelling? {
   level_m = try site.finished_level_m
   morning = try plan.removal_reading
   lifts_m = height_after(plan.stages)
-  needed_m = needed_height_m(level_m, plan.readings[plan.last_day()])
+  needed_m = needed_height_m(level_m, morning)
   if needed_m <= lifts_m {
     work: Work = if needed_m == lifts_m { :leave } else { :remove(lifts_m - needed_m) }
     return Levelling { level_m, work, height_m: needed_m }

@@ -18,8 +18,8 @@ fn levelled(site: Site) -> Levelling {
 test "the height that's needed is rounded up to a whole millimetre" {
   (settlement_mm, still_to_come_mm, needed_m): (Millimetres, Millimetres, Metres) =
     each((650.4, 19.5, 2.67), (650.5, 19.5, 2.67), (650.6, 19.5, 2.671), (0.1, 0, 2.001))
-  last = Reading { ..make(small_site()).readings[0], settlement_mm, still_to_come_mm }
-  expect needed_height_m(2, last) == needed_m
+  morning = Reading { ..make(small_site()).readings[0], settlement_mm, still_to_come_mm }
+  expect needed_height_m(2, morning) == needed_m
 }
 
 test "fill is removed, left or topped up, to the millimetre" {

@@ -237,6 +237,19 @@ fn removal_cells(site: Site, plan: Plan) -> List<Text> {
   [work, "{levelling.height_m}"]
 }
 
+// What the height that's needed allows for, where the report's last section doesn't show it.
+fn allowance_lines(site: Site, plan: Plan) -> Text {
+  (some(_), some(day), some(morning)) =
+    (site.finished_level_m, plan.removal_day, plan.removal_reading) else return ""
+  var text = ""
+  if day > plan.last_day() {
+    text.add("The height allows for {morning.settlement_mm} mm settled and ")
+    text.add("{morning.still_to_come_mm} mm to come on {day_text(site, day)}.\n")
+  }
+
+  text
+}
+
 fn obstacle_text(top_up_m: Metres, obstacle: Obstacle) -> Text {
   why = match obstacle {
     :short_of_sand(missing) => "it needs {wide_volume_text(missing)} m³ more sand than there is"
@@ -283,6 +296,7 @@ fn calendar_section(site: Site, plan: Plan) -> Text {
     text.add(advice_text(site, plan, reason))
   }
 
+  text.add(allowance_lines(site, plan))
   if level_fill(site, plan)?.work is some(:held_back(top_up_m, obstacles)) {
     for obstacle in obstacles { text.add(obstacle_text(top_up_m, obstacle)) }
   }
