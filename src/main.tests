@@ -1,6 +1,7 @@
 // These tests run the real main on a simulated machine.
 import json
 import server/scenarios { CommandResult, run_command, start_command }
+import ./fill { Kpa }
 import ./printout { expect_report_of }
 import ./samples { SampleRecord, SampleSite }
 
@@ -200,14 +201,14 @@ test "more sand may bring the removal forward only until the target's morning" w
   })
 }
 
-fn with_level(source: Str, level_m: Str, final_load_kpa: Int = 70) -> CommandResult {
+fn with_level(source: Str, level_m: Str, final_load_kpa: Kpa = 70) -> CommandResult {
   fields = "\"final_load_kpa\": {final_load_kpa}, \"finished_level_m\": {level_m}"
   run_command("-", input: source.replace(`"final_load_kpa": 70`, fields))
 }
 
 // Checks the verdict's sentence, and the calendar from its last row. The level has to leave the
 // exit code, the curves and what's still to come as they were.
-fn expect_levelling(source: Str, level_m: Str, final_load_kpa: Int, verdict: Str, ending: Str) {
+fn expect_levelling(source: Str, level_m: Str, final_load_kpa: Kpa, verdict: Str, ending: Str) {
   result = with_level(source, level_m, final_load_kpa)
   expect result.exit_code == 0
   expect result.stdout.contains("\n{verdict}\nThe settlement target")
@@ -307,6 +308,48 @@ test "with a record, the fill to move goes by the lifts that went on" with scena
       Thu 2027-09-16  227  Remove 2.088 m (12,528 m³)     2.162
       Lift 5 is left out: lift 5 needs 2,500 m³ more sand than there is.
       The safety factor must be at least 1.50. The plan uses 25,500 of 26,000 m³ of sand.
+      """)
+  })
+}
+
+test "fill that has sunk with a plate that's ahead isn't taken off" with scenarios {
+  with_tool(() => {
+    input = with_record(example, """
+      \{"today": "2027-08-17",
+        "lift_dates": ["2027-02-01", "2027-03-01", "2027-05-02", "2027-06-17", "2027-07-17"],
+        "plate": [\{"date": "2027-08-17", "settled_mm": 715}]}
+      """)
+    result = with_level(input, "2")
+    expect result.exit_code == 0 and not result.stdout.contains("Warning")
+    expect result.stdout.contains("""
+      Tue 2027-08-17  197  Remove 2.015 m (12,090 m³)     2.735
+      The height allows for the plate's lead of 64.6 mm.
+      The safety factor must be at least 1.50. The plan uses 28,500 of 30,000 m³ of sand.
+      """)
+    expect result.stdout.contains("Settled so far                             650.4 mm\n")
+  })
+}
+
+// The pace is 49%, and the 2.650 m that stays weighs just the final load.
+test "the plate's lead counts below full pace too" with scenarios {
+  with_tool(() => {
+    input = with_record(example, """
+      \{"today": "2027-04-05", "lift_dates": ["2027-02-01", "2027-03-01"], "plate": [
+        \{"date": "2027-02-28", "settled_mm": 55}, \{"date": "2027-03-28", "settled_mm": 133},
+        \{"date": "2027-04-04", "settled_mm": 150.5}]}
+      """)
+    result = with_level(input, "1.998", 47.7)
+    expect result.exit_code == 0
+    expect result.stdout.contains("""
+      The settlement target of 650.0 mm is reached on Thu 2028-02-24.
+      Warning: lift 2 went on with a safety factor of 1.38, below 1.50.
+
+      CALENDAR
+      """)
+    expect result.stdout.contains("""
+      Thu 2028-02-24  388  Remove 2.100 m (12,600 m³)     2.650
+      The height allows for the plate's lead of 1.3 mm.
+      The safety factor must be at least 1.50. The plan uses 28,500 of 30,000 m³ of sand.
       """)
   })
 }
