@@ -28,18 +28,33 @@ spec fn lifts_mm(site: Site, plan: Plan) -> Int {
   site.fill.lifts_m[..plan.stages.size].sum(thickness => thickness.units)
 }
 
+// How far the ground has sunk by a morning, in tenths of a millimetre. With a plate, that's what it
+// last showed, and then what's forecast from that day on.
+spec fn sunk_by(site: Site, plan: Plan, morning: Reading) -> Int {
+  require is_plan_for(site, plan)
+
+  plate = site.latest_plate() else return morning.settlement_mm.units
+  when_read = plan.readings[site.calendar.day_of(plate.date)]
+  plate.settled_mm.units + (morning.settlement_mm.units - when_read.settlement_mm.units)
+}
+
 // Where the top of this much fill would end up, in tenths of a millimetre above the original
 // ground, if the final load went on that morning.
-spec fn final_top(morning: Reading, height_mm: Int) -> Int {
-  10 * height_mm - morning.settlement_mm.units - morning.still_to_come_mm.units
+spec fn final_top(site: Site, plan: Plan, morning: Reading, height_mm: Int) -> Int {
+  require is_plan_for(site, plan)
+
+  10 * height_mm - sunk_by(site, plan, morning) - morning.still_to_come_mm.units
 }
 
 // Whether this is the least fill, in whole millimetres, whose top ends up at the level or above,
 // going by the removal's morning.
 spec fn is_needed_height(site: Site, plan: Plan, height_mm: Int) -> Bool {
+  require is_plan_for(site, plan)
+
   site.finished_level_m is some(level_m)
     and plan.removal_reading is some(morning)
-    and final_top(morning, height_mm - 1) < 10 * level_m.units <= final_top(morning, height_mm)
+    and final_top(site, plan, morning, height_mm - 1) < 10 * level_m.units
+    and final_top(site, plan, morning, height_mm) >= 10 * level_m.units
 }
 
 // Whether these are all that keeps the fill from being raised to a height, with the right figures.
@@ -106,8 +121,9 @@ pub fn level_fill(site: Site, plan: Plan) -> Levelling? {
 
   // Builders who take off what they're told to never end up below the finished level.
   claim if result?.work is some(:remove(thickness_m)) and site.finished_level_m is some(level_m) {
+    spec height = lifts_mm(site, plan) - thickness_m.units
     plan.removal_reading is some(morning)
-      and final_top(morning, lifts_mm(site, plan) - thickness_m.units) >= 10 * level_m.units
+      and final_top(site, plan, morning, height) >= 10 * level_m.units
   }
 
   // Those who add what they're told to have the sand for it, and that morning's clay carries it.

@@ -78,11 +78,16 @@ fn volume(units: Int) -> Text {
   CubicMetres.units(units).text().without_trailing_zeros().with_commas()
 }
 
-// This works from the removal morning's settlements, in whole millimetres.
+pub fn expected_lead(site: Site, plan: Plan) -> Millimetres {
+  latest = site.record?.plate.last() else return 0
+  latest.settled_mm - plan.readings[day_of(site, latest.date)].settlement_mm
+}
+
+// This works from the removal morning's settlements and the plate, in whole millimetres.
 fn expected_removal(site: Site, plan: Plan) -> Removal {
   (some(level_m), some(morning)) = (site.finished_level_m, plan.removal_reading)
     else return Removal {}
-  sunk = morning.settlement_mm + morning.still_to_come_mm
+  sunk = morning.settlement_mm + morning.still_to_come_mm + expected_lead(site, plan)
   needed_m = level_m + Metres.units((sunk.units + 9) / 10)
   lifts_m = site.fill.lifts_m[..plan.stages.size].sum()
   moved_m = (needed_m - lifts_m).abs()
@@ -119,6 +124,11 @@ fn expected_allowances(site: Site, plan: Plan) -> Text {
   (some(_), some(day), some(morning)) =
     (site.finished_level_m, plan.removal_day, plan.removal_reading) else return ""
   var lines = ""
+  lead = expected_lead(site, plan)
+  if lead > 0 {
+    lines.add("The height allows for the plate's lead of {lead} mm.\n")
+  }
+
   if day >= plan.readings.size {
     date = site.calendar.start.plus_days(day) else panic("the removal has a date")
     lines.add("The height allows for {morning.settlement_mm} mm settled and ")

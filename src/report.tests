@@ -1,7 +1,7 @@
 import ./calendar { Calendar }
 import ./fill { Fill }
 import ./plan { make }
-import ./printout { best_strength, expect_report_of }
+import ./printout { best_strength, expect_report_of, expected_lead }
 import ./record { Record }
 import ./samples { SampleRecord, SampleSite, as_of, on, small_site }
 import ./soil { Soil }
@@ -184,7 +184,8 @@ test "a final load is warned of exactly when it's over the fill's weight or the 
 fn expect_levels_are_reported(take site: Site, nudge: Nudge) {
   plan = make(site)
   morning = plan.removal_reading else plan.readings[plan.last_day()]
-  sunk_mm = (morning.settlement_mm + morning.still_to_come_mm).units.ceil_div(10)
+  sunk = morning.settlement_mm + morning.still_to_come_mm + expected_lead(site, plan)
+  sunk_mm = sunk.units.ceil_div(10)
   sand_mm = site.fill.sand_m3.units / site.fill.area_m2.units
   carried_mm = 514_000 * morning.strength_kpa.units
     / (site.fill.safety_factor.units * site.fill.unit_weight_kn_m3.units)
@@ -205,6 +206,20 @@ test "any level gets the fill that it needs, within the sand and the clay's limi
 
 test "so does any level with a record" (sample: SampleRecord, nudge: Nudge) {
   expect_levels_are_reported(sample.site(), nudge)
+}
+
+type DaysAgo = Int where 0 <= it <= 20
+type PlateTenths = Int where 1300 <= it <= 3000
+
+// A drawn record's plate is seldom far from its forecast. These go from half pace to well ahead,
+// and today is a Friday.
+test "and so does any level with any latest reading" (
+  days_ago: DaysAgo,
+  tenths: PlateTenths,
+  nudge: Nudge,
+) {
+  site = as_of(small_site(), 64, [0, 2, 27], [(5, 40), (64 - days_ago, Millimetres.units(tenths))])
+  expect_levels_are_reported(site, nudge)
 }
 
 test "the builders are told how much sand is missing" {
