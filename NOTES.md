@@ -1,12 +1,7 @@
 # Notes
 
 ## Open questions about the spec
-- **What should happen to a top-up that's short of sand, or that the clay can't carry?** The ticket
-  brings the fill to the height that's needed on the removal day, but rules 1 and 3 forbid that
-  top-up. They're kept: none of it goes on, and the report says why. By rule 14 the date stays and
-  the exit code is still 0, so only the report shows that the level isn't met.
-- **Should the height that's needed allow for a plate that's ahead?** It goes by the forecast, but
-  such a plate has sunk further already, so the top can end up that much below the finished level.
+None.
 
 ## Rules that must always hold
 1. No lift or top-up is planned unless the clay, as strong as it is that morning, carries all the
@@ -28,7 +23,8 @@
 11. Nothing is planned before today, and whatever is planned keeps the rules above, on the ground as
     the recorded lifts left it.
 12. A recorded lift that missed my safety factor always draws a warning.
-13. I'm never told to take off fill that my finished level needs, going by the removal's morning.
+13. I'm never told to take off fill that my finished level needs, going by the removal's morning,
+    my latest plate reading and the final load that I entered.
 14. A finished level changes no lift, no date and no exit code.
 15. I'm always warned if a plate reading before the latest is below its forecast by both more than
     5 mm and more than 10%.
@@ -95,13 +91,16 @@
 - A record is refused if today is outside the start and the deadline, if its dates don't rise
   strictly or are before the start, if a lift isn't before today or a reading is after it, if it has
   more lifts than the fill or they need more sand than there is, or if no pace fits.
-- The height that a finished level needs is that level, plus what's settled and what's to come under
-  the final load on the removal day's own morning. Those are rounded as they're printed, and the sum
-  is rounded up to a millimetre. With no removal date, a level changes nothing.
+- The height that a finished level needs is that level, plus the plate's lead, plus what's settled
+  and what's to come under the final load on the removal day's own morning. Those are rounded as
+  they're printed, and the sum is rounded up to a millimetre. With no removal date, a level changes
+  nothing.
+- The "height allows" lines follow those on lifts that are left out, and come before those on a
+  top-up, the plate's first. They're printed even if the top-up is held back.
 - A top-up is judged by the strength on the removal day's own morning, even if the curves stop
   before it. `min_gap_days` doesn't hold it back, and like any removal it may follow the deadline.
-- A top-up that can't go on is given with each reason that's true, the sand first. The verdict then
-  says that the fill can't be levelled, the removal day's row says "Leave as it is" at the lifts'
-  height, and "The plan uses" doesn't count it.
+- A top-up that can't go on is held back whole, and given with each reason that's true, the sand
+  first. The verdict then says that the fill can't be levelled, the removal day's row says "Leave as
+  it is" at the lifts' height, and "The plan uses" doesn't count it. The exit code is still 0.
 - The curves, what's still to come, the final load's warnings and the sand that's missing for lifts
   all go by the lifts alone, with or without a top-up.

@@ -89,6 +89,13 @@ morning's figures:
 
     The height allows for 673.4 mm settled and 0.0 mm to come on Sat 2027-08-28.
 
+With plate readings, the height also includes the plate's lead, at any pace. That's the latest
+reading less its printed forecast, and it's added before the height is rounded up:
+
+    The height allows for the plate's lead of 64.6 mm.
+
+**The lead may grow after that reading,** so read the plate again just before the fill is moved.
+
 A top-up needs the sand and the safety factor that a lift does. If it lacks either, none of it goes
 on, and the report says why. **The exit code is still 0,** so read the verdict. For a level of 4.2 m
 under a final load of 93 kPa:
@@ -97,8 +104,6 @@ under a final load of 93 kPa:
 
     Tue 2027-08-17  197  Leave as it is          4.750
     The top-up of 0.315 m can't go on: it needs 390 m³ more sand than there is.
-
-The height goes by the forecast, and doesn't allow for a plate that's ahead.
 
 ## Forecasting again
     "record": {
@@ -199,14 +204,16 @@ can put the removal after it. With no record, today is the start.
 
 **Levelling**
 - Fill to move is worked out exactly when there's a finished level and a removal date.
-- The fill is brought to the level plus the removal morning's forecast of settlement, so far and to
-  come, rounded up to a millimetre. Fill that this height needs is never taken off.
+- The fill is brought to the level, plus the removal morning's forecast of settlement, so far and to
+  come, plus the plate's lead, rounded up to a millimetre. Fill that this height needs is never taken
+  off.
 - The one exception is a top-up that's held back. That happens exactly when the sand doesn't cover
   it, or it would miss the safety factor on the removal day's morning. Each of those reasons is
   given if it's true, with the right figure.
 
-**It isn't proved that the top ends up at the finished level.** It can end up lower if the plate is
-ahead of the forecast, or if `final_load_kpa` leaves out fill that stays, which nothing checks.
+**It isn't proved that the top ends up at the finished level.** It can end up lower if the plate's
+lead grows after the latest reading, or if `final_load_kpa` leaves out fill that stays, which
+nothing checks.
 
 **The exit code**
 - Once a site has been read, the command prints its report, and exits with 0 if there's a removal

@@ -2,7 +2,7 @@
 // lift and no date.
 import ./fill { CubicMetres, Factor, fits_the_sand, is_carried, is_safety_factor }
 import ./plan { Plan, Reading, height_after, is_plan_for }
-import ./site { Site }
+import ./site { Millimetres, Site }
 import ./soil { Metres }
 
 // Why a top-up can't go on.
@@ -71,8 +71,20 @@ spec fn are_obstacles_to(site: Site, height_mm: Int, morning: Reading, found: [O
     }
 }
 
-fn needed_height_m(level_m: Metres, morning: Reading) -> Metres {
-  level_m + Metres.units((morning.settlement_mm + morning.still_to_come_mm).units.ceil_div(10))
+// How far the latest plate reading is ahead of its forecast, or 0 without one.
+pub fn plate_lead_mm(site: Site, plan: Plan) -> Millimetres {
+  proved require is_plan_for(site, plan)
+
+  // So a plate never lowers the height that's needed.
+  claim result >= 0
+
+  plate = site.latest_plate() else return 0
+  plate.settled_mm - plan.forecast_mm(site, plate)
+}
+
+fn needed_height_m(level_m: Metres, morning: Reading, lead_mm: Millimetres) -> Metres {
+  sinking_mm = morning.settlement_mm + morning.still_to_come_mm + lead_mm
+  level_m + Metres.units(sinking_mm.units.ceil_div(10))
 }
 
 // A top-up is fill like any other, so it needs the sand and the strength that a lift does.
@@ -137,7 +149,7 @@ pub fn level_fill(site: Site, plan: Plan) -> Levelling? {
   level_m = try site.finished_level_m
   morning = try plan.removal_reading
   lifts_m = height_after(plan.stages)
-  needed_m = needed_height_m(level_m, morning)
+  needed_m = needed_height_m(level_m, morning, plate_lead_mm(site, plan))
   if needed_m <= lifts_m {
     work: Work = if needed_m == lifts_m { :leave } else { :remove(lifts_m - needed_m) }
     return Levelling { level_m, work, height_m: needed_m }

@@ -1,7 +1,6 @@
 import ./fill { Kpa }
 import ./plan { make }
 import ./samples { SampleRecord, as_of, on, small_site }
-import ./site { Millimetres }
 
 // Its 3 m of lifts have settled 200.8 mm, with 7.7 mm to come, so a level needs 0.209 m more. The
 // clay then has 21.16 kPa, which carries 4.350 m.
@@ -16,10 +15,21 @@ fn levelled(site: Site) -> Levelling {
 }
 
 test "the height that's needed is rounded up to a whole millimetre" {
-  (settlement_mm, still_to_come_mm, needed_m): (Millimetres, Millimetres, Metres) =
-    each((650.4, 19.5, 2.67), (650.5, 19.5, 2.67), (650.6, 19.5, 2.671), (0.1, 0, 2.001))
+  (settlement_mm, still_to_come_mm, lead_mm, needed_m): (
+    Millimetres,
+    Millimetres,
+    Millimetres,
+    Metres,
+  ) = each(
+    (650.4, 19.5, 0, 2.67),
+    (650.5, 19.5, 0, 2.67),
+    (650.6, 19.5, 0, 2.671),
+    (0.1, 0, 0, 2.001),
+    (650.4, 19.5, 0.1, 2.67),
+    (650.4, 19.5, 0.2, 2.671),
+  )
   morning = Reading { ..make(small_site()).readings[0], settlement_mm, still_to_come_mm }
-  expect needed_height_m(2, morning) == needed_m
+  expect needed_height_m(2, morning, lead_mm) == needed_m
 }
 
 test "fill is removed, left or topped up, to the millimetre" {

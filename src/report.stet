@@ -5,7 +5,7 @@ import unicode
 import ./calendar { weekday }
 import ./chart { Curve }
 import ./fill { CubicMetres, Factor, Kpa, is_safety_factor }
-import ./levelling { Levelling, Obstacle, level_fill, sand_used_m3 }
+import ./levelling { Levelling, Obstacle, level_fill, plate_lead_mm, sand_used_m3 }
 import ./plan {
   LeftOut, Plan, Reading, can_reach_target, final_settlement_mm, height_after, is_plan_for,
 }
@@ -239,9 +239,16 @@ fn removal_cells(site: Site, plan: Plan) -> List<Text> {
 
 // What the height that's needed allows for, where the report's last section doesn't show it.
 fn allowance_lines(site: Site, plan: Plan) -> Text {
+  proved require is_plan_for(site, plan)
+
   (some(_), some(day), some(morning)) =
     (site.finished_level_m, plan.removal_day, plan.removal_reading) else return ""
   var text = ""
+  lead_mm = plate_lead_mm(site, plan)
+  if lead_mm > 0 {
+    text.add("The height allows for the plate's lead of {lead_mm} mm.\n")
+  }
+
   if day > plan.last_day() {
     text.add("The height allows for {morning.settlement_mm} mm settled and ")
     text.add("{morning.still_to_come_mm} mm to come on {day_text(site, day)}.\n")
