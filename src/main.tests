@@ -378,6 +378,62 @@ test "nobody is sent for a top-up's sand without hearing that it's unsafe" with 
   })
 }
 
+test "a final load that's lighter than the fill which stays draws a warning" with scenarios {
+  with_tool(() => {
+    result = with_level(example, "4")
+    expect result.exit_code == 0
+    expect result.stdout.contains("""
+      The fill can be levelled to 4.000 m on Tue 2027-08-17.
+      The settlement target of 650.0 mm is reached on Tue 2027-08-17.
+      Warning: the final load of 70.00 kPa is lighter than the 84.06 kPa of fill that the level needs.
+
+      CALENDAR
+      """)
+    expect result.stdout.contains("Tue 2027-08-17  197  Remove 0.080 m (480 m³)     4.670\n")
+
+    // 0.651 m of fill weighs 11.718 kPa.
+    expect with_level(example, "0", 0).stdout.contains("of 0.00 kPa is lighter than the 11.72 kPa")
+    expect with_level(example, "0", 11.71).stdout.contains("is lighter than the 11.72 kPa")
+    expect not with_level(example, "0", 11.72).stdout.contains("Warning")
+  })
+}
+
+test "it's warned of after the final load's other warnings" with scenarios {
+  with_tool(() => {
+    expect with_level(example, "5", 95).stdout.contains("""
+      Warning: the final load of 95.00 kPa is heavier than the fill's 85.50 kPa.
+      Warning: the final load would have a safety factor of 1.49, below 1.50.
+      Warning: the final load of 95.00 kPa is lighter than the 105.92 kPa of fill that the level needs.
+      """)
+  })
+}
+
+// The 4.778 m that's needed weighs 86.004 kPa.
+test "a top-up that's held back still has its warning and its allowances" with scenarios {
+  with_tool(() => {
+    input = with_record(example.replace("30000", "28600"), """
+      \{"today": "2027-08-20",
+        "lift_dates": ["2027-02-01", "2027-03-01", "2027-05-02", "2027-06-17", "2027-07-10"],
+        "plate": [\{"date": "2027-08-15", "settled_mm": 705}]}
+      """)
+    result = with_level(input, "4.05")
+    expect result.exit_code == 0
+    expect result.stdout.contains("""
+      The fill can't be levelled to 4.050 m on Sat 2027-08-21.
+      The settlement target of 650.0 mm is reached on Sun 2027-08-15.
+      Warning: the final load of 70.00 kPa is lighter than the 86.01 kPa of fill that the level needs.
+      Warning: lift 5 went on with a safety factor of 1.46, below 1.50.
+      """)
+    expect result.stdout.contains("""
+      Sat 2027-08-21  201  Leave as it is            4.750
+      The height allows for the plate's lead of 53.8 mm.
+      The height allows for 664.1 mm settled and 10.1 mm to come on Sat 2027-08-21.
+      The top-up of 0.028 m can't go on: it needs 68 m³ more sand than there is.
+      The safety factor must be at least 1.50. The plan uses 28,500 of 28,600 m³ of sand.
+      """)
+  })
+}
+
 test "with no removal date, a finished level changes nothing" with scenarios {
   with_tool(() => {
     input = example.replace("2028-03-31", "2027-07-31")
