@@ -48,7 +48,7 @@ spec fn final_top(site: Site, plan: Plan, morning: Reading, height_mm: Int) -> I
 
 // Whether this is the least fill, in whole millimetres, whose top ends up at the level or above,
 // going by the removal's morning.
-spec fn is_needed_height(site: Site, plan: Plan, height_mm: Int) -> Bool {
+pub spec fn is_needed_height(site: Site, plan: Plan, height_mm: Int) -> Bool {
   require is_plan_for(site, plan)
 
   site.finished_level_m is some(level_m)

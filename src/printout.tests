@@ -84,11 +84,18 @@ pub fn expected_lead(site: Site, plan: Plan) -> Millimetres {
 }
 
 // This works from the removal morning's settlements and the plate, in whole millimetres.
-fn expected_removal(site: Site, plan: Plan) -> Removal {
-  (some(level_m), some(morning)) = (site.finished_level_m, plan.removal_reading)
-    else return Removal {}
+fn expected_height(site: Site, plan: Plan) -> Metres? {
+  morning = try plan.removal_reading
   sunk = morning.settlement_mm + morning.still_to_come_mm + expected_lead(site, plan)
-  needed_m = level_m + Metres.units((sunk.units + 9) / 10)
+  (try site.finished_level_m) + Metres.units((sunk.units + 9) / 10)
+}
+
+fn expected_removal(site: Site, plan: Plan) -> Removal {
+  (some(level_m), some(morning), some(needed_m)) = (
+    site.finished_level_m,
+    plan.removal_reading,
+    expected_height(site, plan),
+  ) else return Removal {}
   lifts_m = site.fill.lifts_m[..plan.stages.size].sum()
   moved_m = (needed_m - lifts_m).abs()
   amount = "{moved_m} m ({volume(site.fill.area_m2.units * moved_m.units)} m³)"
@@ -193,6 +200,16 @@ fn expect_warnings(site: Site, plan: Plan, report: Str) {
       warnings.push(
         "Warning: the final load would have a safety factor of {factor}, "
           + "below {site.fill.safety_factor}.\n"
+      )
+    }
+  }
+
+  if expected_height(site, plan) is some(needed_m) {
+    weight = site.fill.unit_weight_kn_m3.units * needed_m.units
+    if site.final_load_kpa.units * 1000 < weight {
+      warnings.push(
+        "Warning: the final load of {site.final_load_kpa} kPa is lighter than the "
+          + "{Kpa.units((weight + 999) / 1000)} kPa of fill that the level needs.\n"
       )
     }
   }

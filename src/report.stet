@@ -13,8 +13,8 @@ import ./record { PlateReading }
 import ./site { Millimetres, Site }
 import ./soil { Metres }
 import ./warnings {
-  Warning, final_load_is_unsafe, final_load_outweighs_fill, lift_was_unsafe, readings_disagree,
-  warnings_for,
+  Warning, final_load_is_too_light, final_load_is_unsafe, final_load_outweighs_fill,
+  lift_was_unsafe, readings_disagree, warnings_for,
 }
 
 // These fall on the chart's ticks, and halfway between them.
@@ -395,6 +395,16 @@ pub fn text(site: Site, plan: Plan) -> Text {
   claim if readings_disagree(site, plan) { result.contains("Warning: the readings disagree: ") }
   claim every lift in 0..site.recorded_lifts() {
     if lift_was_unsafe(site, plan, lift) { result.contains("Warning: lift {lift + 1} went on ") }
+  }
+
+  claim if final_load_is_too_light(site, plan) { result.contains(" kPa is lighter than the ") }
+
+  // Builders who level the fill are never left with more of it than the final load allowed for, and
+  // no warning.
+  claim if level_fill(site, plan) is some(done)
+      and site.fill.unit_weight_kn_m3.units * done.height_m.units
+        > site.final_load_kpa.units * 1000 {
+    result.contains(" kPa is lighter than the ")
   }
 
   var sections = List<Text>()

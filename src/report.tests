@@ -189,7 +189,8 @@ fn expect_levels_are_reported(take site: Site, nudge: Nudge) {
   sand_mm = site.fill.sand_m3.units / site.fill.area_m2.units
   carried_mm = 514_000 * morning.strength_kpa.units
     / (site.fill.safety_factor.units * site.fill.unit_weight_kn_m3.units)
-  for height_mm in [0, height_after(plan.stages).units, sand_mm, carried_mm] {
+  final_load_mm = site.final_load_kpa.units * 1000 / site.fill.unit_weight_kn_m3.units
+  for height_mm in [0, height_after(plan.stages).units, sand_mm, carried_mm, final_load_mm] {
     site.finished_level_m = Metres.units(max(height_mm + nudge - sunk_mm, 0))
     expect_report_of(site, plan, text(site, plan))
   }

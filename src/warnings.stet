@@ -1,5 +1,6 @@
 // What the builders are warned of. It only reads the plan, so it moves no lift and no date.
 import ./fill { ExactKpa, Factor, Kpa, is_carried, is_factor_under, is_safety_factor, safety_under }
+import ./levelling { is_needed_height }
 import ./plan { Plan, height_after, height_mm, is_plan_for }
 import ./record { PlateReading }
 import ./site { Millimetres, Site }
@@ -66,6 +67,16 @@ fn final_load_warnings(site: Site, plan: Plan) -> List<Warning> {
   factor = safety_under(load, plan.readings[plan.last_day()].strength_kpa)
   if factor < site.fill.safety_factor { warnings.push(:unsafe(factor)) }
   warnings
+}
+
+// Final load < unit weight × the height that the level needs.
+pub spec fn final_load_is_too_light(site: Site, plan: Plan) -> Bool {
+  require is_plan_for(site, plan)
+
+  any needed_mm: Int {
+    is_needed_height(site, plan, needed_mm)
+      and site.final_load_kpa.units * 1000 < site.fill.unit_weight_kn_m3.units * needed_mm
+  }
 }
 
 // Whether this is a recorded lift, and the clay that morning didn't carry it with the safety
