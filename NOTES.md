@@ -28,6 +28,8 @@ None.
 14. A finished level changes no lift, no date and no exit code.
 15. I'm always warned if a plate reading before the latest is below its forecast by both more than
     5 mm and more than 10%.
+16. With a finished level and a removal date, I'm always warned if the final load is lighter than
+    the fill that the level needs.
 
 ## Other rules that a user would notice
 - The safety factor is 5.14 times the strength at the clay's weakest depth, over the load. No margin
@@ -44,8 +46,10 @@ None.
 - A lift goes on as soon as it's allowed, even if the removal follows closely.
 - The final load is compared with the exact weight of the lifts that go on, which is printed rounded
   down. Its safety factor is worked out as a lift's is, on the morning that the target is reached,
-  or today's if that's later. An equal weight, an equal factor or a load of 0 gets no warning of the
-  final load, and nor does a plan with no removal date. A warning changes no date or exit code.
+  or today's if that's later. An equal weight, an equal factor or a load of 0 gets neither of these
+  warnings, and nor does a plan with no removal date. A warning changes no date or exit code.
+- Rule 16's warning follows those two. It compares the final load, even 0, with the exact weight of
+  the height that's needed, whether or not a top-up can go on, and prints that weight rounded up.
 - Every figure for a day is that of the morning, before any lift. So the target has to be reached
   by the deadline's morning.
 - Once the target is reached, the remaining lifts are left out as not needed. But if the sand
@@ -102,5 +106,5 @@ None.
 - A top-up that can't go on is held back whole, and given with each reason that's true, the sand
   first. The verdict then says that the fill can't be levelled, the removal day's row says "Leave as
   it is" at the lifts' height, and "The plan uses" doesn't count it. The exit code is still 0.
-- The curves, what's still to come, the final load's warnings and the sand that's missing for lifts
+- The curves, what's still to come, rule 7's warnings and the sand that's missing for lifts
   all go by the lifts alone, with or without a top-up.

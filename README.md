@@ -81,8 +81,14 @@ With `"finished_level_m": 2`, the example's verdict and the calendar's last row 
 The 2.670 m that's needed is the level, plus what's settled and what's to come under the final load
 on the removal day's own morning, rounded up to a millimetre. If the lifts come to just that, the
 row says "Leave as it is". If they come to less, it says "Top up", and "The plan uses" counts that
-sand too. A level changes no lift, date or exit code, and `final_load_kpa` still has to include the
-fill that stays.
+sand too. A level changes no lift, date or exit code.
+
+`final_load_kpa` has to include the fill that stays. The height always goes by the load that was
+entered, but there's a warning if that's less than the fill alone would weigh. For a level of 4 m:
+
+    Warning: the final load of 70.00 kPa is lighter than the 84.06 kPa of fill that the level needs.
+
+A load that covers the fill, but leaves out some of the factory, passes unnoticed.
 
 Days off can put the removal after the curves stop. A line under the calendar then gives that
 morning's figures:
@@ -186,13 +192,15 @@ can put the removal after it. With no record, today is the start.
 **Warnings**
 - With a removal date, the plan warns exactly when the final load outweighs the lifts that go on,
   and exactly when it misses the safety factor on the last morning.
+- With a finished level too, it warns exactly when the final load is lighter than the height of fill
+  that the level needs, whether or not a top-up can go on.
 - It also warns exactly when a recorded lift missed the safety factor, and exactly when the pace is
   100 and the latest plate reading is more than 10% ahead.
 - It warns that the readings disagree exactly when one before the latest is below its forecast by
   both more than 5 mm and more than 10%, and names the most recent such reading.
 - Each of these warnings has the right figures.
-- If the plan warns of the final load, the report prints at least one warning of it. The report also
-  names each recorded lift that missed the safety factor, and says so if the readings disagree.
+- None of them is missing from the report. That's proved of each warning's opening words, which name
+  the danger and any lift. The rest of its line, and its place, are only tested.
 
 **Lifts that are left out**
 - The first lift that's left out is given a true reason, though there may be others.
@@ -212,8 +220,7 @@ can put the removal after it. With no record, today is the start.
   given if it's true, with the right figure.
 
 **It isn't proved that the top ends up at the finished level.** It can end up lower if the plate's
-lead grows after the latest reading, or if `final_load_kpa` leaves out fill that stays, which
-nothing checks.
+lead grows after the latest reading, or if the real load is more than `final_load_kpa`.
 
 **The exit code**
 - Once a site has been read, the command prints its report, and exits with 0 if there's a removal
@@ -227,8 +234,9 @@ The proofs stop at the solver, the file and the wording. These are only tested:
   faster than was entered.
 - **The report's words and tables.** For generated sites and records, a test reads back the printed
   dates, heights, sand, safety factors, warnings, reasons, plate readings and settlements, and
-  checks them and the exit code. Another reads back the fill to move, its volume and the resulting
-  height, for levels on each side of every limit. The chart's marks are only checked on fixed cases.
+  checks them and the exit code. Another reads back the fill to move, its volume, the resulting
+  height and what it allows for, for levels on each side of every limit. The chart's marks are only
+  checked on fixed cases.
 - **That a finished level changes no lift and no date,** and so no exit code.
 - **The clay's best strength,** and that the solver never passes it. So it's tested, and not proved,
   that a lift which the clay could never carry stays off with more sand and a later deadline.

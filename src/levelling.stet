@@ -18,8 +18,8 @@ pub type Work =
   | leave
   | held_back(top_up_m: Metres, obstacles: List<Obstacle>)  // so the fill is left as it is
 
-// The height is that of all the fill, once the work is done.
-pub data Levelling { level_m: Metres, work: Work, height_m: Metres }
+// Both heights are of all the fill: what the level needs, and what there is once the work is done.
+pub data Levelling { level_m: Metres, needed_m: Metres, work: Work, height_m: Metres }
 
 // The height of the lifts that go on.
 spec fn lifts_mm(site: Site, plan: Plan) -> Int {
@@ -120,14 +120,14 @@ pub fn level_fill(site: Site, plan: Plan) -> Levelling? {
   // That's the height that the level needs, unless something really keeps the top-up off.
   claim if result is some(done) and plan.removal_reading is some(morning) {
     site.finished_level_m == done.level_m
+      and is_needed_height(site, plan, done.needed_m.units)
       and if done.work is :held_back(top_up_m, obstacles) {
-        spec needed = lifts_mm(site, plan) + top_up_m.units
         top_up_m > 0
-          and is_needed_height(site, plan, needed)
+          and lifts_mm(site, plan) + top_up_m.units == done.needed_m.units
           and not obstacles.is_empty()
-          and are_obstacles_to(site, needed, morning, obstacles)
+          and are_obstacles_to(site, done.needed_m.units, morning, obstacles)
       } else {
-        is_needed_height(site, plan, done.height_m.units)
+        done.height_m == done.needed_m
       }
   }
 
@@ -152,14 +152,15 @@ pub fn level_fill(site: Site, plan: Plan) -> Levelling? {
   needed_m = needed_height_m(level_m, morning, plate_lead_mm(site, plan))
   if needed_m <= lifts_m {
     work: Work = if needed_m == lifts_m { :leave } else { :remove(lifts_m - needed_m) }
-    return Levelling { level_m, work, height_m: needed_m }
+    return Levelling { level_m, needed_m, work, height_m: needed_m }
   }
 
   obstacles = obstacles_to(site, needed_m, morning)
+  top_up_m = needed_m - lifts_m
   if obstacles.is_empty() {
-    Levelling { level_m, work: :top_up(needed_m - lifts_m), height_m: needed_m }
+    Levelling { level_m, needed_m, work: :top_up(top_up_m), height_m: needed_m }
   } else {
-    Levelling { level_m, work: :held_back(needed_m - lifts_m, obstacles), height_m: lifts_m }
+    Levelling { level_m, needed_m, work: :held_back(top_up_m, obstacles), height_m: lifts_m }
   }
 }
 

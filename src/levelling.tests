@@ -35,11 +35,13 @@ test "the height that's needed is rounded up to a whole millimetre" {
 test "fill is removed, left or topped up, to the millimetre" {
   last = make(small_site()).readings[60]
   expect (last.settlement_mm, last.still_to_come_mm, last.strength_kpa) == (200.8, 7.7, 21.16)
-  expect levelled(site_at(0)) == Levelling { level_m: 0, work: :remove(2.791), height_m: 0.209 }
+  expect levelled(site_at(0))
+    == Levelling { level_m: 0, needed_m: 0.209, work: :remove(2.791), height_m: 0.209 }
   expect levelled(site_at(2.79)).work == :remove(0.001)
-  expect levelled(site_at(2.791)) == Levelling { level_m: 2.791, work: :leave, height_m: 3 }
+  expect levelled(site_at(2.791))
+    == Levelling { level_m: 2.791, needed_m: 3, work: :leave, height_m: 3 }
   expect levelled(site_at(2.792))
-    == Levelling { level_m: 2.792, work: :top_up(0.001), height_m: 3.001 }
+    == Levelling { level_m: 2.792, needed_m: 3.001, work: :top_up(0.001), height_m: 3.001 }
 }
 
 test "there's nothing to level without a level, or without a removal date" {
@@ -57,8 +59,13 @@ test "a top-up can use the last grain of sand, and no more" {
   expect sand_used_m3(site, make(site)) == 350
 
   site.fill.sand_m3 = 349.99999
-  expect levelled(site)
-    == Levelling { level_m: 3.291, work: :held_back(0.5, [:short_of_sand(1)]), height_m: 3 }
+  expect levelled(site) == Levelling {
+    level_m: 3.291,
+    needed_m: 3.5,
+    work: :held_back(0.5, [:short_of_sand(1)]),
+    height_m: 3,
+  }
+
   expect sand_used_m3(site, make(site)) == 300
 }
 
@@ -68,8 +75,12 @@ test "sand that comes off isn't taken back" {
 
 test "a top-up can be as heavy as the clay carries, and no heavier" {
   expect levelled(site_at(4.141)).work == :top_up(1.35)
-  expect levelled(site_at(4.142))
-    == Levelling { level_m: 4.142, work: :held_back(1.351, [:too_weak(1.24)]), height_m: 3 }
+  expect levelled(site_at(4.142)) == Levelling {
+    level_m: 4.142,
+    needed_m: 4.351,
+    work: :held_back(1.351, [:too_weak(1.24)]),
+    height_m: 3,
+  }
 }
 
 test "a top-up is judged by the strength that the clay has gained over the days off" {

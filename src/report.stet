@@ -12,10 +12,7 @@ import ./plan {
 import ./record { PlateReading }
 import ./site { Millimetres, Site }
 import ./soil { Metres }
-import ./warnings {
-  Warning, final_load_is_too_light, final_load_is_unsafe, final_load_outweighs_fill,
-  lift_was_unsafe, readings_disagree, warnings_for,
-}
+import ./warnings { Warning, warnings_for }
 
 // These fall on the chart's ticks, and halfway between them.
 const table_rows = 13
@@ -41,21 +38,25 @@ fn wide_volume_text(units: i128) -> Text {
 }
 
 fn warning_text(site: Site, warning: Warning) -> Text {
-  claim if warning is :heavier_than_fill(_) | :unsafe(_) {
-    result.starts_with("Warning: the final load ")
+  spec load = site.final_load_kpa
+  claim match warning {
+    :heavier_than_fill(_) => result.starts_with("Warning: the final load of {load} kPa is heavier ")
+    :unsafe(_) => result.starts_with("Warning: the final load would have ")
+    :lighter_than_level(_) =>
+      result.starts_with("Warning: the final load of {load} kPa is lighter ")
+    :unsafe_lift(lift, _) => result.starts_with("Warning: lift {lift + 1} went on ")
+    :plate_ahead(_, _) => result.starts_with("Warning: the plate shows ")
+    :disagreement(_, _) => result.starts_with("Warning: the readings disagree: ")
   }
-
-  claim if warning is :unsafe_lift(lift, _) {
-    result.starts_with("Warning: lift {lift + 1} went on ")
-  }
-
-  claim if warning is :disagreement(_, _) { result.starts_with("Warning: the readings disagree: ") }
 
   least = site.fill.safety_factor
   what = match warning {
     :heavier_than_fill(weight) =>
       "the final load of {site.final_load_kpa} kPa is heavier than the fill's {weight} kPa"
     :unsafe(factor) => "the final load would have a safety factor of {factor}, below {least}"
+    :lighter_than_level(weight) =>
+      "the final load of {site.final_load_kpa} kPa is lighter than the "
+        + "{weight} kPa of fill that the level needs"
     :unsafe_lift(lift, factor) =>
       "lift {lift + 1} went on with a safety factor of {factor}, below {least}"
     :plate_ahead(plate_mm, forecast_mm) =>
@@ -69,27 +70,25 @@ fn warning_text(site: Site, warning: Warning) -> Text {
   "Warning: {what}.\n"
 }
 
-fn warning_lines(site: Site, warnings: [Warning]) -> Text {
-  claim every warning in warnings {
-    match warning {
-      :heavier_than_fill(_) | :unsafe(_) => result.contains("Warning: the final load ")
-      :unsafe_lift(lift, _) => result.contains("Warning: lift {lift + 1} went on ")
-      :plate_ahead(_, _) => true
-      :disagreement(_, _) => result.contains("Warning: the readings disagree: ")
-    }
+// Whether a text has the opening words that tell this warning from the others.
+spec fn mentions(site: Site, text: Str, warning: Warning) -> Bool {
+  load = site.final_load_kpa
+  match warning {
+    :heavier_than_fill(_) => text.contains("Warning: the final load of {load} kPa is heavier ")
+    :unsafe(_) => text.contains("Warning: the final load would have ")
+    :lighter_than_level(_) => text.contains("Warning: the final load of {load} kPa is lighter ")
+    :unsafe_lift(lift, _) => text.contains("Warning: lift {lift + 1} went on ")
+    :plate_ahead(_, _) => text.contains("Warning: the plate shows ")
+    :disagreement(_, _) => text.contains("Warning: the readings disagree: ")
   }
+}
+
+fn warning_lines(site: Site, warnings: [Warning]) -> Text {
+  claim every warning in warnings { mentions(site, result, warning) }
 
   var text = ""
   for warning in warnings { text.add(warning_text(site, warning)) }
   text
-}
-
-// Whether there's a removal date, and the final load is too heavy in either way.
-spec fn needs_warning(site: Site, plan: Plan) -> Bool {
-  require is_plan_for(site, plan)
-
-  plan.removal_day is not none
-    and (final_load_outweighs_fill(site, plan) or final_load_is_unsafe(site, plan))
 }
 
 fn removal_clause(levelling: Levelling?) -> Text {
@@ -119,11 +118,7 @@ fn removal_text(site: Site, plan: Plan) -> Text {
 fn verdict(site: Site, plan: Plan) -> Text {
   proved require is_plan_for(site, plan)
 
-  claim if needs_warning(site, plan) { result.contains("Warning: the final load ") }
-  claim if readings_disagree(site, plan) { result.contains("Warning: the readings disagree: ") }
-  claim every lift in 0..site.recorded_lifts() {
-    if lift_was_unsafe(site, plan, lift) { result.contains("Warning: lift {lift + 1} went on ") }
-  }
+  claim every warning in warnings_for(site, plan) { mentions(site, result, warning) }
 
   var text = ""
   if site.record is not none { text.add("Forecast on {day_text(site, site.today())}.\n") }
@@ -391,21 +386,8 @@ fn outlook_section(site: Site, plan: Plan) -> Text {
 pub fn text(site: Site, plan: Plan) -> Text {
   proved require is_plan_for(site, plan)
 
-  claim if needs_warning(site, plan) { result.contains("Warning: the final load ") }
-  claim if readings_disagree(site, plan) { result.contains("Warning: the readings disagree: ") }
-  claim every lift in 0..site.recorded_lifts() {
-    if lift_was_unsafe(site, plan, lift) { result.contains("Warning: lift {lift + 1} went on ") }
-  }
-
-  claim if final_load_is_too_light(site, plan) { result.contains(" kPa is lighter than the ") }
-
-  // Builders who level the fill are never left with more of it than the final load allowed for, and
-  // no warning.
-  claim if level_fill(site, plan) is some(done)
-      and site.fill.unit_weight_kn_m3.units * done.height_m.units
-        > site.final_load_kpa.units * 1000 {
-    result.contains(" kPa is lighter than the ")
-  }
+  // No warning is lost on its way to the builders.
+  claim every warning in warnings_for(site, plan) { mentions(site, result, warning) }
 
   var sections = List<Text>()
   if site.name is some(name) { sections.push("{printf.replace_control_chars(name)}\n") }

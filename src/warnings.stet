@@ -1,6 +1,6 @@
 // What the builders are warned of. It only reads the plan, so it moves no lift and no date.
 import ./fill { ExactKpa, Factor, Kpa, is_carried, is_factor_under, is_safety_factor, safety_under }
-import ./levelling { is_needed_height }
+import ./levelling { is_needed_height, level_fill }
 import ./plan { Plan, height_after, height_mm, is_plan_for }
 import ./record { PlateReading }
 import ./site { Millimetres, Site }
@@ -9,6 +9,7 @@ import ./site { Millimetres, Site }
 pub type Warning =
   | heavier_than_fill(Kpa)  // the fill's weight, rounded down
   | unsafe(Factor)  // the final load's safety factor on the last morning
+  | lighter_than_level(Kpa)  // the weight of the fill that the level needs, rounded up
   | unsafe_lift(lift: Size, factor: Factor)  // a recorded lift, counted from 0
   | plate_ahead(plate_mm: Millimetres, forecast_mm: Millimetres)  // on the latest reading's morning
   | disagreement(plate: PlateReading, forecast_mm: Millimetres)  // an earlier one, far behind
@@ -21,14 +22,14 @@ spec fn fill_weight(site: Site, plan: Plan) -> Int {
   site.fill.unit_weight_kn_m3.units * lifts_m.sum(thickness => thickness.units)
 }
 
-pub spec fn final_load_outweighs_fill(site: Site, plan: Plan) -> Bool {
+spec fn final_load_outweighs_fill(site: Site, plan: Plan) -> Bool {
   require is_plan_for(site, plan)
 
   site.final_load_kpa.units * 1000 > fill_weight(site, plan)
 }
 
 // Safety factor × final load > 5.14 × strength, on the last morning.
-pub spec fn final_load_is_unsafe(site: Site, plan: Plan) -> Bool {
+spec fn final_load_is_unsafe(site: Site, plan: Plan) -> Bool {
   require is_plan_for(site, plan)
 
   strength = plan.readings[plan.readings.size - 1].strength_kpa
@@ -70,7 +71,7 @@ fn final_load_warnings(site: Site, plan: Plan) -> List<Warning> {
 }
 
 // Final load < unit weight × the height that the level needs.
-pub spec fn final_load_is_too_light(site: Site, plan: Plan) -> Bool {
+spec fn final_load_is_too_light(site: Site, plan: Plan) -> Bool {
   require is_plan_for(site, plan)
 
   any needed_mm: Int {
@@ -79,9 +80,24 @@ pub spec fn final_load_is_too_light(site: Site, plan: Plan) -> Bool {
   }
 }
 
+fn light_load_warning(site: Site, plan: Plan) -> Warning? {
+  proved require is_plan_for(site, plan)
+
+  claim (result is not none) == final_load_is_too_light(site, plan)
+  claim if result is some(warning) {
+    warning is :lighter_than_level(shown)
+      and level_fill(site, plan) is some(done)
+      and 0 <= shown.units * 1000 - site.fill.unit_weight_kn_m3.units * done.needed_m.units < 1000
+  }
+
+  weight = site.fill.load_kpa(try level_fill(site, plan)?.needed_m)
+  if site.final_load_kpa.units * 1000 >= weight.units { return none }
+  :lighter_than_level(Kpa.units(weight.units.ceil_div(1000)))
+}
+
 // Whether this is a recorded lift, and the clay that morning didn't carry it with the safety
 // factor.
-pub spec fn lift_was_unsafe(site: Site, plan: Plan, lift: Int) -> Bool {
+spec fn lift_was_unsafe(site: Site, plan: Plan, lift: Int) -> Bool {
   require is_plan_for(site, plan)
 
   site.recorded_day(lift) is some(day)
@@ -152,7 +168,7 @@ spec fn disagrees(site: Site, plan: Plan, plate: PlateReading) -> Bool {
     and 10 * shortfall > morning.settlement_mm.units
 }
 
-pub spec fn readings_disagree(site: Site, plan: Plan) -> Bool {
+spec fn readings_disagree(site: Site, plan: Plan) -> Bool {
   site.record is some(record) and any plate in record.plate { disagrees(site, plan, plate) }
 }
 
@@ -188,11 +204,41 @@ pub fn warnings_for(site: Site, plan: Plan) -> List<Warning> {
 
   claim result
     == final_load_warnings(site, plan)
+      + (if light_load_warning(site, plan) is some(warning) { [warning] } else { [] })
       + lift_warnings(site, plan)
       + (if plate_warning(site, plan) is some(warning) { [warning] } else { [] })
       + (if disagreement_warning(site, plan) is some(warning) { [warning] } else { [] })
 
-  var warnings = final_load_warnings(site, plan) + lift_warnings(site, plan)
+  // No danger goes without its warning.
+  claim if plan.removal_day is not none and final_load_outweighs_fill(site, plan) {
+    result.any(warning => warning is :heavier_than_fill(_))
+  }
+
+  claim if plan.removal_day is not none and final_load_is_unsafe(site, plan) {
+    result.any(warning => warning is :unsafe(_))
+  }
+
+  claim if final_load_is_too_light(site, plan) {
+    result.any(warning => warning is :lighter_than_level(_))
+  }
+
+  claim if readings_disagree(site, plan) { result.any(warning => warning is :disagreement(_, _)) }
+  claim every lift in 0..site.recorded_lifts() {
+    if lift_was_unsafe(site, plan, lift) {
+      result.any(warning => warning is :unsafe_lift(at, _) and at == lift)
+    }
+  }
+
+  // Builders who level the fill are never left with more of it than the final load allowed for, and
+  // no warning.
+  claim if level_fill(site, plan) is some(done) {
+    site.fill.unit_weight_kn_m3.units * done.height_m.units <= site.final_load_kpa.units * 1000
+      or result.any(warning => warning is :lighter_than_level(_))
+  }
+
+  var warnings = final_load_warnings(site, plan)
+  if light_load_warning(site, plan) is some(warning) { warnings.push(warning) }
+  warnings += lift_warnings(site, plan)
   if plate_warning(site, plan) is some(warning) { warnings.push(warning) }
   if disagreement_warning(site, plan) is some(warning) { warnings.push(warning) }
   warnings
