@@ -501,6 +501,29 @@ test "bad input exits with 2, and prints no plan" with scenarios {
   })
 }
 
+test "an unknown field is refused by name, wherever it is" with scenarios {
+  (beside, name, path) = each(
+    ("target_settlement_mm", "comment", "comment"),
+    ("drainage", "মন্তব্য", "soil.মন্তব্য"),
+    ("ch_m2_per_year", "ch", "soil.layers[1].ch"),
+    ("pattern", "maker", "soil.drains.maker"),
+    ("area_m2", "area", "fill.area"),
+    ("deadline", "holiday", "calendar.holiday"),
+    ("today", "readings", "record.readings"),
+    ("settled_mm", "read by", "record.plate[0].read by"),
+  )
+  with_tool(() => {
+    input = with_record(
+      example,
+      `{"today": "2027-02-01", "lift_dates": [], "plate": [{"date": "2027-02-01", "settled_mm": 0}]}`,
+    )
+    result = run_command("-", input: input.replace("\"{beside}\"", "\"{name}\": 3, \"{beside}\""))
+    expect result.exit_code == 2 and result.stdout == ""
+    expect result.stderr.starts_with("preload: \"{path}\": line ")
+    expect result.stderr.contains("isn't allowed here")
+  })
+}
+
 test "a reader that goes away ends the tool with 141" with scenarios {
   with_tool(() => {
     process = start_command("site.json")
