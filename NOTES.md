@@ -77,6 +77,7 @@ None.
   doesn't make up for one that's been squeezed less.
 - Lengths take three decimal places, the target and plate readings one, the sand five, and the
   safety factor, unit weight, area and final load two. More are refused, and never rounded.
+- An unknown field is named with its path, and then its line. A name of over 100 bytes is cut short.
 - Ranges far beyond any real site keep the arithmetic exact and finite. For example, no length, nor
   the lifts together, may pass 1,000 m.
 - A site is refused if its load would squeeze a layer to no thickness, if its drains' smear zones

@@ -53,7 +53,8 @@ fn main() -> u8 {
     return complain(bad_input, "{e}")
   }
 
-  given = site.read(source) catch e { return complain(bad_input, "{e}") }
+  // An error's own text is meant for a log, and leaves out the name of an unknown field.
+  given = site.read(source) catch e { return complain(bad_input, e.public_message()) }
   planned = plan.make(given) catch _ { return complain(bad_input, no_pace_fits) }
   output = report.text(given, planned)
   io.with_stdout(add => add(output)) catch e {

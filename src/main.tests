@@ -524,6 +524,14 @@ test "an unknown field is refused by name, wherever it is" with scenarios {
   })
 }
 
+test "an unknown field's name can't send commands to the terminal" with scenarios {
+  with_tool(() => {
+    result = run_command("-", input: example.replace("area_m2", each(`x\u001b[2J`, "x\u{9b}2J")))
+    expect result.exit_code == 2 and result.stderr.starts_with(`preload: "fill.x`)
+    expect not result.stderr.trim().chars.any(char => char.is_unsafe_to_print())
+  })
+}
+
 test "a reader that goes away ends the tool with 141" with scenarios {
   with_tool(() => {
     process = start_command("site.json")

@@ -1,7 +1,7 @@
 const example: Str = embed "../examples/factory.json"
 
 fn answer_to(source: Str) -> Text {
-  _ = read(source) catch e { return "{e}" }
+  _ = read(source) catch e { return e.public_message() }
   "accepted"
 }
 
@@ -168,5 +168,5 @@ test "a damaged file is read or refused, and never panics" (position: u16, new_b
   var source = copy each(example, recorded[..]).bytes
   index = Int(position) % source.size
   if new_byte is some(byte) { source[index] = byte } else { source.truncate(index) }
-  _ = read(source) catch e { expect not "{e}".is_empty() }
+  _ = read(source) catch e { expect not e.public_message().is_empty() }
 }
