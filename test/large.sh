@@ -47,6 +47,9 @@ site "$(copies 1000 "$peat")" 1 18 2027-01-02 2027-02-01 |
 "$PROGRAM" site.json > out
 grep -q "can't go on: it needs 99,000,000,[0-9,]* m³ more sand" out || { head -n 20 out; exit 1; }
 
+# With the level's own 1 km, that's 991 km of fill.
+grep -q 'is lighter than the 17838000.00 kPa' out || { head -n 20 out; exit 1; }
+
 # Prints a date for each of the first 28 days of every month in these years.
 dates() {
   for year in "$@"; do
@@ -61,3 +64,14 @@ plate=$(dates 2027 2028 2029 | sed 's/.*/{"date": &, "settled_mm": 15}/' | paste
 record="{\"today\": \"2030-01-01\", \"lift_dates\": [$lifts], \"plate\": [$plate]}"
 site "$clay" "$(copies 1000 0.001)" 18 2027-01-01 2077-01-01 "$record" > site.json
 expect_plan 'Lift 1000: added' '2029-12-28  1092  *15.0 ' 'uses 1% of the cv'
+
+# The same at full pace, with a level. The only reading that's far behind is two years old, and the
+# latest is the largest that's allowed.
+sed 's/"settled_mm": 15}]/"settled_mm": 1000000}]/; s/"settled_mm": 15}/"settled_mm": 20}/g
+  s/\("2027-12-01", "settled_mm":\) 20/\1 0/
+  s/"target_settlement_mm": 1000000/"target_settlement_mm": 1, "finished_level_m": 1000/' \
+  site.json > level.json
+"$PROGRAM" level.json > out
+for text in 'disagree: 0.0 mm on Wed 2027-12-01' "plate's lead of 99998[0-9]\.[0-9] mm"; do
+  grep -q "$text" out || { echo "expected '$text' in: $(head -n 20 out)"; exit 1; }
+done
