@@ -140,8 +140,9 @@ most recent. With 133 mm read a week before, and 250.5 typed for 150.5:
 
     Warning: the readings disagree: 133.0 mm on Sun 2027-03-28 against a forecast of 217.0 mm.
 
-The latest reading still sets the pace, so check it before you act on the plan. **A smaller slip, or
-one in a lone reading, can pass unnoticed.** So can a latest reading that's typed too low.
+The latest reading still sets the pace and the plate's lead, so check it before you act on the plan.
+**A smaller slip, or one in a lone reading, can pass unnoticed.** So can a latest reading that's
+typed too low.
 
 **A plate can't tell slow clay from stiff clay.** Both settle less than was forecast, and the pace
 puts it all down to slow drainage. Clay that's both slower and softer than entered can even seem to
@@ -192,8 +193,8 @@ can put the removal after it. With no record, today is the start.
 **Warnings**
 - With a removal date, the plan warns exactly when the final load outweighs the lifts that go on,
   and exactly when it misses the safety factor on the last morning.
-- With a finished level too, it warns exactly when the final load is lighter than the height of fill
-  that the level needs, whether or not a top-up can go on.
+- With a finished level too, it warns exactly when the final load is lighter than the fill that the
+  level needs, whether or not a top-up can go on.
 - It also warns exactly when a recorded lift missed the safety factor, and exactly when the pace is
   100 and the latest plate reading is more than 10% ahead.
 - It warns that the readings disagree exactly when one before the latest is below its forecast by
@@ -213,8 +214,8 @@ can put the removal after it. With no record, today is the start.
 **Levelling**
 - Fill to move is worked out exactly when there's a finished level and a removal date.
 - The fill is brought to the level, plus the removal morning's forecast of settlement, so far and to
-  come, plus the plate's lead, rounded up to a millimetre. Fill that this height needs is never taken
-  off.
+  come, plus the plate's lead, rounded up to a millimetre. Fill that this height needs is never
+  taken off.
 - The one exception is a top-up that's held back. That happens exactly when the sand doesn't cover
   it, or it would miss the safety factor on the removal day's morning. Each of those reasons is
   given if it's true, with the right figure.
@@ -242,8 +243,8 @@ The proofs stop at the solver, the file and the wording. These are only tested:
   that a lift which the clay could never carry stays off with more sand and a later deadline.
 - **The sand that's missing for all the lifts together.**
 - **The settlement still to come,** and the warning that the fill would never reach the target.
-- **Reading the file,** and that a valid one is accepted. Ranges, and a record's dates and sand, are
-  checked as it's read.
+- **Reading the file,** that a valid one is accepted, and that an unknown field is named. Ranges,
+  and a record's dates and sand, are checked as it's read.
 - **That no site makes it crash,** on generated, damaged and very large ones.
 
 ### How close the solver is to theory

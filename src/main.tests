@@ -398,7 +398,7 @@ test "a final load that's lighter than the fill which stays draws a warning" wit
   })
 }
 
-test "it's warned of after the final load's other warnings" with scenarios {
+test "a light final load is warned of after its other warnings" with scenarios {
   with_tool(() => {
     expect with_level(example, "5", 95).stdout.contains("""
       Warning: the final load of 95.00 kPa is heavier than the fill's 85.50 kPa.
@@ -513,10 +513,10 @@ test "an unknown field is refused by name, wherever it is" with scenarios {
     ("settled_mm", "read by", "record.plate[0].read by"),
   )
   with_tool(() => {
-    input = with_record(
-      example,
-      `{"today": "2027-02-01", "lift_dates": [], "plate": [{"date": "2027-02-01", "settled_mm": 0}]}`,
-    )
+    input = with_record(example, """
+      \{"today": "2027-02-01", "lift_dates": [],
+        "plate": [\{"date": "2027-02-01", "settled_mm": 0}]}
+      """)
     result = run_command("-", input: input.replace("\"{beside}\"", "\"{name}\": 3, \"{beside}\""))
     expect result.exit_code == 2 and result.stdout == ""
     expect result.stderr.starts_with("preload: \"{path}\": line ")
