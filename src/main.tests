@@ -12,6 +12,15 @@ fn with_tool(scene: fn()) {
   scenarios.run(main, autostart: false, files: [("site.json", example)], scene)
 }
 
+// Runs the command with this text as its standard input.
+pub fn run_on_json(source: Str) -> CommandResult {
+  var result = CommandResult {}
+  with_tool(() => { result = run_command("-", input: source) })
+  result
+}
+
+pub fn run_on(given: site.Site) -> CommandResult { run_on_json(json.encode(given)) }
+
 test "the example's plan is printed, from a file or from standard input" with scenarios {
   with_tool(() => {
     expect run_command("site.json") == CommandResult { stdout: example_report }
@@ -499,6 +508,11 @@ test "bad input exits with 2, and prints no plan" with scenarios {
       == CommandResult { exit_code: 2, stderr: "preload: \"fill.area_m2\": is needed\n" }
     expect run_command("").exit_code == 2
   })
+}
+
+test "drains whose smear zones touch exit with 2, and print no plan" with scenarios {
+  result = run_on_json(example.replace(`"spacing_m": 1.2`, `"spacing_m": 0.12`))
+  expect result.exit_code == 2 and result.stdout == "" and result.stderr.contains("smear")
 }
 
 test "an unknown field is refused by name, wherever it is" with scenarios {
