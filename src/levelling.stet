@@ -1,7 +1,7 @@
 // Brings the fill to the finished level on the removal day. It only reads the plan, so it moves no
 // lift and no date.
 import ./fill { CubicMetres, Factor, fits_the_sand, is_carried, is_safety_factor }
-import ./plan { Plan, Reading, height_after, is_plan_for }
+import ./plan { Plan, Forecast, height_after, is_plan_for }
 import ./site { Millimetres, Site }
 import ./soil { Metres }
 
@@ -30,17 +30,17 @@ spec fn lifts_mm(site: Site, plan: Plan) -> Int {
 
 // How far the ground has sunk by a morning, in tenths of a millimetre. With a plate, that's what it
 // last showed, and then what's forecast from that day on.
-spec fn sunk_by(site: Site, plan: Plan, morning: Reading) -> Int {
+spec fn sunk_by(site: Site, plan: Plan, morning: Forecast) -> Int {
   require is_plan_for(site, plan)
 
   plate = site.latest_plate() else return morning.settlement_mm.units
-  when_read = plan.readings[site.calendar.day_of(plate.date)]
+  when_read = plan.forecasts[site.calendar.day_of(plate.date)]
   plate.settled_mm.units + (morning.settlement_mm.units - when_read.settlement_mm.units)
 }
 
 // Where the top of this much fill would end up, in tenths of a millimetre above the original
 // ground, if the final load went on that morning.
-spec fn final_top(site: Site, plan: Plan, morning: Reading, height_mm: Int) -> Int {
+spec fn final_top(site: Site, plan: Plan, morning: Forecast, height_mm: Int) -> Int {
   require is_plan_for(site, plan)
 
   10 * height_mm - sunk_by(site, plan, morning) - morning.still_to_come_mm.units
@@ -52,13 +52,13 @@ pub spec fn is_needed_height(site: Site, plan: Plan, height_mm: Int) -> Bool {
   require is_plan_for(site, plan)
 
   site.finished_level_m is some(level_m)
-    and plan.removal_reading is some(morning)
+    and plan.removal_forecast is some(morning)
     and final_top(site, plan, morning, height_mm - 1) < 10 * level_m.units
     and final_top(site, plan, morning, height_mm) >= 10 * level_m.units
 }
 
 // Whether these are all that keeps the fill from being raised to a height, with the right figures.
-spec fn are_obstacles_to(site: Site, height_mm: Int, morning: Reading, found: [Obstacle]) -> Bool {
+spec fn are_obstacles_to(site: Site, height_mm: Int, morning: Forecast, found: [Obstacle]) -> Bool {
   found.any(obstacle => obstacle is :short_of_sand(_)) == not fits_the_sand(site.fill, height_mm)
     and found.any(obstacle => obstacle is :too_weak(_))
       == not is_carried(site.fill, height_mm, morning.strength_kpa)
@@ -82,13 +82,13 @@ pub fn plate_lead_mm(site: Site, plan: Plan) -> Millimetres {
   plate.settled_mm - plan.forecast_mm(site, plate)
 }
 
-fn needed_height_m(level_m: Metres, morning: Reading, lead_mm: Millimetres) -> Metres {
+fn needed_height_m(level_m: Metres, morning: Forecast, lead_mm: Millimetres) -> Metres {
   sinking_mm = morning.settlement_mm + morning.still_to_come_mm + lead_mm
   level_m + Metres.units(sinking_mm.units.ceil_div(10))
 }
 
 // A top-up is fill like any other, so it needs the sand and the strength that a lift does.
-fn obstacles_to(site: Site, height_m: Metres, morning: Reading) -> List<Obstacle> {
+fn obstacles_to(site: Site, height_m: Metres, morning: Forecast) -> List<Obstacle> {
   claim are_obstacles_to(site, height_m.units, morning, result)
 
   var obstacles = List<Obstacle>()
@@ -118,7 +118,7 @@ pub fn level_fill(site: Site, plan: Plan) -> Levelling? {
   }
 
   // That's the height that the level needs, unless something really keeps the top-up off.
-  claim if result is some(done) and plan.removal_reading is some(morning) {
+  claim if result is some(done) and plan.removal_forecast is some(morning) {
     site.finished_level_m == done.level_m
       and is_needed_height(site, plan, done.needed_m.units)
       and if done.work is :held_back(top_up_m, obstacles) {
@@ -134,7 +134,7 @@ pub fn level_fill(site: Site, plan: Plan) -> Levelling? {
   // Builders who take off what they're told to never end up below the finished level.
   claim if result?.work is some(:remove(thickness_m)) and site.finished_level_m is some(level_m) {
     spec height = lifts_mm(site, plan) - thickness_m.units
-    plan.removal_reading is some(morning)
+    plan.removal_forecast is some(morning)
       and final_top(site, plan, morning, height) >= 10 * level_m.units
   }
 
@@ -142,12 +142,12 @@ pub fn level_fill(site: Site, plan: Plan) -> Levelling? {
   claim if result?.work is some(:top_up(thickness_m)) {
     spec height = lifts_mm(site, plan) + thickness_m.units
     fits_the_sand(site.fill, height)
-      and plan.removal_reading is some(morning)
+      and plan.removal_forecast is some(morning)
       and is_carried(site.fill, height, morning.strength_kpa)
   }
 
   level_m = try site.finished_level_m
-  morning = try plan.removal_reading
+  morning = try plan.removal_forecast
   lifts_m = height_after(plan.stages)
   needed_m = needed_height_m(level_m, morning, plate_lead_mm(site, plan))
   if needed_m <= lifts_m {

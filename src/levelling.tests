@@ -28,12 +28,12 @@ test "the height that's needed is rounded up to a whole millimetre" {
     (650.4, 19.5, 0.1, 2.67),
     (650.4, 19.5, 0.2, 2.671),
   )
-  morning = Reading { ..make(small_site()).readings[0], settlement_mm, still_to_come_mm }
+  morning = Forecast { ..make(small_site()).forecasts[0], settlement_mm, still_to_come_mm }
   expect needed_height_m(2, morning, lead_mm) == needed_m
 }
 
 test "fill is removed, left or topped up, to the millimetre" {
-  last = make(small_site()).readings[60]
+  last = make(small_site()).forecasts[60]
   expect (last.settlement_mm, last.still_to_come_mm, last.strength_kpa) == (200.8, 7.7, 21.16)
   expect levelled(site_at(0))
     == Levelling { level_m: 0, needed_m: 0.209, work: :remove(2.791), height_m: 0.209 }

@@ -11,7 +11,7 @@ type Strength = Kpa where it >= 0
 
 // The ground on one morning, before any work. The strength and the settlement decide the plan, so
 // they're rounded down.
-pub data Reading {
+pub data Forecast {
   strength_kpa: Strength,
   settlement_mm: Millimetres,
   fill_m: Metres,
@@ -24,11 +24,12 @@ pub data Stage { day: Size, height_m: Metres }
 
 pub data Plan {
   pace: Pace,
-  readings: List<Reading>,  // one for each day, up to `last_day`
+  forecasts: List<Forecast>,  // one for each day, up to `last_day`
   stages: List<Stage>,
   target_day: Size?,  // when the target is first reached
   removal_day: Size?,
-  removal_reading: Reading?,  // that morning's, which days off can put after the last of `readings`
+  // that morning's, which days off can put after the last of `forecasts`
+  removal_forecast: Forecast?,
 }
 
 fn kpa(value: F64, rounding: Round) -> Kpa {
@@ -63,8 +64,8 @@ fn best_strength_kpa(site: Site, fill_m: Metres) -> Strength {
   kpa(site.soil.final_strength_kpa(F64(site.fill.load_kpa(fill_m)) * (1.0 + 1e-9)), :down)
 }
 
-fn read_ground(site: Site, ground: Ground, fill_m: Metres) -> Reading {
-  Reading {
+fn forecast_from(site: Site, ground: Ground, fill_m: Metres) -> Forecast {
+  Forecast {
     strength_kpa: kpa(ground.strength_kpa(), :down),
     settlement_mm: credited_mm(ground.settlement_m()),
     fill_m,
@@ -80,13 +81,13 @@ pub spec fn height_mm(fill: Fill, lift: Int) -> Int {
   fill.lifts_m[..lift + 1].sum(thickness => thickness.units)
 }
 
-spec fn may_go_on(site: Site, lift: Int, day: Int, reading: Reading) -> Bool {
+spec fn may_go_on(site: Site, lift: Int, day: Int, forecast: Forecast) -> Bool {
   0 <= lift < site.fill.lifts_m.size
     and site.today() <= day <= site.calendar.deadline_day()
     and site.calendar.is_working_day(day)
     and fits_the_sand(site.fill, height_mm(site.fill, lift))
-    and is_carried(site.fill, height_mm(site.fill, lift), reading.strength_kpa)
-    and reading.settlement_mm < site.target_settlement_mm
+    and is_carried(site.fill, height_mm(site.fill, lift), forecast.strength_kpa)
+    and forecast.settlement_mm < site.target_settlement_mm
 }
 
 // The first day that leaves the gap after the lift before.
@@ -98,9 +99,9 @@ spec fn ready_day(fill: Fill, stages: [Stage], lift: Int) -> Int {
 
 // Each stage is the engineer's next lift, on the day that it really went on, or else on one when it
 // may.
-spec fn stages_are_allowed(site: Site, readings: [Reading], stages: [Stage]) -> Bool {
+spec fn stages_are_allowed(site: Site, forecasts: [Forecast], stages: [Stage]) -> Bool {
   every lift, stage in stages {
-    stage.day < readings.size
+    stage.day < forecasts.size
       and lift < site.fill.lifts_m.size
       and stage.height_m.units == height_mm(site.fill, lift)
       and fits_the_sand(site.fill, stage.height_m.units)
@@ -108,39 +109,39 @@ spec fn stages_are_allowed(site: Site, readings: [Reading], stages: [Stage]) -> 
         site.recorded_day(lift) == stage.day
       } else {
         ready_day(site.fill, stages, lift) <= stage.day
-          and may_go_on(site, lift, stage.day, readings[stage.day])
+          and may_go_on(site, lift, stage.day, forecasts[stage.day])
       }
   }
 }
 
 // Before the day `end`, no planned lift could have gone on sooner, and nor could the first one that
 // was left out.
-spec fn no_day_is_wasted(site: Site, readings: [Reading], stages: [Stage], end: Int) -> Bool {
+spec fn no_day_is_wasted(site: Site, forecasts: [Forecast], stages: [Stage], end: Int) -> Bool {
   every lift in site.recorded_lifts()..=stages.size {
-    every day, reading in readings {
+    every day, forecast in forecasts {
       if ready_day(site.fill, stages, lift) <= day < end
           and (lift == stages.size or day < stages[lift].day) {
-        not may_go_on(site, lift, day, reading)
+        not may_go_on(site, lift, day, forecast)
       }
     }
   }
 }
 
-// Whether this is the first of the readings that reaches the target, or none if none does.
-spec fn is_target_day(site: Site, readings: [Reading], target_day: Size?) -> Bool {
+// Whether this is the first of the forecasts that reaches the target, or none if none does.
+spec fn is_target_day(site: Site, forecasts: [Forecast], target_day: Size?) -> Bool {
   (if target_day is some(reached) {
-    reached < readings.size and readings[reached].settlement_mm >= site.target_settlement_mm
+    reached < forecasts.size and forecasts[reached].settlement_mm >= site.target_settlement_mm
   })
-    and every day in 0..(target_day else readings.size) {
-      readings[day].settlement_mm < site.target_settlement_mm
+    and every day in 0..(target_day else forecasts.size) {
+      forecasts[day].settlement_mm < site.target_settlement_mm
     }
 }
 
 // There's a removal date exactly when the target is reached by the deadline. It's the first working
 // day from then on that isn't before today, and no lift is planned once the target is reached.
 spec fn removal_follows_target(site: Site, plan: Plan) -> Bool {
-  last = plan.readings.size - 1
-  is_target_day(site, plan.readings, plan.target_day)
+  last = plan.forecasts.size - 1
+  is_target_day(site, plan.forecasts, plan.target_day)
     and if plan.target_day is some(reached) {
       last == max(reached, site.today())
         and plan.removal_day is some(removal)
@@ -156,23 +157,28 @@ spec fn removal_follows_target(site: Site, plan: Plan) -> Bool {
 }
 
 // The forecast credits the clay with no more than the latest plate reading shows that morning.
-spec fn stays_within_plate(site: Site, readings: [Reading]) -> Bool {
+spec fn stays_within_plate(site: Site, forecasts: [Forecast]) -> Bool {
   if site.latest_plate() is some(plate) {
-    every day, reading in readings {
-      if day == site.calendar.day_of(plate.date) { reading.settlement_mm <= plate.settled_mm }
+    every day, forecast in forecasts {
+      if day == site.calendar.day_of(plate.date) { forecast.settlement_mm <= plate.settled_mm }
     }
   }
 }
 
 // The rules that the report relies on. Its callers have to prove them.
 pub spec fn is_plan_for(site: Site, plan: Plan) -> Bool {
-  site.today() < plan.readings.size <= site.calendar.deadline_day() + 1
+  site.today() < plan.forecasts.size <= site.calendar.deadline_day() + 1
     and site.recorded_lifts() <= plan.stages.size
-    and stages_are_allowed(site, plan.readings, plan.stages)
-    and no_day_is_wasted(site, plan.readings, plan.stages, plan.target_day else plan.readings.size)
+    and stages_are_allowed(site, plan.forecasts, plan.stages)
+    and no_day_is_wasted(
+      site,
+      plan.forecasts,
+      plan.stages,
+      plan.target_day else plan.forecasts.size,
+    )
     and removal_follows_target(site, plan)
-    and (plan.removal_reading is none) == (plan.removal_day is none)
-    and stays_within_plate(site, plan.readings)
+    and (plan.removal_forecast is none) == (plan.removal_day is none)
+    and stays_within_plate(site, plan.forecasts)
 }
 
 pub fn height_after(stages: [Stage]) -> Metres {
@@ -180,7 +186,7 @@ pub fn height_after(stages: [Stage]) -> Metres {
 }
 
 // The next lift, if it really went on that day, or can be planned for it.
-fn next_stage(site: Site, stages: [Stage], day: Size, reading: Reading) -> Stage? {
+fn next_stage(site: Site, stages: [Stage], day: Size, forecast: Forecast) -> Stage? {
   lift_m = try site.fill.lifts_m.get(stages.size)
   height_m = height_after(stages) + lift_m
   if site.recorded_day(stages.size) == day { return Stage { day, height_m } }
@@ -188,14 +194,14 @@ fn next_stage(site: Site, stages: [Stage], day: Size, reading: Reading) -> Stage
   if stages.last() is some(last) and day - last.day < site.fill.min_gap_days { return none }
   if not site.calendar.is_working_day(day) { return none }
   if not site.fill.has_sand_for(height_m) { return none }
-  if not site.fill.is_safe(height_m, reading.strength_kpa) { return none }
+  if not site.fill.is_safe(height_m, forecast.strength_kpa) { return none }
   Stage { day, height_m }
 }
 
 // Whether a morning's settlement is more than the latest plate reading showed on it.
-fn outruns_plate(site: Site, day: Size, reading: Reading) -> Bool {
+fn outruns_plate(site: Site, day: Size, forecast: Forecast) -> Bool {
   plate = site.latest_plate() else return false
-  day == site.calendar.day_of(plate.date) and reading.settlement_mm > plate.settled_mm
+  day == site.calendar.day_of(plate.date) and forecast.settlement_mm > plate.settled_mm
 }
 
 // Even the slowest pace settles more than the latest plate reading shows.
@@ -204,10 +210,10 @@ pub data NoPaceFits {}
 pub fn make(site: Site) -> Plan {
   claim if succeeds { is_plan_for(site, result) }
 
-  // Each reading is the solver's answer for that morning, at this plan's pace and under its lifts.
+  // Each forecast is the solver's answer for that morning, at this plan's pace and under its lifts.
   claim if succeeds {
-    readings_follow_stages(site, result.pace, result.readings, result.stages)
-      and removal_reading_follows_stages(site, result)
+    forecasts_follow_stages(site, result.pace, result.forecasts, result.stages)
+      and removal_forecast_follows_stages(site, result)
   }
 
   // The pace is the highest that fits the plate, and a site is refused only if none does.
@@ -255,22 +261,22 @@ fn make_at(site: Site, pace: Pace) -> Plan? {
   claim if result is some(plan) {
     plan.pace == pace
       and is_plan_for(site, plan)
-      and readings_follow_stages(site, pace, plan.readings, plan.stages)
-      and removal_reading_follows_stages(site, plan)
+      and forecasts_follow_stages(site, pace, plan.forecasts, plan.stages)
+      and removal_forecast_follows_stages(site, plan)
   } else {
     is_too_fast(site, pace)
   }
 
-  var ground = Ground(site.soil, pace), readings = List<Reading>(), stages = List<Stage>()
+  var ground = Ground(site.soil, pace), forecasts = List<Forecast>(), stages = List<Stage>()
   var target_day: Size? = none
   for day in 0..site.calendar.deadline_day() + 1 {
-    invariant readings.size == day and every stage in stages { stage.day < day }
-    invariant stages_are_allowed(site, readings, stages)
+    invariant forecasts.size == day and every stage in stages { stage.day < day }
+    invariant stages_are_allowed(site, forecasts, stages)
     invariant if site.recorded_day(stages.size) is some(next) { day <= next }
-    invariant no_day_is_wasted(site, readings, stages, target_day else day)
-    invariant is_target_day(site, readings, target_day) and stays_within_plate(site, readings)
+    invariant no_day_is_wasted(site, forecasts, stages, target_day else day)
+    invariant is_target_day(site, forecasts, target_day) and stays_within_plate(site, forecasts)
     invariant if target_day is not none { day <= site.today() }
-    invariant readings_follow_stages(site, pace, readings, stages)
+    invariant forecasts_follow_stages(site, pace, forecasts, stages)
     invariant if day == 0 { identical(ground_on(site, pace, stages, 0), some(ground)) }
     invariant if day > 0 {
       identical(ground_on(site, pace, stages, day), a_day_later(ground))
@@ -278,11 +284,11 @@ fn make_at(site: Site, pace: Pace) -> Plan? {
 
     if day > 0 { ground.pass_day() }
     prove identical(ground_on(site, pace, stages, day), some(ground))
-    reading = read_ground(site, ground, height_after(stages))
-    prove is_reading_on(site, pace, stages, day, reading)
-    if outruns_plate(site, day, reading) { return none }
-    readings.push(reading)
-    if target_day is none and reading.settlement_mm >= site.target_settlement_mm {
+    forecast = forecast_from(site, ground, height_after(stages))
+    prove is_forecast_on(site, pace, stages, day, forecast)
+    if outruns_plate(site, day, forecast) { return none }
+    forecasts.push(forecast)
+    if target_day is none and forecast.settlement_mm >= site.target_settlement_mm {
       target_day = day
     }
 
@@ -294,28 +300,28 @@ fn make_at(site: Site, pace: Pace) -> Plan? {
         ground.pass_day()
       }
 
-      removal_reading = read_ground(site, ground, height_after(stages))
-      prove is_reading_on(site, pace, stages, removal_day, removal_reading)
-      return Plan { pace, readings, stages, target_day, removal_day, removal_reading }
+      removal_forecast = forecast_from(site, ground, height_after(stages))
+      prove is_forecast_on(site, pace, stages, removal_day, removal_forecast)
+      return Plan { pace, forecasts, stages, target_day, removal_day, removal_forecast }
     }
 
-    if next_stage(site, stages, day, reading) is some(stage) {
+    if next_stage(site, stages, day, forecast) is some(stage) {
       ground.raise_load_to(F64(site.fill.load_kpa(stage.height_m)))
-      proof later_stage_changes_no_reading(site, pace, readings, stages, stage)
+      proof later_stage_changes_no_forecast(site, pace, forecasts, stages, stage)
       stages.push(stage)
     }
   }
 
-  Plan { pace, readings, stages, target_day, removal_day: none, removal_reading: none }
+  Plan { pace, forecasts, stages, target_day, removal_day: none, removal_forecast: none }
 }
 
-// The day of the last reading. It's when the target is reached, or today if that's later, or else
+// The day of the last forecast. It's when the target is reached, or today if that's later, or else
 // the deadline.
-pub fn Plan.last_day(self) -> Size { @readings.size - 1 }
+pub fn Plan.last_day(self) -> Size { @forecasts.size - 1 }
 
 // The settlement that's forecast for a plate reading's morning.
 pub fn Plan.forecast_mm(self, site: Site, plate: PlateReading) -> Millimetres {
-  @readings[site.calendar.day_of(plate.date)].settlement_mm
+  @forecasts[site.calendar.day_of(plate.date)].settlement_mm
 }
 
 // Why the engineer's last lifts aren't in a plan.
@@ -328,8 +334,8 @@ pub type LeftOut =
 
 // Whether the first lift that's left out could have gone on after the one before, but for the gap.
 spec fn has_day_without_gap(site: Site, plan: Plan) -> Bool {
-  plan.stages.last() is some(before) and any day in before.day + 1..plan.readings.size {
-    may_go_on(site, plan.stages.size, day, plan.readings[day])
+  plan.stages.last() is some(before) and any day in before.day + 1..plan.forecasts.size {
+    may_go_on(site, plan.stages.size, day, plan.forecasts[day])
   }
 }
 
@@ -339,7 +345,7 @@ spec fn is_true_reason(site: Site, plan: Plan, reason: LeftOut) -> Bool {
 
   lift = plan.stages.size
   height = height_mm(site.fill, lift)
-  last = plan.readings[plan.readings.size - 1]
+  last = plan.forecasts[plan.forecasts.size - 1]
   match reason {
     :not_needed => plan.target_day is not none
     :short_of_sand(missing) =>
@@ -360,8 +366,8 @@ spec fn is_true_reason(site: Site, plan: Plan, reason: LeftOut) -> Bool {
 // today on.
 fn Plan.has_safe_day_after_last_lift(self, site: Site, height_m: Metres) -> Bool {
   last = @stages.last() else return false
-  for day in max(last.day + 1, site.today())..@readings.size {
-    strength = @readings[day].strength_kpa
+  for day in max(last.day + 1, site.today())..@forecasts.size {
+    strength = @forecasts[day].strength_kpa
     if site.calendar.is_working_day(day) and site.fill.is_safe(height_m, strength) { return true }
   }
 
@@ -382,7 +388,7 @@ pub fn Plan.left_out(self, site: Site) -> LeftOut? {
   }
 
   height_m = height_after(@stages) + try site.fill.lifts_m.get(@stages.size)
-  strength = @readings[@last_day()].strength_kpa
+  strength = @forecasts[@last_day()].strength_kpa
 
   // The sand comes first, since a shortage can delay a target that's still reached.
   if not site.fill.has_sand_for(height_m) {

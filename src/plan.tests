@@ -21,9 +21,9 @@ test "lifts wait for a working day, and then for the clay" {
   expect plan.left_out(small_site()) is none
 }
 
-test "a reading is of the morning, before that day's lift" {
-  readings = make(small_site()).readings
-  expect readings[0] == Reading {
+test "a forecast is of the morning, before that day's lift" {
+  forecasts = make(small_site()).forecasts
+  expect forecasts[0] == Forecast {
     strength_kpa: 10,
     settlement_mm: 0,
     fill_m: 0,
@@ -31,8 +31,8 @@ test "a reading is of the morning, before that day's lift" {
     still_to_come_mm: 200,
   }
 
-  expect readings[27].fill_m == 2
-  expect readings[28].fill_m == 3
+  expect forecasts[27].fill_m == 2
+  expect forecasts[28].fill_m == 3
 }
 
 test "the figures that decide the plan are rounded down" {
@@ -40,9 +40,9 @@ test "the figures that decide the plan are rounded down" {
   ground.raise_load_to(40.0)
   for _ in 0..60 {
     ground.pass_day()
-    reading = read_ground(small_site(), ground, 2)
-    expect 0.0 <= ground.strength_kpa() - F64(reading.strength_kpa) < 0.01
-    expect 0.0 <= ground.settlement_m() * 1000.0 - F64(reading.settlement_mm) < 0.1
+    forecast = forecast_from(small_site(), ground, 2)
+    expect 0.0 <= ground.strength_kpa() - F64(forecast.strength_kpa) < 0.01
+    expect 0.0 <= ground.settlement_m() * 1000.0 - F64(forecast.settlement_mm) < 0.1
   }
 }
 
@@ -67,23 +67,23 @@ test "a target that's reached on a Friday deadline gives the Saturday" {
   site.target_settlement_mm = 196
   site.calendar.deadline = on("2027-04-16")
   plan = make(site)
-  expect plan.readings.size - 1 == 57
+  expect plan.forecasts.size - 1 == 57
   expect plan.removal_day == 58
 }
 
-test "the removal has its own morning's reading, even if the readings stop before it" {
+test "the removal has its own morning's forecast, even if the forecasts stop before it" {
   var site = small_site()
   whole = make(site)
-  expect whole.removal_reading == whole.readings[60]
+  expect whole.removal_forecast == whole.forecasts[60]
 
   site.target_settlement_mm = 196
   site.calendar.holidays.add(on("2027-04-17"))
   plan = make(site)
   expect plan.last_day() == 57 and plan.removal_day == 59
-  expect plan.removal_reading == whole.readings[59]
+  expect plan.removal_forecast == whole.forecasts[59]
 
   site.calendar.deadline = on("2027-04-15")
-  expect make(site).removal_reading is none
+  expect make(site).removal_forecast is none
 }
 
 test "a lift that's short of sand is left out, and so is a smaller one after it" {
@@ -199,7 +199,7 @@ test "recorded lifts are facts, even on a day off, inside the gap or unsafe" {
   site.fill.min_gap_days = 10
   plan = make(site)
   expect plan.stage_days() == [1, 2, 3]
-  expect plan.readings[3].fill_m == 2 and plan.readings[4].fill_m == 3
+  expect plan.forecasts[3].fill_m == 2 and plan.forecasts[4].fill_m == 3
 }
 
 test "the gap is counted from the last real lift" {
@@ -241,7 +241,7 @@ test "the gap isn't blamed for working days before today" {
 // The morning of day 20 under one lift, if cv had been entered at this percentage.
 fn settled_at(percent: Int) -> Millimetres {
   site = Site { ..small_site(), soil: slowed(small_site().soil, percent) }
-  make(as_of(site, 20, [0])).readings[20].settlement_mm
+  make(as_of(site, 20, [0])).forecasts[20].settlement_mm
 }
 
 fn pace_for(settled_mm: Millimetres) -> Int {
@@ -271,7 +271,7 @@ test "a reading of nothing, before any lift, leaves the full pace" {
 
 test "a reading that's taken after the forecast has reached the target still sets the pace" {
   plan = make(as_of(small_site(), 100, [0, 2, 27], [(100, 150)]))
-  expect plan.pace < 100 and plan.readings[100].settlement_mm <= 150
+  expect plan.pace < 100 and plan.forecasts[100].settlement_mm <= 150
   expect plan.removal_day is none
 }
 
@@ -292,7 +292,7 @@ test "any plan is as if its pace had been entered, and one more percent would pa
 
   plate = site.latest_plate() else panic("only a reading slows the pace")
   faster = entered_at(site, plan.pace + 1)
-  expect faster.readings[site.calendar.day_of(plate.date)].settlement_mm > plate.settled_mm
+  expect faster.forecasts[site.calendar.day_of(plate.date)].settlement_mm > plate.settled_mm
 }
 
 type Quarters = Int where 1 <= it <= 8
@@ -310,14 +310,14 @@ test "in any soil, no morning's strength is above the best for its fill" (
   site.soil = soil
   site.calendar.deadline = on("2027-03-18")
   site.target_settlement_mm = 1_000_000
-  for reading in make(site).readings {
-    expect reading.strength_kpa <= best_strength_kpa(site, reading.fill_m)
+  for forecast in make(site).forecasts {
+    expect forecast.strength_kpa <= best_strength_kpa(site, forecast.fill_m)
   }
 }
 
-// The proofs take the solver as given. This checks its readings, by adding up Terzaghi's series for
-// each lift that the plan puts on.
-test "the readings are those of the ground under the plan's own lifts" (
+// The proofs take the solver as given. This checks its forecasts, by adding up Terzaghi's series
+// for each lift that the plan puts on.
+test "the forecasts are those of the ground under the plan's own lifts" (
   lifts: [Quarters; 4],
   cv: Percent,
   target: Percent,
@@ -332,7 +332,7 @@ test "the readings are those of the ground under the plan's own lifts" (
   plan = make(site)
   expect plan.stages.size >= 1
 
-  for day, reading in plan.readings {
+  for day, forecast in plan.forecasts {
     var settlement = 0.0, strength = 10.0, load = 0.0
     for lift, stage in plan.stages {
       if stage.day >= day { break }
@@ -344,55 +344,55 @@ test "the readings are those of the ground under the plan's own lifts" (
     }
 
     // Each is within 0.5% of all that the load will do, apart from being rounded down.
-    expect F64(reading.settlement_mm).is_near(settlement, 0.1 + 0.005 * 4.0 * load)
-    expect F64(reading.strength_kpa).is_near(strength, 0.01 + 0.005 * 0.25 * load)
-    expect F64(reading.water_pressure_kpa)
+    expect F64(forecast.settlement_mm).is_near(settlement, 0.1 + 0.005 * 4.0 * load)
+    expect F64(forecast.strength_kpa).is_near(strength, 0.01 + 0.005 * 0.25 * load)
+    expect F64(forecast.water_pressure_kpa)
       .is_near(load - (strength - 10.0) / 0.25, 0.01 + 0.005 * load)
   }
 }
 
-// Compares a morning's reading with the exact solution under the lifts that went on before it.
-fn expect_exact_reading(site: Site, plan: Plan, day: Int) {
+// Compares a morning's forecast with the exact solution under the lifts that went on before it.
+fn expect_exact_forecast(site: Site, plan: Plan, day: Int) {
   var loads = List<Load>()
   for lift, stage in plan.stages {
     kpa = F64(site.fill.lifts_m[lift]) * F64(site.fill.unit_weight_kn_m3)
     if stage.day < day { loads.push(Load { kpa, days: day - stage.day }) }
   }
 
-  reading = plan.readings[day]
-  expect reading.fill_m == site.fill.lifts_m[..loads.size].sum()
+  forecast = plan.forecasts[day]
+  expect forecast.fill_m == site.fill.lifts_m[..loads.size].sum()
 
   // Each figure also has room for being rounded.
   exact = exact_ground(site.soil, loads)
   error_kpa = allowed_error_kpa(loads)
   error_mm = 0.1 + error_kpa * settlement_mm_per_kpa(site.soil)
-  expect F64(reading.settlement_mm).is_near(exact.settlement_mm, error_mm)
-  expect F64(reading.water_pressure_kpa).is_near(exact.water_pressure_kpa, 0.01 + error_kpa)
-  expect F64(reading.strength_kpa)
+  expect F64(forecast.settlement_mm).is_near(exact.settlement_mm, error_mm)
+  expect F64(forecast.water_pressure_kpa).is_near(exact.water_pressure_kpa, 0.01 + error_kpa)
+  expect F64(forecast.strength_kpa)
     .is_near(exact.strength_kpa, 0.01 + error_kpa * highest_gain(site.soil))
-  expect F64(reading.strength_kpa)
+  expect F64(forecast.strength_kpa)
     <= exact.strength_kpa + 1e-9 + allowed_credit_kpa(loads) * highest_gain(site.soil)
 
   // While the fill is no heavier than the final load, no depth has been squeezed extra.
   if loads.sum(load => load.kpa) <= F64(site.final_load_kpa) {
     final_mm = F64(site.final_load_kpa) * settlement_mm_per_kpa(site.soil)
-    expect F64(reading.still_to_come_mm).is_near(final_mm - exact.settlement_mm, error_mm)
+    expect F64(forecast.still_to_come_mm).is_near(final_mm - exact.settlement_mm, error_mm)
   }
 }
 
 // These are the mornings that decide the plan, and those on which a lift first shows.
-fn expect_exact_readings(site: Site, plan: Plan) {
+fn expect_exact_forecasts(site: Site, plan: Plan) {
   for stage in plan.stages {
-    expect_exact_reading(site, plan, stage.day)
-    expect_exact_reading(site, plan, min(stage.day + 1, plan.last_day()))
+    expect_exact_forecast(site, plan, stage.day)
+    expect_exact_forecast(site, plan, min(stage.day + 1, plan.last_day()))
   }
 
-  expect_exact_reading(site, plan, plan.last_day())
+  expect_exact_forecast(site, plan, plan.last_day())
 }
 
 type OneToEight = Int where 1 <= it <= 8
 
-test "with layers and drains, the readings are those of the plan's own lifts" (
+test "with layers and drains, the forecasts are those of the plan's own lifts" (
   sample: SampleSoil,
   lifts: [OneToEight; 4],
   gap: OneToEight,
@@ -407,7 +407,7 @@ test "with layers and drains, the readings are those of the plan's own lifts" (
   site.target_settlement_mm = Millimetres(target * 20)
   plan = make(site)
   expect plan.stages.size >= 1
-  expect_exact_readings(site, plan)
+  expect_exact_forecasts(site, plan)
 }
 
 test "with a record, they're those of the real lifts too, at the plate's pace" (
@@ -415,7 +415,7 @@ test "with a record, they're those of the real lifts too, at the plate's pace" (
 ) {
   site = sample.site()
   plan = make(site)
-  expect_exact_readings(Site { ..site, soil: slowed(site.soil, plan.pace) }, plan)
+  expect_exact_forecasts(Site { ..site, soil: slowed(site.soil, plan.pace) }, plan)
 }
 
 // The deep clay gives up its water through a skin a few centimetres thick, and that water holds up
@@ -472,12 +472,12 @@ test "on deep clay with square drains, the fill stays on until theory reaches th
 
 const example: Str = embed "../examples/factory.json"
 
-test "the example's readings are exact, with either pattern, and with drains that stop short" {
+test "the example's forecasts are exact, with either pattern, and with drains that stop short" {
   pattern = each("triangular", "square")
   depth = each("12", "6.5")
   site =
     read(example.replace("triangular", pattern).replace(`"depth_m": 12`, "\"depth_m\": {depth}"))
   plan = make(site)
   expect plan.stages.size >= 2
-  expect_exact_readings(site, plan)
+  expect_exact_forecasts(site, plan)
 }

@@ -80,12 +80,12 @@ fn volume(units: Int) -> Text {
 
 pub fn expected_lead(site: Site, plan: Plan) -> Millimetres {
   latest = site.record?.plate.last() else return 0
-  latest.settled_mm - plan.readings[day_of(site, latest.date)].settlement_mm
+  latest.settled_mm - plan.forecasts[day_of(site, latest.date)].settlement_mm
 }
 
 // This works from the removal morning's settlements and the plate, in whole millimetres.
 fn expected_height(site: Site, plan: Plan) -> Metres? {
-  morning = try plan.removal_reading
+  morning = try plan.removal_forecast
   sunk = morning.settlement_mm + morning.still_to_come_mm + expected_lead(site, plan)
   (try site.finished_level_m) + Metres.units((sunk.units + 9) / 10)
 }
@@ -93,7 +93,7 @@ fn expected_height(site: Site, plan: Plan) -> Metres? {
 fn expected_removal(site: Site, plan: Plan) -> Removal {
   (some(level_m), some(morning), some(needed_m)) = (
     site.finished_level_m,
-    plan.removal_reading,
+    plan.removal_forecast,
     expected_height(site, plan),
   ) else return Removal {}
   lifts_m = site.fill.lifts_m[..plan.stages.size].sum()
@@ -129,14 +129,14 @@ fn expected_removal(site: Site, plan: Plan) -> Removal {
 // What the height allows for, beyond the figures at the report's end.
 fn expected_allowances(site: Site, plan: Plan) -> Text {
   (some(_), some(day), some(morning)) =
-    (site.finished_level_m, plan.removal_day, plan.removal_reading) else return ""
+    (site.finished_level_m, plan.removal_day, plan.removal_forecast) else return ""
   var lines = ""
   lead = expected_lead(site, plan)
   if lead > 0 {
     lines.add("The height allows for the plate's lead of {lead} mm.\n")
   }
 
-  if day >= plan.readings.size {
+  if day >= plan.forecasts.size {
     date = site.calendar.start.plus_days(day) else panic("the removal has a date")
     lines.add("The height allows for {morning.settlement_mm} mm settled and ")
     lines.add("{morning.still_to_come_mm} mm to come on {with_weekday(date)}.\n")
@@ -156,11 +156,11 @@ fn expect_verdict(site: Site, plan: Plan, report: Str) {
   }
 
   if plan.removal_day is some(removal) {
-    reached = plan.readings.find_where(
-      reading => reading.settlement_mm >= site.target_settlement_mm
+    reached = plan.forecasts.find_where(
+      forecast => forecast.settlement_mm >= site.target_settlement_mm
     ) else panic("the target is reached")
     expect target.contains("is reached on") and day_at_end(site, target) == reached
-    expect max(reached, today_of(site)) == plan.readings.size - 1 <= removal
+    expect max(reached, today_of(site)) == plan.forecasts.size - 1 <= removal
     expected = expected_removal(site, plan)
     expect verdict.starts_with("{expected.verdict} on ")
     expect day_at_end(site, only_line(report, expected.verdict)) == removal
@@ -194,7 +194,7 @@ fn expect_warnings(site: Site, plan: Plan, report: Str) {
       )
     }
 
-    strength = plan.readings[plan.readings.size - 1].strength_kpa
+    strength = plan.forecasts[plan.forecasts.size - 1].strength_kpa
     factor = Factor.units(514 * strength.units / site.final_load_kpa.units)
     if factor < site.fill.safety_factor {
       warnings.push(
@@ -216,7 +216,7 @@ fn expect_warnings(site: Site, plan: Plan, report: Str) {
 
   for lift, day in recorded_days(site) {
     weight = site.fill.unit_weight_kn_m3.units * site.fill.lifts_m[..lift + 1].sum().units
-    factor = Factor.units(514_000 * plan.readings[day].strength_kpa.units / weight)
+    factor = Factor.units(514_000 * plan.forecasts[day].strength_kpa.units / weight)
     if factor < site.fill.safety_factor {
       warnings.push(
         "Warning: lift {lift + 1} went on with a safety factor of {factor}, "
@@ -226,7 +226,7 @@ fn expect_warnings(site: Site, plan: Plan, report: Str) {
   }
 
   if plan.pace == 100 and site.record is some(record) and record.plate.last() is some(latest) {
-    forecast = plan.readings[day_of(site, latest.date)].settlement_mm
+    forecast = plan.forecasts[day_of(site, latest.date)].settlement_mm
     if 10 * (latest.settled_mm - forecast).units > forecast.units {
       warnings.push(
         "Warning: the plate shows {latest.settled_mm} mm against a forecast of {forecast} mm.\n"
@@ -236,7 +236,7 @@ fn expect_warnings(site: Site, plan: Plan, report: Str) {
 
   plate = site.record?.plate else []
   for at, earlier in reverse plate {
-    forecast = plan.readings[day_of(site, earlier.date)].settlement_mm
+    forecast = plan.forecasts[day_of(site, earlier.date)].settlement_mm
     shortfall = forecast - earlier.settled_mm
     if at < plate.size - 1 and shortfall > 5 and shortfall * 10 > forecast {
       warnings.push(
@@ -277,7 +277,7 @@ fn expect_lifts(site: Site, plan: Plan, report: Str) {
     expect sand_m3.units == site.fill.area_m2.units * height_m.units
     expect sand_m3 <= site.fill.sand_m3
 
-    expect number<Kpa>(strength) == plan.readings[day].strength_kpa
+    expect number<Kpa>(strength) == plan.forecasts[day].strength_kpa
     exact = 5.14 * F64(number<Kpa>(strength)) / (F64(site.fill.unit_weight_kn_m3) * F64(height_m))
     expect -1e-9 <= exact - F64(number<Factor>(factor)) <= 0.01
   }
@@ -297,11 +297,11 @@ fn expect_gap_or_calendar(site: Site, plan: Plan, line: Str) {
   next = plan.stages.size + 1
   weight = site.fill.unit_weight_kn_m3.units * site.fill.lifts_m[..next].sum().units
   var has_usable_day = false, has_day_after_gap = false
-  for day, reading in plan.readings {
+  for day, forecast in plan.forecasts {
     if day < today_of(site) { continue }
     date = site.calendar.start.plus_days(day) else panic("it's by the deadline")
     if plan.stages.last() is some(before) and day > before.day and is_worked(site, date) {
-      if 514_000 * reading.strength_kpa.units >= site.fill.safety_factor.units * weight {
+      if 514_000 * forecast.strength_kpa.units >= site.fill.safety_factor.units * weight {
         has_usable_day = true
       }
 
@@ -330,7 +330,7 @@ fn expect_left_out(site: Site, plan: Plan, report: Str) {
   )
   height_m = site.fill.lifts_m[..next].sum()
   missing = site.fill.area_m2.units * height_m.units - site.fill.sand_m3.units
-  strength = F64(plan.readings[plan.readings.size - 1].strength_kpa)
+  strength = F64(plan.forecasts[plan.forecasts.size - 1].strength_kpa)
   factor = 5.14 * strength / (F64(site.fill.unit_weight_kn_m3) * F64(height_m))
   words = line.trim_suffix(".").words().list()
   if missing > 0 {
@@ -381,8 +381,8 @@ fn expect_advice(site: Site, plan: Plan, report: Str) {
         advice.add("All the lifts together need {missing} m³ more sand than there is.\n")
       }
 
-      is_reached_by_today = plan.readings[..today_of(site) + 1].any(
-        reading => reading.settlement_mm >= site.target_settlement_mm
+      is_reached_by_today = plan.forecasts[..today_of(site) + 1].any(
+        forecast => forecast.settlement_mm >= site.target_settlement_mm
       )
       if plan.removal_day is not none and not is_reached_by_today {
         advice.add("The target is still reached, but more sand may bring the removal forward.\n")
@@ -412,24 +412,24 @@ fn expect_plate(site: Site, plan: Plan, report: Str) {
     words = row.words().list()
     day = day_of_row(site, words)
     expect day == day_of(site, plate[at].date)
-    expect words[3..].join(" ") == "{plate[at].settled_mm} {plan.readings[day].settlement_mm}"
+    expect words[3..].join(" ") == "{plate[at].settled_mm} {plan.forecasts[day].settlement_mm}"
     if at == rows.size - 1 { expect number<Millimetres>(words[4]) <= latest.settled_mm }
   }
 }
 
-fn expect_readings(site: Site, plan: Plan, report: Str) {
-  (_, some(rest)) = report.cut_text("To come mm\n") else panic("there's a table of readings")
+fn expect_forecast_table(site: Site, plan: Plan, report: Str) {
+  (_, some(rest)) = report.cut_text("To come mm\n") else panic("there's a table of forecasts")
   var days = List<Int>()
   for row in rest.cut_text("Water is").0.lines() {
     words = row.words().list()
     days.push(day_of_row(site, words))
-    reading = plan.readings[days[days.size - 1]]
+    forecast = plan.forecasts[days[days.size - 1]]
     expect words[3..].join(" ")
-      == "{reading.fill_m} {reading.water_pressure_kpa} {reading.strength_kpa} "
-        + "{reading.settlement_mm} {reading.still_to_come_mm}"
+      == "{forecast.fill_m} {forecast.water_pressure_kpa} {forecast.strength_kpa} "
+        + "{forecast.settlement_mm} {forecast.still_to_come_mm}"
   }
 
-  expect days.first() == 0 and days.last() == plan.readings.size - 1
+  expect days.first() == 0 and days.last() == plan.forecasts.size - 1
 }
 
 fn millimetres_in(report: Str, label: Str) -> Millimetres {
@@ -439,8 +439,8 @@ fn millimetres_in(report: Str, label: Str) -> Millimetres {
 }
 
 fn expect_outlook(site: Site, plan: Plan, report: Str) {
-  last = plan.readings[plan.readings.size - 1]
-  expect day_at_end(site, only_line(report, "STILL TO COME")) == plan.readings.size - 1
+  last = plan.forecasts[plan.forecasts.size - 1]
+  expect day_at_end(site, only_line(report, "STILL TO COME")) == plan.forecasts.size - 1
   expect millimetres_in(report, "Settled so far") == last.settlement_mm
   expect millimetres_in(report, "under the final load of {site.final_load_kpa} kPa")
     == last.still_to_come_mm
@@ -461,6 +461,6 @@ pub fn expect_report_of(site: Site, plan: Plan, report: Str) {
   expect_left_out(site, plan, report)
   expect_advice(site, plan, report)
   expect_plate(site, plan, report)
-  expect_readings(site, plan, report)
+  expect_forecast_table(site, plan, report)
   expect_outlook(site, plan, report)
 }

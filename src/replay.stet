@@ -1,4 +1,4 @@
-// What the readings should be: the solver, run from the start under a list of stages. This is only
+// What the forecasts should be: the solver, run from the start under a list of stages. This is only
 // for claims, and is never run.
 part of plan
 
@@ -19,8 +19,8 @@ fn a_day_later(ground: Ground) -> Ground? {
   changed
 }
 
-fn reading_of(site: Site, ground: Ground, fill_m: Metres) -> Reading? {
-  read_ground(site, ground, fill_m)
+fn forecast_of(site: Site, ground: Ground, fill_m: Metres) -> Forecast? {
+  forecast_from(site, ground, fill_m)
 }
 
 // The ground on a morning, if each stage went on just after the morning of its own day.
@@ -47,26 +47,32 @@ spec fn fill_on(stages: [Stage], day: Int) -> Metres {
   if last.day < day { last.height_m } else { fill_on(stages[..stages.size - 1], day) }
 }
 
-spec fn is_reading_on(site: Site, pace: Pace, stages: [Stage], day: Int, reading: Reading) -> Bool {
+spec fn is_forecast_on(
+  site: Site,
+  pace: Pace,
+  stages: [Stage],
+  day: Int,
+  forecast: Forecast,
+) -> Bool {
   opaque
 
   ground_on(site, pace, stages, day) is some(ground)
-    and reading_of(site, ground, fill_on(stages, day)) is some(expected)
-    and reading == expected
+    and forecast_of(site, ground, fill_on(stages, day)) is some(expected)
+    and forecast == expected
 }
 
-spec fn readings_follow_stages(
+spec fn forecasts_follow_stages(
   site: Site,
   pace: Pace,
-  readings: [Reading],
+  forecasts: [Forecast],
   stages: [Stage],
 ) -> Bool {
-  every day, reading in readings { is_reading_on(site, pace, stages, day, reading) }
+  every day, forecast in forecasts { is_forecast_on(site, pace, stages, day, forecast) }
 }
 
-spec fn removal_reading_follows_stages(site: Site, plan: Plan) -> Bool {
-  if plan.removal_day is some(day) and plan.removal_reading is some(reading) {
-    is_reading_on(site, plan.pace, plan.stages, day, reading)
+spec fn removal_forecast_follows_stages(site: Site, plan: Plan) -> Bool {
+  if plan.removal_day is some(day) and plan.removal_forecast is some(forecast) {
+    is_forecast_on(site, plan.pace, plan.stages, day, forecast)
   }
 }
 
@@ -87,19 +93,20 @@ spec fn is_too_fast(site: Site, pace: Pace) -> Bool {
   plate = site.latest_plate() else return false
   day = site.calendar.day_of(plate.date)
   any stages: List<Stage> {
-    are_recorded_before(site, stages, day) and any reading: Reading {
-      is_reading_on(site, pace, stages, day, reading) and reading.settlement_mm > plate.settled_mm
+    are_recorded_before(site, stages, day) and any forecast: Forecast {
+      is_forecast_on(site, pace, stages, day, forecast)
+        and forecast.settlement_mm > plate.settled_mm
     }
   }
 }
 
-proof fn later_stage_changes_no_reading(
+proof fn later_stage_changes_no_forecast(
   site: Site,
   pace: Pace,
-  readings: [Reading],
+  forecasts: [Forecast],
   stages: [Stage],
   stage: Stage,
 ) {
-  require readings_follow_stages(site, pace, readings, stages), readings.size <= stage.day + 1
-  claim readings_follow_stages(site, pace, readings, stages + [stage])
+  require forecasts_follow_stages(site, pace, forecasts, stages), forecasts.size <= stage.day + 1
+  claim forecasts_follow_stages(site, pace, forecasts, stages + [stage])
 }

@@ -7,7 +7,7 @@ import ./chart { Curve }
 import ./fill { CubicMetres, Factor, Kpa, is_safety_factor }
 import ./levelling { Levelling, Obstacle, level_fill, plate_lead_mm, sand_used_m3 }
 import ./plan {
-  LeftOut, Plan, Reading, can_reach_target, final_settlement_mm, height_after, is_plan_for,
+  LeftOut, Plan, Forecast, can_reach_target, final_settlement_mm, height_after, is_plan_for,
 }
 import ./record { PlateReading }
 import ./site { Millimetres, Site }
@@ -184,7 +184,7 @@ fn lift_rows(site: Site, plan: Plan) -> List<LiftRow> {
     row.day == plan.stages[lift].day
       and row.added_m == site.fill.lifts_m[lift]
       and row.height_m == plan.stages[lift].height_m
-      and row.strength_kpa == plan.readings[row.day].strength_kpa
+      and row.strength_kpa == plan.forecasts[row.day].strength_kpa
       and row.sand_used_m3.units == site.fill.area_m2.units * row.height_m.units
       and is_safety_factor(site.fill, row.height_m.units, row.strength_kpa, row.safety_factor)
   }
@@ -199,7 +199,7 @@ fn lift_rows(site: Site, plan: Plan) -> List<LiftRow> {
 
   var rows = List<LiftRow>()
   for lift, stage in plan.stages {
-    strength_kpa = plan.readings[stage.day].strength_kpa
+    strength_kpa = plan.forecasts[stage.day].strength_kpa
     rows.push(LiftRow {
       day: stage.day,
       added_m: site.fill.lifts_m[lift],
@@ -237,7 +237,7 @@ fn allowance_lines(site: Site, plan: Plan) -> Text {
   proved require is_plan_for(site, plan)
 
   (some(_), some(day), some(morning)) =
-    (site.finished_level_m, plan.removal_day, plan.removal_reading) else return ""
+    (site.finished_level_m, plan.removal_day, plan.removal_forecast) else return ""
   var text = ""
   lead_mm = plate_lead_mm(site, plan)
   if lead_mm > 0 {
@@ -323,25 +323,25 @@ fn plate_section(site: Site, plan: Plan, plate: [PlateReading]) -> Text {
   text
 }
 
-fn curve(plan: Plan, mark: u8, value: fn(Reading) -> Millimetres) -> Curve {
-  Curve { mark, millimetres: plan.readings.map(reading => F64(value(reading))) }
+fn curve(plan: Plan, mark: u8, value: fn(Forecast) -> Millimetres) -> Curve {
+  Curve { mark, millimetres: plan.forecasts.map(forecast => F64(value(forecast))) }
 }
 
-fn reading_table(site: Site, plan: Plan) -> Text {
+fn forecast_table(site: Site, plan: Plan) -> Text {
   var rows: List<List<Text>> = [
     ["Morning of", "Day", "Fill m", "Water kPa", "Strength kPa", "Settled mm", "To come mm"],
   ]
 
   for day in chart.spread_days(plan.last_day(), table_rows) {
-    reading = plan.readings[day]
+    forecast = plan.forecasts[day]
     rows.push([
       day_text(site, day),
       "{day}",
-      "{reading.fill_m}",
-      "{reading.water_pressure_kpa}",
-      "{reading.strength_kpa}",
-      "{reading.settlement_mm}",
-      "{reading.still_to_come_mm}",
+      "{forecast.fill_m}",
+      "{forecast.water_pressure_kpa}",
+      "{forecast.strength_kpa}",
+      "{forecast.settlement_mm}",
+      "{forecast.still_to_come_mm}",
     ])
   }
 
@@ -351,21 +351,21 @@ fn reading_table(site: Site, plan: Plan) -> Text {
 fn curves_section(site: Site, plan: Plan) -> Text {
   curves = [
     curve(plan, '-', _ => site.target_settlement_mm),
-    curve(plan, '.', reading => final_settlement_mm(site, reading.fill_m)),
-    curve(plan, '*', reading => reading.settlement_mm),
+    curve(plan, '.', forecast => final_settlement_mm(site, forecast.fill_m)),
+    curve(plan, '*', forecast => forecast.settlement_mm),
   ]
 
   var text = "SETTLEMENT CURVES\n"
   text.add("* settled   . where it would end under the fill so far   - target\n")
   text.add(chart.draw(curves, plan.last_day()))
-  text.add("\n{reading_table(site, plan)}")
+  text.add("\n{forecast_table(site, plan)}")
   text.add("Water is the highest pressure from the fill, and strength is at the weakest depth.\n")
   text.add("To come is under the final load, if that replaced the fill on that day.\n")
   text
 }
 
 fn outlook_section(site: Site, plan: Plan) -> Text {
-  last = plan.readings[plan.last_day()]
+  last = plan.forecasts[plan.last_day()]
   fill_m = height_after(plan.stages)
   final_mm = final_settlement_mm(site, fill_m)
   rows: List<List<Text>> = [

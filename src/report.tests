@@ -101,7 +101,7 @@ test "the warnings of recorded lifts follow those of the final load" {
 test "the plate draws a warning if it's more than 10% above the printed forecast" {
   var site = small_site()
   site.soil.layers[0].mv_m2_per_mn = 1.08
-  expect make(site).readings[2].settlement_mm == 16
+  expect make(site).forecasts[2].settlement_mm == 16
   expect not report_for(as_of(site, 2, [0], [(2, 17.6)])).contains("Warning")
   expect report_for(as_of(site, 2, [0], [(2, 17.7)]))
     .contains("Warning: the plate shows 17.7 mm against a forecast of 16.0 mm.\n\nCALENDAR")
@@ -154,7 +154,7 @@ test "the most recent reading that's far behind is warned of, and changes no pla
   plan = make(as_of(small_site(), 40, [0, 2, 27], [latest]))
   var plate = List<(Int, Millimetres)>()
   for at, day in [1, 5, 20, 39] {
-    if slips[at].reading_for(plan.readings[day].settlement_mm) is some(settled_mm) {
+    if slips[at].reading_for(plan.forecasts[day].settlement_mm) is some(settled_mm) {
       plate.push((day, settled_mm))
     }
   }
@@ -173,7 +173,7 @@ test "a final load is warned of exactly when it's over the fill's weight or the 
   site.target_settlement_mm = site.target_settlement_mm.div(10, :up)  // so that most reach it
   plan = make(site)
   weight = site.fill.unit_weight_kn_m3.units * height_after(plan.stages).units / 1000
-  limit = 514 * plan.readings[plan.last_day()].strength_kpa.units / site.fill.safety_factor.units
+  limit = 514 * plan.forecasts[plan.last_day()].strength_kpa.units / site.fill.safety_factor.units
   for hundredths in [weight, limit] {
     site.final_load_kpa = Kpa.units(max(hundredths + nudge, 0))
     expect_report_of(site, make(site), report_for(site))
@@ -183,7 +183,7 @@ test "a final load is warned of exactly when it's over the fill's weight or the 
 // A drawn level is seldom near a limit, so this moves it to each one and to either side.
 fn expect_levels_are_reported(take site: Site, nudge: Nudge) {
   plan = make(site)
-  morning = plan.removal_reading else plan.readings[plan.last_day()]
+  morning = plan.removal_forecast else plan.forecasts[plan.last_day()]
   sunk = morning.settlement_mm + morning.still_to_come_mm + expected_lead(site, plan)
   sunk_mm = sunk.units.ceil_div(10)
   sand_mm = site.fill.sand_m3.units / site.fill.area_m2.units

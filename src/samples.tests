@@ -223,7 +223,7 @@ pub fn SampleRecord.site(self) -> Site {
 
   real = make(as_of(Site { ..site, soil: slowed(site.soil, 100 - @slower) }, today, lift_days))
   plate_mm = days_back_from(today, @readings_back[@readings_left_out % 3..]).map(day => {
-    (day, Millimetres.units(real.readings[day].settlement_mm.units * (100 + @plate_over) / 100))
+    (day, Millimetres.units(real.forecasts[day].settlement_mm.units * (100 + @plate_over) / 100))
   })
 
   as_of(site, today, lift_days, plate_mm)

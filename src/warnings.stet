@@ -32,7 +32,7 @@ spec fn final_load_outweighs_fill(site: Site, plan: Plan) -> Bool {
 spec fn final_load_is_unsafe(site: Site, plan: Plan) -> Bool {
   require is_plan_for(site, plan)
 
-  strength = plan.readings[plan.readings.size - 1].strength_kpa
+  strength = plan.forecasts[plan.forecasts.size - 1].strength_kpa
   site.fill.safety_factor.units * site.final_load_kpa.units > 514 * strength.units
 }
 
@@ -49,7 +49,7 @@ fn final_load_warnings(site: Site, plan: Plan) -> List<Warning> {
       :heavier_than_fill(weight) => weight.units == fill_weight(site, plan) / 1000
       :unsafe(factor) => is_factor_under(
         site.final_load_kpa.units * 1000,
-        plan.readings[plan.readings.size - 1].strength_kpa,
+        plan.forecasts[plan.forecasts.size - 1].strength_kpa,
         factor,
       )
       else => false
@@ -65,7 +65,7 @@ fn final_load_warnings(site: Site, plan: Plan) -> List<Warning> {
     warnings.push(:heavier_than_fill(Kpa.units(weight.units / 1000)))
   }
 
-  factor = safety_under(load, plan.readings[plan.last_day()].strength_kpa)
+  factor = safety_under(load, plan.forecasts[plan.last_day()].strength_kpa)
   if factor < site.fill.safety_factor { warnings.push(:unsafe(factor)) }
   warnings
 }
@@ -101,7 +101,7 @@ spec fn lift_was_unsafe(site: Site, plan: Plan, lift: Int) -> Bool {
   require is_plan_for(site, plan)
 
   site.recorded_day(lift) is some(day)
-    and not is_carried(site.fill, height_mm(site.fill, lift), plan.readings[day].strength_kpa)
+    and not is_carried(site.fill, height_mm(site.fill, lift), plan.forecasts[day].strength_kpa)
 }
 
 fn lift_warnings(site: Site, plan: Plan) -> List<Warning> {
@@ -120,14 +120,14 @@ fn lift_warnings(site: Site, plan: Plan) -> List<Warning> {
       and is_safety_factor(
         site.fill,
         height_mm(site.fill, lift),
-        plan.readings[plan.stages[lift].day].strength_kpa,
+        plan.forecasts[plan.stages[lift].day].strength_kpa,
         factor,
       )
   }
 
   var warnings = List<Warning>()
   for lift, stage in plan.stages[..site.recorded_lifts()] {
-    factor = site.fill.safety_at(stage.height_m, plan.readings[stage.day].strength_kpa)
+    factor = site.fill.safety_at(stage.height_m, plan.forecasts[stage.day].strength_kpa)
     if factor < site.fill.safety_factor { warnings.push(:unsafe_lift(lift, factor)) }
   }
 
@@ -139,7 +139,7 @@ fn plate_warning(site: Site, plan: Plan) -> Warning? {
 
   // There's one just when the pace is 100, and the plate is ahead by over a tenth of the forecast.
   claim if site.latest_plate() is some(plate) {
-    spec forecast = plan.readings[site.calendar.day_of(plate.date)].settlement_mm
+    spec forecast = plan.forecasts[site.calendar.day_of(plate.date)].settlement_mm
     if plan.pace == 100 and 10 * (plate.settled_mm.units - forecast.units) > forecast.units {
       result is some(:plate_ahead(shown, expected))
         and shown == plate.settled_mm
@@ -161,7 +161,7 @@ fn plate_warning(site: Site, plan: Plan) -> Warning? {
 // and by more than a tenth of that forecast.
 spec fn disagrees(site: Site, plan: Plan, plate: PlateReading) -> Bool {
   latest = site.latest_plate() else return false
-  morning = plan.readings.get(site.calendar.day_of(plate.date)) else return false
+  morning = plan.forecasts.get(site.calendar.day_of(plate.date)) else return false
   shortfall = morning.settlement_mm.units - plate.settled_mm.units
   plate.date.is_before(latest.date)
     and shortfall > 50
@@ -181,7 +181,7 @@ fn disagreement_warning(site: Site, plan: Plan) -> Warning? {
     warning is :disagreement(named, forecast_mm)
       and record.plate.has(named)
       and disagrees(site, plan, named)
-      and forecast_mm == plan.readings[site.calendar.day_of(named.date)].settlement_mm
+      and forecast_mm == plan.forecasts[site.calendar.day_of(named.date)].settlement_mm
       and every plate in record.plate {
         if plate.date.is_after(named.date) { not disagrees(site, plan, plate) }
       }
