@@ -52,7 +52,7 @@ pub spec fn is_needed_height(site: Site, plan: Plan, height_mm: Int) -> Bool {
   require is_plan_for(site, plan)
 
   site.finished_level_m is some(level_m)
-    and plan.removal_forecast is some(morning)
+    and plan.removal?.morning is some(morning)
     and final_top(site, plan, morning, height_mm - 1) < 10 * level_m.units
     and final_top(site, plan, morning, height_mm) >= 10 * level_m.units
 }
@@ -105,7 +105,7 @@ fn obstacles_to(site: Site, height_m: Metres, morning: Forecast) -> List<Obstacl
 pub fn level_fill(site: Site, plan: Plan) -> Levelling? {
   proved require is_plan_for(site, plan)
 
-  claim (result is none) == (site.finished_level_m is none or plan.removal_day is none)
+  claim (result is none) == (site.finished_level_m is none or plan.removal is none)
 
   // The work takes the lifts to the height that's given.
   claim if result is some(done) {
@@ -118,7 +118,7 @@ pub fn level_fill(site: Site, plan: Plan) -> Levelling? {
   }
 
   // That's the height that the level needs, unless something really keeps the top-up off.
-  claim if result is some(done) and plan.removal_forecast is some(morning) {
+  claim if result is some(done) and plan.removal?.morning is some(morning) {
     site.finished_level_m == done.level_m
       and is_needed_height(site, plan, done.needed_m.units)
       and if done.work is :held_back(top_up_m, obstacles) {
@@ -134,7 +134,7 @@ pub fn level_fill(site: Site, plan: Plan) -> Levelling? {
   // Builders who take off what they're told to never end up below the finished level.
   claim if result?.work is some(:remove(thickness_m)) and site.finished_level_m is some(level_m) {
     spec height = lifts_mm(site, plan) - thickness_m.units
-    plan.removal_forecast is some(morning)
+    plan.removal?.morning is some(morning)
       and final_top(site, plan, morning, height) >= 10 * level_m.units
   }
 
@@ -142,12 +142,12 @@ pub fn level_fill(site: Site, plan: Plan) -> Levelling? {
   claim if result?.work is some(:top_up(thickness_m)) {
     spec height = lifts_mm(site, plan) + thickness_m.units
     fits_the_sand(site.fill, height)
-      and plan.removal_forecast is some(morning)
+      and plan.removal?.morning is some(morning)
       and is_carried(site.fill, height, morning.strength_kpa)
   }
 
   level_m = try site.finished_level_m
-  morning = try plan.removal_forecast
+  morning = try plan.removal?.morning
   lifts_m = height_after(plan.stages)
   needed_m = needed_height_m(level_m, morning, plate_lead_mm(site, plan))
   if needed_m <= lifts_m {

@@ -114,7 +114,7 @@ test "after any days off, the work is what a new forecast on the removal day wou
     site.calendar.holidays.add(site.calendar.date(day) else panic("it's in 2027"))
   }
 
-  removal_day = make(site).removal_day else panic("the target is reached")
+  removal_day = make(site).removal?.day else panic("the target is reached")
   expect levelled(site) == levelled(as_of(site, removal_day, [0, 2, 27]))
 }
 

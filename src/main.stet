@@ -36,7 +36,7 @@ fn main() -> u8 {
       result == 3
     } else {
       io.printed() == report.text(entered, made).bytes
-        and result == if made.removal_day is none { 1 } else { 0 }
+        and result == if made.removal is none { 1 } else { 0 }
     }
   }
 
@@ -61,5 +61,5 @@ fn main() -> u8 {
     return complain(output_lost, "the output is incomplete: {e}")
   }
 
-  if planned.removal_day is none { no_removal_date } else { removal_date_given }
+  if planned.removal is none { no_removal_date } else { removal_date_given }
 }

@@ -485,7 +485,7 @@ fn expect_plan_is_printed(given: site.Site) {
   planned = plan.make(given)
   with_tool(() => {
     result = run_command("-", input: json.encode(given))
-    expect result.exit_code == if planned.removal_day is none { 1 } else { 0 }
+    expect result.exit_code == if planned.removal is none { 1 } else { 0 }
     expect result.stderr == ""
     expect_report_of(given, planned, result.stdout)
   })

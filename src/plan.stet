@@ -22,14 +22,19 @@ pub data Forecast {
 // A lift that goes on. The height is that of all the fill, with this lift.
 pub data Stage { day: Size, height_m: Metres }
 
+// When the extra fill comes off. Days off can put that after the plan's last morning, so it has a
+// forecast of its own.
+pub data Removal {
+  target_day: Size,  // when the target is first reached
+  day: Size,
+  morning: Forecast,
+}
+
 pub data Plan {
   pace: Pace,
   forecasts: List<Forecast>,  // one for each day, up to `last_day`
   stages: List<Stage>,
-  target_day: Size?,  // when the target is first reached
-  removal_day: Size?,
-  // that morning's, which days off can put after the last of `forecasts`
-  removal_forecast: Forecast?,
+  removal: Removal?,  // none if the target isn't reached by the deadline
 }
 
 fn kpa(value: F64, rounding: Round) -> Kpa {
@@ -141,18 +146,17 @@ spec fn is_target_day(site: Site, forecasts: [Forecast], target_day: Size?) -> B
 // day from then on that isn't before today, and no lift is planned once the target is reached.
 spec fn removal_follows_target(site: Site, plan: Plan) -> Bool {
   last = plan.forecasts.size - 1
-  is_target_day(site, plan.forecasts, plan.target_day)
-    and if plan.target_day is some(reached) {
-      last == max(reached, site.today())
-        and plan.removal_day is some(removal)
-        and last <= removal
-        and site.calendar.is_working_day(removal)
-        and every day in last..removal { not site.calendar.is_working_day(day) }
+  is_target_day(site, plan.forecasts, plan.removal?.target_day)
+    and if plan.removal is some(removal) {
+      last == max(removal.target_day, site.today())
+        and last <= removal.day
+        and site.calendar.is_working_day(removal.day)
+        and every day in last..removal.day { not site.calendar.is_working_day(day) }
         and every lift in site.recorded_lifts()..plan.stages.size {
-          plan.stages[lift].day < reached
+          plan.stages[lift].day < removal.target_day
         }
     } else {
-      last == site.calendar.deadline_day() and plan.removal_day is none
+      last == site.calendar.deadline_day()
     }
 }
 
@@ -174,10 +178,9 @@ pub spec fn is_plan_for(site: Site, plan: Plan) -> Bool {
       site,
       plan.forecasts,
       plan.stages,
-      plan.target_day else plan.forecasts.size,
+      plan.removal?.target_day else plan.forecasts.size,
     )
     and removal_follows_target(site, plan)
-    and (plan.removal_forecast is none) == (plan.removal_day is none)
     and stays_within_plate(site, plan.forecasts)
 }
 
@@ -229,7 +232,7 @@ pub fn make(site: Site) -> Plan {
   claim if succeeds {
     every lift in site.recorded_lifts()..result.stages.size {
       result.stages[lift].day >= site.today()
-    } and if result.removal_day is some(removal) { removal >= site.today() }
+    } and if result.removal is some(removal) { removal.day >= site.today() }
   }
 
   // Whatever the rules are, no two jobs share a day or swap places, and the sand never runs out.
@@ -237,8 +240,8 @@ pub fn make(site: Site) -> Plan {
     every lift in 1..result.stages.size { result.stages[lift - 1].day < result.stages[lift].day }
   }
 
-  claim if succeeds and result.removal_day is some(removal) {
-    every stage in result.stages { stage.day < removal }
+  claim if succeeds and result.removal is some(removal) {
+    every stage in result.stages { stage.day < removal.day }
   }
 
   claim if succeeds {
@@ -292,7 +295,7 @@ fn make_at(site: Site, pace: Pace) -> Plan? {
       target_day = day
     }
 
-    if target_day is not none and day >= site.today() {
+    if target_day is some(reached) and day >= site.today() {
       removal_day = site.calendar.next_working_day(day) else panic("a site has a day for removal")
       for day_off in day..removal_day {
         invariant identical(ground_on(site, pace, stages, day_off), some(ground))
@@ -300,9 +303,10 @@ fn make_at(site: Site, pace: Pace) -> Plan? {
         ground.pass_day()
       }
 
-      removal_forecast = forecast_from(site, ground, height_after(stages))
-      prove is_forecast_on(site, pace, stages, removal_day, removal_forecast)
-      return Plan { pace, forecasts, stages, target_day, removal_day, removal_forecast }
+      morning = forecast_from(site, ground, height_after(stages))
+      prove is_forecast_on(site, pace, stages, removal_day, morning)
+      removal = Removal { target_day: reached, day: removal_day, morning }
+      return Plan { pace, forecasts, stages, removal }
     }
 
     if next_stage(site, stages, day, forecast) is some(stage) {
@@ -312,7 +316,7 @@ fn make_at(site: Site, pace: Pace) -> Plan? {
     }
   }
 
-  Plan { pace, forecasts, stages, target_day, removal_day: none, removal_forecast: none }
+  Plan { pace, forecasts, stages, removal: none }
 }
 
 // The day of the last forecast. It's when the target is reached, or today if that's later, or else
@@ -347,14 +351,14 @@ spec fn is_true_reason(site: Site, plan: Plan, reason: LeftOut) -> Bool {
   height = height_mm(site.fill, lift)
   last = plan.forecasts[plan.forecasts.size - 1]
   match reason {
-    :not_needed => plan.target_day is not none
+    :not_needed => plan.removal is not none
     :short_of_sand(missing) =>
       missing > 0 and site.fill.sand_m3.units + missing.units == site.fill.area_m2.units * height
-    :too_weak(factor) => plan.removal_day is none
+    :too_weak(factor) => plan.removal is none
       and is_safety_factor(site.fill, height, last.strength_kpa, factor)
       and factor < site.fill.safety_factor
-    :gap_too_long => plan.removal_day is none and has_day_without_gap(site, plan)
-    :out_of_days => plan.removal_day is none
+    :gap_too_long => plan.removal is none and has_day_without_gap(site, plan)
+    :out_of_days => plan.removal is none
       and is_carried(site.fill, height, last.strength_kpa)
       and not has_day_without_gap(site, plan)
       and (site.calendar.deadline_day() < ready_day(site.fill, plan.stages, lift)
@@ -393,7 +397,7 @@ pub fn Plan.left_out(self, site: Site) -> LeftOut? {
   // The sand comes first, since a shortage can delay a target that's still reached.
   if not site.fill.has_sand_for(height_m) {
     :short_of_sand(site.fill.sand_missing_for(height_m))
-  } else if @removal_day is not none {
+  } else if @removal is not none {
     :not_needed
   } else if not site.fill.is_safe(height_m, strength) {
     :too_weak(site.fill.safety_at(height_m, strength))

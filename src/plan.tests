@@ -17,7 +17,7 @@ test "lifts wait for a working day, and then for the clay" {
   plan = make(small_site())
   expect plan.stage_days() == [0, 2, 27]
   expect plan.stages.map(stage => stage.height_m) == [1, 2, 3]
-  expect plan.removal_day == 60
+  expect plan.removal?.day == 60
   expect plan.left_out(small_site()) is none
 }
 
@@ -56,10 +56,10 @@ test "holidays and the gap between lifts delay them" {
 test "a target that's reached on the deadline counts, and one a day later doesn't" {
   var site = small_site()
   site.calendar.deadline = on("2027-04-19")
-  expect make(site).removal_day == 60
+  expect make(site).removal?.day == 60
 
   site.calendar.deadline = on("2027-04-18")
-  expect make(site).removal_day is none
+  expect make(site).removal is none
 }
 
 test "a target that's reached on a Friday deadline gives the Saturday" {
@@ -68,22 +68,22 @@ test "a target that's reached on a Friday deadline gives the Saturday" {
   site.calendar.deadline = on("2027-04-16")
   plan = make(site)
   expect plan.forecasts.size - 1 == 57
-  expect plan.removal_day == 58
+  expect plan.removal?.day == 58
 }
 
 test "the removal has its own morning's forecast, even if the forecasts stop before it" {
   var site = small_site()
   whole = make(site)
-  expect whole.removal_forecast == whole.forecasts[60]
+  expect whole.removal?.morning == whole.forecasts[60]
 
   site.target_settlement_mm = 196
   site.calendar.holidays.add(on("2027-04-17"))
   plan = make(site)
-  expect plan.last_day() == 57 and plan.removal_day == 59
-  expect plan.removal_forecast == whole.forecasts[59]
+  expect plan.last_day() == 57 and plan.removal?.day == 59
+  expect plan.removal?.morning == whole.forecasts[59]
 
   site.calendar.deadline = on("2027-04-15")
-  expect make(site).removal_forecast is none
+  expect make(site).removal is none
 }
 
 test "a lift that's short of sand is left out, and so is a smaller one after it" {
@@ -92,7 +92,7 @@ test "a lift that's short of sand is left out, and so is a smaller one after it"
   site.fill.sand_m3 = 299.99
   plan = make(site)
   expect plan.stage_days() == [0, 2]
-  expect plan.removal_day is none
+  expect plan.removal is none
   expect plan.left_out(site) == :short_of_sand(0.01)
 }
 
@@ -101,7 +101,7 @@ test "a shortage of sand is the reason, even if the target is reached without th
   site.fill.sand_m3 = 299.99
   site.target_settlement_mm = 150
   plan = make(site)
-  expect plan.removal_day is not none
+  expect plan.removal is not none
   expect plan.left_out(site) == :short_of_sand(0.01)
 }
 
@@ -109,7 +109,7 @@ test "nothing goes on if the first lift is too heavy" {
   var site = small_site()
   site.fill.lifts_m = [2.1, 0.1]
   plan = make(site)
-  expect plan.stages.is_empty() and plan.removal_day is none
+  expect plan.stages.is_empty() and plan.removal is none
   expect plan.left_out(site) == :too_weak(1.22)
 }
 
@@ -169,7 +169,7 @@ test "no more fill goes on once the target is reached" {
   site.target_settlement_mm = 50
   plan = make(site)
   expect plan.stage_days() == [0, 2]
-  expect plan.removal_day is not none
+  expect plan.removal is not none
   expect plan.left_out(site) == :not_needed
 }
 
@@ -216,14 +216,14 @@ test "work that has followed the plan leaves it as it was" {
 // Day 64 is a Friday.
 test "if the target was reached before today, the fill comes off on the next working day" {
   plan = make(as_of(small_site(), 64, [0, 2, 27]))
-  expect plan.target_day == 60 and plan.last_day() == 64 and plan.removal_day == 65
+  expect plan.removal?.target_day == 60 and plan.last_day() == 64 and plan.removal?.day == 65
 }
 
 test "a lift that went on after the target was reached counts, and no more are planned" {
   var site = as_of(small_site(), 50, [0, 40])
   site.target_settlement_mm = 20
   plan = make(site)
-  expect plan.target_day is some(day) and day < 40
+  expect plan.removal?.target_day is some(day) and day < 40
   expect plan.stage_days() == [0, 40] and plan.left_out(site) == :not_needed
 }
 
@@ -272,7 +272,7 @@ test "a reading of nothing, before any lift, leaves the full pace" {
 test "a reading that's taken after the forecast has reached the target still sets the pace" {
   plan = make(as_of(small_site(), 100, [0, 2, 27], [(100, 150)]))
   expect plan.pace < 100 and plan.forecasts[100].settlement_mm <= 150
-  expect plan.removal_day is none
+  expect plan.removal is none
 }
 
 // The plan if the engineer had entered cv and ch at this percentage, and no plate readings.
@@ -466,7 +466,7 @@ test "on deep clay with square drains, the fill stays on until theory reaches th
   site.calendar.weekend = []
   site.calendar.deadline = on("2028-12-31")
   site.target_settlement_mm = 820
-  day = make(site).removal_day else panic("the target is reached")
+  day = make(site).removal?.day else panic("the target is reached")
   expect exact_ground(site.soil, [Load { kpa: 40.0, days: day }]).settlement_mm >= 820.0
 }
 

@@ -2,7 +2,7 @@
 // uses none of the report's code, nor the fill's or the calendar's arithmetic.
 import time { Date }
 import ./fill { CubicMetres, Factor, Kpa }
-import ./plan { Plan }
+import ./plan { Plan, Removal }
 import ./samples { on }
 import ./site { Millimetres, Site }
 import ./soil { Metres }
@@ -67,7 +67,7 @@ fn only_line(report: Str, words: Str) -> Text {
 }
 
 // The removal day's work, as the builders should be told it.
-data Removal {
+data ExpectedRemoval {
   verdict: Text = "The extra fill can come off",
   row: Text = "Remove extra fill",
   top_up_m: Metres = 0,
@@ -85,26 +85,28 @@ pub fn expected_lead(site: Site, plan: Plan) -> Millimetres {
 
 // This works from the removal morning's settlements and the plate, in whole millimetres.
 fn expected_height(site: Site, plan: Plan) -> Metres? {
-  morning = try plan.removal_forecast
+  morning = try plan.removal?.morning
   sunk = morning.settlement_mm + morning.still_to_come_mm + expected_lead(site, plan)
   (try site.finished_level_m) + Metres.units((sunk.units + 9) / 10)
 }
 
-fn expected_removal(site: Site, plan: Plan) -> Removal {
+fn expected_removal(site: Site, plan: Plan) -> ExpectedRemoval {
   (some(level_m), some(morning), some(needed_m)) = (
     site.finished_level_m,
-    plan.removal_forecast,
+    plan.removal?.morning,
     expected_height(site, plan),
-  ) else return Removal {}
+  ) else return ExpectedRemoval {}
   lifts_m = site.fill.lifts_m[..plan.stages.size].sum()
   moved_m = (needed_m - lifts_m).abs()
   amount = "{moved_m} m ({volume(site.fill.area_m2.units * moved_m.units)} m³)"
   verdict = "The fill can be levelled to {level_m} m"
   if needed_m < lifts_m {
-    return Removal { verdict, row: "Remove {amount} {needed_m}" }
+    return ExpectedRemoval { verdict, row: "Remove {amount} {needed_m}" }
   }
 
-  if needed_m == lifts_m { return Removal { verdict, row: "Leave as it is {needed_m}" } }
+  if needed_m == lifts_m {
+    return ExpectedRemoval { verdict, row: "Leave as it is {needed_m}" }
+  }
 
   var reasons = List<Text>()
   missing = site.fill.area_m2.units * needed_m.units - site.fill.sand_m3.units
@@ -116,10 +118,10 @@ fn expected_removal(site: Site, plan: Plan) -> Removal {
   factor = Factor.units(514_000 * morning.strength_kpa.units / weight)
   if factor < site.fill.safety_factor { reasons.push("it would have a safety factor of {factor}") }
   if reasons.is_empty() {
-    return Removal { verdict, row: "Top up {amount} {needed_m}", top_up_m: moved_m }
+    return ExpectedRemoval { verdict, row: "Top up {amount} {needed_m}", top_up_m: moved_m }
   }
 
-  Removal {
+  ExpectedRemoval {
     verdict: "The fill can't be levelled to {level_m} m",
     row: "Leave as it is {lifts_m}",
     obstacle_lines: reasons.map(why => "The top-up of {moved_m} m can't go on: {why}.\n").join(""),
@@ -128,8 +130,8 @@ fn expected_removal(site: Site, plan: Plan) -> Removal {
 
 // What the height allows for, beyond the figures at the report's end.
 fn expected_allowances(site: Site, plan: Plan) -> Text {
-  (some(_), some(day), some(morning)) =
-    (site.finished_level_m, plan.removal_day, plan.removal_forecast) else return ""
+  if site.finished_level_m is none { return "" }
+  Removal { day, morning, .. } = plan.removal else return ""
   var lines = ""
   lead = expected_lead(site, plan)
   if lead > 0 {
@@ -155,7 +157,7 @@ fn expect_verdict(site: Site, plan: Plan, report: Str) {
     verdict = rest
   }
 
-  if plan.removal_day is some(removal) {
+  if plan.removal?.day is some(removal) {
     reached = plan.forecasts.find_where(
       forecast => forecast.settlement_mm >= site.target_settlement_mm
     ) else panic("the target is reached")
@@ -184,7 +186,7 @@ fn expect_verdict(site: Site, plan: Plan, report: Str) {
 // The warnings end the verdict's paragraph. They're worked out here in whole hundredths.
 fn expect_warnings(site: Site, plan: Plan, report: Str) {
   var warnings = List<Text>()
-  if plan.removal_day is not none and site.final_load_kpa > 0 {
+  if plan.removal is not none and site.final_load_kpa > 0 {
     height_m = site.fill.lifts_m[..plan.stages.size].sum()
     weight = site.fill.unit_weight_kn_m3.units * height_m.units
     if site.final_load_kpa.units * 1000 > weight {
@@ -336,7 +338,7 @@ fn expect_left_out(site: Site, plan: Plan, report: Str) {
   if missing > 0 {
     [.., "needs", amount, "m³", "more", "sand", _, _, _] = words else panic("sand is missing")
     expect number<CubicMetres>(amount).units == missing
-  } else if plan.removal_day is not none {
+  } else if plan.removal is not none {
     expect line.ends_with("the target is reached first.")
   } else if factor < F64(site.fill.safety_factor) - 1e-9 {
     [.., "safety", "factor", "of", printed] = words else panic("the clay is too weak")
@@ -384,7 +386,7 @@ fn expect_advice(site: Site, plan: Plan, report: Str) {
       is_reached_by_today = plan.forecasts[..today_of(site) + 1].any(
         forecast => forecast.settlement_mm >= site.target_settlement_mm
       )
-      if plan.removal_day is not none and not is_reached_by_today {
+      if plan.removal is not none and not is_reached_by_today {
         advice.add("The target is still reached, but more sand may bring the removal forward.\n")
       }
     }

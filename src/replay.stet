@@ -71,8 +71,8 @@ spec fn forecasts_follow_stages(
 }
 
 spec fn removal_forecast_follows_stages(site: Site, plan: Plan) -> Bool {
-  if plan.removal_day is some(day) and plan.removal_forecast is some(forecast) {
-    is_forecast_on(site, plan.pace, plan.stages, day, forecast)
+  if plan.removal is some(removal) {
+    is_forecast_on(site, plan.pace, plan.stages, removal.day, removal.morning)
   }
 }
 

@@ -7,7 +7,8 @@ import ./chart { Curve }
 import ./fill { CubicMetres, Factor, Kpa, is_safety_factor }
 import ./levelling { Levelling, Obstacle, level_fill, plate_lead_mm, sand_used_m3 }
 import ./plan {
-  LeftOut, Plan, Forecast, can_reach_target, final_settlement_mm, height_after, is_plan_for,
+  Removal, LeftOut, Plan, Forecast, can_reach_target, final_settlement_mm, height_after,
+  is_plan_for,
 }
 import ./record { PlateReading }
 import ./site { Millimetres, Site }
@@ -101,14 +102,14 @@ fn removal_text(site: Site, plan: Plan) -> Text {
   proved require is_plan_for(site, plan)
 
   target = "The settlement target of {site.target_settlement_mm} mm"
-  (some(target_day), some(removal_day)) = (plan.target_day, plan.removal_day) else {
+  removal = plan.removal else {
     deadline = day_text(site, plan.last_day())
     return "No removal date.\n{target} isn't reached by the deadline, {deadline}.\n"
   }
 
-  var text = "{removal_clause(level_fill(site, plan))} on {day_text(site, removal_day)}.\n"
-  text.add("{target} is reached on {day_text(site, target_day)}.\n")
-  if removal_day > site.calendar.deadline_day() {
+  var text = "{removal_clause(level_fill(site, plan))} on {day_text(site, removal.day)}.\n"
+  text.add("{target} is reached on {day_text(site, removal.target_day)}.\n")
+  if removal.day > site.calendar.deadline_day() {
     text.add("That meets the deadline, but the next working day comes after it.\n")
   }
 
@@ -158,7 +159,7 @@ fn advice_text(site: Site, plan: Plan, reason: LeftOut) -> Text {
     text.add("All the lifts together need {volume_text(missing)} m³ more sand than there is.\n")
   }
 
-  if plan.target_day is some(reached) and reached > site.today() {
+  if plan.removal is some(removal) and removal.target_day > site.today() {
     text.add("The target is still reached, but more sand may bring the removal forward.\n")
   }
 
@@ -236,8 +237,8 @@ fn removal_cells(site: Site, plan: Plan) -> List<Text> {
 fn allowance_lines(site: Site, plan: Plan) -> Text {
   proved require is_plan_for(site, plan)
 
-  (some(_), some(day), some(morning)) =
-    (site.finished_level_m, plan.removal_day, plan.removal_forecast) else return ""
+  if site.finished_level_m is none { return "" }
+  Removal { day, morning, .. } = plan.removal else return ""
   var text = ""
   lead_mm = plate_lead_mm(site, plan)
   if lead_mm > 0 {
@@ -281,7 +282,7 @@ fn stage_table(site: Site, plan: Plan) -> Text {
     ])
   }
 
-  if plan.removal_day is some(day) {
+  if plan.removal is some(Removal { day, .. }) {
     rows.push([day_text(site, day), "{day}"] + removal_cells(site, plan))
   }
 

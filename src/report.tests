@@ -183,7 +183,7 @@ test "a final load is warned of exactly when it's over the fill's weight or the 
 // A drawn level is seldom near a limit, so this moves it to each one and to either side.
 fn expect_levels_are_reported(take site: Site, nudge: Nudge) {
   plan = make(site)
-  morning = plan.removal_forecast else plan.forecasts[plan.last_day()]
+  morning = plan.removal?.morning else plan.forecasts[plan.last_day()]
   sunk = morning.settlement_mm + morning.still_to_come_mm + expected_lead(site, plan)
   sunk_mm = sunk.units.ceil_div(10)
   sand_mm = site.fill.sand_m3.units / site.fill.area_m2.units

@@ -41,9 +41,9 @@ fn final_load_warnings(site: Site, plan: Plan) -> List<Warning> {
 
   // A removal date comes with each warning that's true, and no other.
   claim result.any(warning => warning is :heavier_than_fill(_))
-    == (plan.removal_day is not none and final_load_outweighs_fill(site, plan))
+    == (plan.removal is not none and final_load_outweighs_fill(site, plan))
   claim result.any(warning => warning is :unsafe(_))
-    == (plan.removal_day is not none and final_load_is_unsafe(site, plan))
+    == (plan.removal is not none and final_load_is_unsafe(site, plan))
   claim every warning in result {
     match warning {
       :heavier_than_fill(weight) => weight.units == fill_weight(site, plan) / 1000
@@ -57,7 +57,7 @@ fn final_load_warnings(site: Site, plan: Plan) -> List<Warning> {
   }
 
   var warnings = List<Warning>()
-  if plan.removal_day is none or site.final_load_kpa == 0 { return warnings }
+  if plan.removal is none or site.final_load_kpa == 0 { return warnings }
 
   load = ExactKpa.units(site.final_load_kpa.units * 1000)
   weight = site.fill.load_kpa(height_after(plan.stages))
@@ -210,11 +210,11 @@ pub fn warnings_for(site: Site, plan: Plan) -> List<Warning> {
       + (if disagreement_warning(site, plan) is some(warning) { [warning] } else { [] })
 
   // No danger goes without its warning.
-  claim if plan.removal_day is not none and final_load_outweighs_fill(site, plan) {
+  claim if plan.removal is not none and final_load_outweighs_fill(site, plan) {
     result.any(warning => warning is :heavier_than_fill(_))
   }
 
-  claim if plan.removal_day is not none and final_load_is_unsafe(site, plan) {
+  claim if plan.removal is not none and final_load_is_unsafe(site, plan) {
     result.any(warning => warning is :unsafe(_))
   }
 
