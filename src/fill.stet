@@ -29,8 +29,16 @@ pub data Fill {
   min_gap_days: Gap = 1,  // from one lift to the next
 } where lifts_m.sum(lift => lift.units) <= 1_000_000, "the lifts add up to more than 1000 m"
 
+// The height of the fill once this many of the engineer's lifts are on.
+pub spec fn lifts_mm(fill: Fill, lifts: Int) -> Int {
+  require 0 <= lifts <= fill.lifts_m.size
+
+  fill.lifts_m[..lifts].sum(thickness => thickness.units)
+}
+
 pub fn Fill.height_of_first(self, lifts: Size) -> Metres {
   require lifts <= @lifts_m.size
+  claim result.units == lifts_mm(self, lifts)
 
   Metres.units(@lifts_m[..lifts].sum(lift => lift.units))
 }

@@ -1,6 +1,6 @@
 // Brings the fill to the finished level on the removal day. It only reads the plan, so it moves no
 // lift and no date.
-import ./fill { CubicMetres, Factor, fits_the_sand, is_carried, is_safety_factor }
+import ./fill { CubicMetres, Factor, fits_the_sand, is_carried, is_safety_factor, lifts_mm }
 import ./plan { Plan, Forecast, height_after, is_plan_for }
 import ./site { Millimetres, Site }
 import ./soil { Metres }
@@ -20,13 +20,6 @@ pub type Work =
 
 // Both heights are of all the fill: what the level needs, and what there is once the work is done.
 pub data Levelling { level_m: Metres, needed_m: Metres, work: Work, height_m: Metres }
-
-// The height of the lifts that go on.
-spec fn lifts_mm(site: Site, plan: Plan) -> Int {
-  require is_plan_for(site, plan)
-
-  site.fill.lifts_m[..plan.stages.size].sum(thickness => thickness.units)
-}
 
 // How far the ground has sunk by a morning, in tenths of a millimetre. With a plate, that's what it
 // last showed, and then what's forecast from that day on.
@@ -109,7 +102,7 @@ pub fn level_fill(site: Site, plan: Plan) -> Levelling? {
 
   // The work takes the lifts to the height that's given.
   claim if result is some(done) {
-    spec change = done.height_m.units - lifts_mm(site, plan)
+    spec change = done.height_m.units - lifts_mm(site.fill, plan.stages.size)
     match done.work {
       :remove(thickness_m) => thickness_m > 0 and change == -thickness_m.units
       :top_up(thickness_m) => thickness_m > 0 and change == thickness_m.units
@@ -123,7 +116,7 @@ pub fn level_fill(site: Site, plan: Plan) -> Levelling? {
       and is_needed_height(site, plan, done.needed_m.units)
       and if done.work is :held_back(top_up_m, obstacles) {
         top_up_m > 0
-          and lifts_mm(site, plan) + top_up_m.units == done.needed_m.units
+          and lifts_mm(site.fill, plan.stages.size) + top_up_m.units == done.needed_m.units
           and not obstacles.is_empty()
           and are_obstacles_to(site, done.needed_m.units, morning, obstacles)
       } else {
@@ -133,14 +126,14 @@ pub fn level_fill(site: Site, plan: Plan) -> Levelling? {
 
   // Builders who take off what they're told to never end up below the finished level.
   claim if result?.work is some(:remove(thickness_m)) and site.finished_level_m is some(level_m) {
-    spec height = lifts_mm(site, plan) - thickness_m.units
+    spec height = lifts_mm(site.fill, plan.stages.size) - thickness_m.units
     plan.removal?.morning is some(morning)
       and final_top(site, plan, morning, height) >= 10 * level_m.units
   }
 
   // Those who add what they're told to have the sand for it, and that morning's clay carries it.
   claim if result?.work is some(:top_up(thickness_m)) {
-    spec height = lifts_mm(site, plan) + thickness_m.units
+    spec height = lifts_mm(site.fill, plan.stages.size) + thickness_m.units
     fits_the_sand(site.fill, height)
       and plan.removal?.morning is some(morning)
       and is_carried(site.fill, height, morning.strength_kpa)
@@ -171,7 +164,7 @@ pub fn sand_used_m3(site: Site, plan: Plan) -> CubicMetres {
   claim result <= site.fill.sand_m3
   claim result.units
     == site.fill.area_m2.units * (
-      lifts_mm(site, plan)
+      lifts_mm(site.fill, plan.stages.size)
         + if level_fill(site, plan)?.work is some(:top_up(added_m)) { added_m.units } else { 0 }
     )
 

@@ -1,7 +1,9 @@
 // Steps the ground a day at a time, and decides each morning what the builders can do.
 part replay
 
-import ./fill { CubicMetres, Factor, Fill, Kpa, fits_the_sand, is_carried, is_safety_factor }
+import ./fill {
+  CubicMetres, Factor, Fill, Kpa, fits_the_sand, is_carried, is_safety_factor, lifts_mm,
+}
 import ./ground { Ground, Pace }
 import ./record { PlateReading }
 import ./site { Millimetres, Site }
@@ -79,19 +81,12 @@ fn forecast_from(site: Site, ground: Ground, fill_m: Metres) -> Forecast {
   }
 }
 
-// The height of the fill once the engineer's lifts are on, up to the one at `lift`.
-pub spec fn height_mm(fill: Fill, lift: Int) -> Int {
-  require 0 <= lift < fill.lifts_m.size
-
-  fill.lifts_m[..lift + 1].sum(thickness => thickness.units)
-}
-
 spec fn may_go_on(site: Site, lift: Int, day: Int, forecast: Forecast) -> Bool {
   0 <= lift < site.fill.lifts_m.size
     and site.today() <= day <= site.calendar.deadline_day()
     and site.calendar.is_working_day(day)
-    and fits_the_sand(site.fill, height_mm(site.fill, lift))
-    and is_carried(site.fill, height_mm(site.fill, lift), forecast.strength_kpa)
+    and fits_the_sand(site.fill, lifts_mm(site.fill, lift + 1))
+    and is_carried(site.fill, lifts_mm(site.fill, lift + 1), forecast.strength_kpa)
     and forecast.settlement_mm < site.target_settlement_mm
 }
 
@@ -108,7 +103,7 @@ spec fn stages_are_allowed(site: Site, forecasts: [Forecast], stages: [Stage]) -
   every lift, stage in stages {
     stage.day < forecasts.size
       and lift < site.fill.lifts_m.size
-      and stage.height_m.units == height_mm(site.fill, lift)
+      and stage.height_m.units == lifts_mm(site.fill, lift + 1)
       and fits_the_sand(site.fill, stage.height_m.units)
       and if lift < site.recorded_lifts() {
         site.recorded_day(lift) == stage.day
@@ -323,6 +318,15 @@ fn make_at(site: Site, pace: Pace) -> Plan? {
 // the deadline.
 pub fn Plan.last_day(self) -> Size { @forecasts.size - 1 }
 
+// Claims use this, so that a slip in `last_day` or `last_morning` can't change them too.
+pub spec fn last_morning_of(plan: Plan) -> Forecast {
+  require not plan.forecasts.is_empty()
+
+  plan.forecasts[plan.forecasts.size - 1]
+}
+
+pub fn Plan.last_morning(self) -> Forecast { @forecasts[@last_day()] }
+
 // The settlement that's forecast for a plate reading's morning.
 pub fn Plan.forecast_mm(self, site: Site, plate: PlateReading) -> Millimetres {
   @forecasts[site.calendar.day_of(plate.date)].settlement_mm
@@ -348,8 +352,8 @@ spec fn is_true_reason(site: Site, plan: Plan, reason: LeftOut) -> Bool {
   require is_plan_for(site, plan), plan.stages.size < site.fill.lifts_m.size
 
   lift = plan.stages.size
-  height = height_mm(site.fill, lift)
-  last = plan.forecasts[plan.forecasts.size - 1]
+  height = lifts_mm(site.fill, lift + 1)
+  last = last_morning_of(plan)
   match reason {
     :not_needed => plan.removal is not none
     :short_of_sand(missing) =>
@@ -387,12 +391,12 @@ pub fn Plan.left_out(self, site: Site) -> LeftOut? {
 
   // Whatever else is true, missing sand is never kept from the builders.
   claim if @stages.size < site.fill.lifts_m.size
-      and not fits_the_sand(site.fill, height_mm(site.fill, @stages.size)) {
+      and not fits_the_sand(site.fill, lifts_mm(site.fill, @stages.size + 1)) {
     result is some(:short_of_sand(_))
   }
 
   height_m = height_after(@stages) + try site.fill.lifts_m.get(@stages.size)
-  strength = @forecasts[@last_day()].strength_kpa
+  strength = @last_morning().strength_kpa
 
   // The sand comes first, since a shortage can delay a target that's still reached.
   if not site.fill.has_sand_for(height_m) {
@@ -415,7 +419,7 @@ pub fn Plan.never_carried(self, site: Site) -> Factor? {
   claim if @stages.size == site.fill.lifts_m.size {
     result is none
   } else {
-    spec height = height_mm(site.fill, @stages.size)
+    spec height = lifts_mm(site.fill, @stages.size + 1)
     spec best = best_strength_kpa(site, height_after(@stages))
     (result is none) == is_carried(site.fill, height, best)
       and if result is some(factor) { is_safety_factor(site.fill, height, best, factor) }

@@ -82,7 +82,7 @@ spec fn are_recorded_before(site: Site, stages: [Stage], day: Int) -> Bool {
     and every lift, stage in stages {
       site.recorded_day(lift) == stage.day
         and stage.day < day
-        and stage.height_m.units == height_mm(site.fill, lift)
+        and stage.height_m.units == lifts_mm(site.fill, lift + 1)
     }
     and if site.recorded_day(stages.size) is some(next) { day <= next }
 }

@@ -4,7 +4,7 @@ import time { Date }
 import unicode
 import ./calendar { weekday }
 import ./chart { Curve }
-import ./fill { CubicMetres, Factor, Kpa, is_safety_factor }
+import ./fill { CubicMetres, Factor, Kpa, is_safety_factor, lifts_mm }
 import ./levelling { Levelling, Obstacle, level_fill, plate_lead_mm, sand_used_m3 }
 import ./plan {
   Removal, LeftOut, Plan, Forecast, can_reach_target, final_settlement_mm, height_after,
@@ -193,7 +193,7 @@ fn lift_rows(site: Site, plan: Plan) -> List<LiftRow> {
   // Builders who add just what each row says reach its height, with enough sand, and with enough
   // strength for each lift that's still to go on.
   claim every lift, row in result {
-    row.height_m.units == site.fill.lifts_m[..lift + 1].sum(added => added.units)
+    row.height_m.units == lifts_mm(site.fill, lift + 1)
       and row.sand_used_m3 <= site.fill.sand_m3
       and if lift >= site.recorded_lifts() { row.safety_factor >= site.fill.safety_factor }
   }
@@ -366,7 +366,7 @@ fn curves_section(site: Site, plan: Plan) -> Text {
 }
 
 fn outlook_section(site: Site, plan: Plan) -> Text {
-  last = plan.forecasts[plan.last_day()]
+  last = plan.last_morning()
   fill_m = height_after(plan.stages)
   final_mm = final_settlement_mm(site, fill_m)
   rows: List<List<Text>> = [

@@ -173,7 +173,7 @@ test "a final load is warned of exactly when it's over the fill's weight or the 
   site.target_settlement_mm = site.target_settlement_mm.div(10, :up)  // so that most reach it
   plan = make(site)
   weight = site.fill.unit_weight_kn_m3.units * height_after(plan.stages).units / 1000
-  limit = 514 * plan.forecasts[plan.last_day()].strength_kpa.units / site.fill.safety_factor.units
+  limit = 514 * plan.last_morning().strength_kpa.units / site.fill.safety_factor.units
   for hundredths in [weight, limit] {
     site.final_load_kpa = Kpa.units(max(hundredths + nudge, 0))
     expect_report_of(site, make(site), report_for(site))
@@ -183,7 +183,7 @@ test "a final load is warned of exactly when it's over the fill's weight or the 
 // A drawn level is seldom near a limit, so this moves it to each one and to either side.
 fn expect_levels_are_reported(take site: Site, nudge: Nudge) {
   plan = make(site)
-  morning = plan.removal?.morning else plan.forecasts[plan.last_day()]
+  morning = plan.removal?.morning else plan.last_morning()
   sunk = morning.settlement_mm + morning.still_to_come_mm + expected_lead(site, plan)
   sunk_mm = sunk.units.ceil_div(10)
   sand_mm = site.fill.sand_m3.units / site.fill.area_m2.units

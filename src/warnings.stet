@@ -1,7 +1,9 @@
 // What the builders are warned of. It only reads the plan, so it moves no lift and no date.
-import ./fill { ExactKpa, Factor, Kpa, is_carried, is_factor_under, is_safety_factor, safety_under }
+import ./fill {
+  ExactKpa, Factor, Kpa, is_carried, is_factor_under, is_safety_factor, lifts_mm, safety_under,
+}
 import ./levelling { is_needed_height, level_fill }
-import ./plan { Plan, height_after, height_mm, is_plan_for }
+import ./plan { Plan, height_after, is_plan_for, last_morning_of }
 import ./record { PlateReading }
 import ./site { Millimetres, Site }
 
@@ -18,8 +20,7 @@ pub type Warning =
 spec fn fill_weight(site: Site, plan: Plan) -> Int {
   require is_plan_for(site, plan)
 
-  lifts_m = site.fill.lifts_m[..plan.stages.size]
-  site.fill.unit_weight_kn_m3.units * lifts_m.sum(thickness => thickness.units)
+  site.fill.unit_weight_kn_m3.units * lifts_mm(site.fill, plan.stages.size)
 }
 
 spec fn final_load_outweighs_fill(site: Site, plan: Plan) -> Bool {
@@ -32,7 +33,7 @@ spec fn final_load_outweighs_fill(site: Site, plan: Plan) -> Bool {
 spec fn final_load_is_unsafe(site: Site, plan: Plan) -> Bool {
   require is_plan_for(site, plan)
 
-  strength = plan.forecasts[plan.forecasts.size - 1].strength_kpa
+  strength = last_morning_of(plan).strength_kpa
   site.fill.safety_factor.units * site.final_load_kpa.units > 514 * strength.units
 }
 
@@ -49,7 +50,7 @@ fn final_load_warnings(site: Site, plan: Plan) -> List<Warning> {
       :heavier_than_fill(weight) => weight.units == fill_weight(site, plan) / 1000
       :unsafe(factor) => is_factor_under(
         site.final_load_kpa.units * 1000,
-        plan.forecasts[plan.forecasts.size - 1].strength_kpa,
+        last_morning_of(plan).strength_kpa,
         factor,
       )
       else => false
@@ -65,7 +66,7 @@ fn final_load_warnings(site: Site, plan: Plan) -> List<Warning> {
     warnings.push(:heavier_than_fill(Kpa.units(weight.units / 1000)))
   }
 
-  factor = safety_under(load, plan.forecasts[plan.last_day()].strength_kpa)
+  factor = safety_under(load, plan.last_morning().strength_kpa)
   if factor < site.fill.safety_factor { warnings.push(:unsafe(factor)) }
   warnings
 }
@@ -101,7 +102,7 @@ spec fn lift_was_unsafe(site: Site, plan: Plan, lift: Int) -> Bool {
   require is_plan_for(site, plan)
 
   site.recorded_day(lift) is some(day)
-    and not is_carried(site.fill, height_mm(site.fill, lift), plan.forecasts[day].strength_kpa)
+    and not is_carried(site.fill, lifts_mm(site.fill, lift + 1), plan.forecasts[day].strength_kpa)
 }
 
 fn lift_warnings(site: Site, plan: Plan) -> List<Warning> {
@@ -119,7 +120,7 @@ fn lift_warnings(site: Site, plan: Plan) -> List<Warning> {
       and lift_was_unsafe(site, plan, lift)
       and is_safety_factor(
         site.fill,
-        height_mm(site.fill, lift),
+        lifts_mm(site.fill, lift + 1),
         plan.forecasts[plan.stages[lift].day].strength_kpa,
         factor,
       )
