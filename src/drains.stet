@@ -1,5 +1,5 @@
 // Vertical drains, by Hansbo's equal-strain theory with a smear zone and no well resistance.
-import ./soil { Length }
+import ./units { Length }
 
 // The circle that's as large as the ground which one drain serves. It's rounded up, since a smaller
 // one would drain too fast.

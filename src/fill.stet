@@ -1,15 +1,7 @@
 // The sand fill, and the two limits on its height: the clay's strength and the sand available.
 // These are exact decimals, so a lift that just fits is never refused by rounding, or the reverse.
-import ./soil { Length, Metres }
+import ./units { CubicMetres, ExactKpa, Factor, Hundredths, Kpa, Length, Metres }
 
-pub type Kpa = Decimal(2)
-pub type Factor = Decimal(2)
-
-// Five places hold a height times a unit weight, or times an area, exactly.
-pub type ExactKpa = Decimal(5)
-pub type CubicMetres = Decimal(5)
-
-pub type Hundredths = Decimal(2)
 type UnitWeight = Hundredths where 1 <= it <= 100, "must be from 1 to 100"
 type Area = Hundredths where 0 < it <= 100_000_000, "must be from 0.01 to 100000000"
 type Sand = CubicMetres where 0 <= it <= 100_000_000_000, "must be from 0 to 100000000000"

@@ -5,7 +5,8 @@
 // In this form a step adds and multiplies only positive numbers, so it stays accurate even where
 // sand lies against clay a billion times tighter.
 import math { pi }
-import ./soil { Layer, Metres, Soil }
+import ./soil { Layer, Soil }
+import ./units { Metres }
 
 const days_per_year = 365.25
 const steps_per_day = 24

@@ -3,8 +3,9 @@ import ./layered_theory {
   Load, allowed_credit_kpa, allowed_error_kpa, exact_ground, highest_gain, settlement_mm_per_kpa,
 }
 import ./samples { SampleSoil, slowed }
-import ./soil { Drainage, Length }
+import ./soil { Drainage }
 import ./theory { share_left_by_drains, share_on_water, share_settled, time_factor }
+import ./units { Length }
 
 fn clay(thickness_m: Length, cv: F64, mv: F64 = 1.0) -> Layer {
   Layer {

@@ -1,9 +1,9 @@
 // Brings the fill to the finished level on the removal day. It only reads the plan, so it moves no
 // lift and no date.
-import ./fill { CubicMetres, Factor, fits_the_sand, is_carried, is_safety_factor, lifts_mm }
-import ./plan { Plan, Forecast, height_after, is_plan_for }
-import ./site { Millimetres, Site }
-import ./soil { Metres }
+import ./fill { fits_the_sand, is_carried, is_safety_factor, lifts_mm }
+import ./plan { Forecast, Plan, height_after, is_plan_for }
+import ./site { Site }
+import ./units { CubicMetres, Factor, Metres, Millimetres }
 
 // Why a top-up can't go on.
 pub type Obstacle =

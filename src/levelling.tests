@@ -1,6 +1,6 @@
-import ./fill { Kpa }
 import ./plan { make }
 import ./samples { SampleRecord, as_of, on, small_site }
+import ./units { Kpa }
 
 // Its 3 m of lifts have settled 200.8 mm, with 7.7 mm to come, so a level needs 0.209 m more. The
 // clay then has 21.16 kPa, which carries 4.350 m.

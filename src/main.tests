@@ -1,9 +1,9 @@
 // These tests run the real main on a simulated machine.
 import json
 import server/scenarios { CommandResult, run_command, start_command }
-import ./fill { Kpa }
 import ./printout { expect_report_of }
 import ./samples { SampleRecord, SampleSite }
+import ./units { Kpa }
 
 const example: Str = embed "../examples/factory.json"
 const example_report: Str = embed "../examples/factory.txt"

@@ -1,13 +1,11 @@
 // Steps the ground a day at a time, and decides each morning what the builders can do.
 part replay
 
-import ./fill {
-  CubicMetres, Factor, Fill, Kpa, fits_the_sand, is_carried, is_safety_factor, lifts_mm,
-}
+import ./fill { Fill, fits_the_sand, is_carried, is_safety_factor, lifts_mm }
 import ./ground { Ground, Pace }
 import ./record { PlateReading }
-import ./site { Millimetres, Site }
-import ./soil { Metres }
+import ./site { Site }
+import ./units { CubicMetres, Factor, Kpa, Metres, Millimetres }
 
 type Strength = Kpa where it >= 0
 

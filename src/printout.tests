@@ -1,11 +1,10 @@
 // Reads a printed report back, as a builder would, and checks it against the site and its plan. It
 // uses none of the report's code, nor the fill's or the calendar's arithmetic.
 import time { Date }
-import ./fill { CubicMetres, Factor, Kpa }
 import ./plan { Plan, Removal }
 import ./samples { on }
-import ./site { Millimetres, Site }
-import ./soil { Metres }
+import ./site { Site }
+import ./units { CubicMetres, Factor, Kpa, Metres, Millimetres }
 
 const day_names: List<Text> = [
   "monday", "tuesday", "wednesday", "thursday", "friday", "saturday", "sunday",

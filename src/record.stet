@@ -1,6 +1,6 @@
 // What has really happened on site so far.
 import time { Date }
-import ./site { Millimetres }
+import ./units { Millimetres }
 
 type Settled = Millimetres where 0 <= it <= 1_000_000, "must be from 0 to 1000000"
 

@@ -1,9 +1,9 @@
 // The example, forecast again from several records.
-import ./fill { Kpa }
 import ./plan
 import ./report
 import ./samples { on }
 import ./site { Site }
+import ./units { Kpa }
 
 const example: Str = embed "../examples/factory.json"
 

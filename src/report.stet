@@ -4,15 +4,15 @@ import time { Date }
 import unicode
 import ./calendar { weekday }
 import ./chart { Curve }
-import ./fill { CubicMetres, Factor, Kpa, is_safety_factor, lifts_mm }
+import ./fill { is_safety_factor, lifts_mm }
 import ./levelling { Levelling, Obstacle, level_fill, plate_lead_mm, sand_used_m3 }
 import ./plan {
-  Removal, LeftOut, Plan, Forecast, can_reach_target, final_settlement_mm, height_after,
+  Forecast, LeftOut, Plan, Removal, can_reach_target, final_settlement_mm, height_after,
   is_plan_for,
 }
 import ./record { PlateReading }
-import ./site { Millimetres, Site }
-import ./soil { Metres }
+import ./site { Site }
+import ./units { CubicMetres, Factor, Kpa, Metres, Millimetres }
 import ./warnings { Warning, warnings_for }
 
 // These fall on the chart's ticks, and halfway between them.

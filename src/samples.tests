@@ -2,11 +2,12 @@
 import time { Date }
 import ./calendar { Calendar, Weekday }
 import ./drains { Drains, Pattern }
-import ./fill { CubicMetres, Factor, Fill, Hundredths, Kpa }
+import ./fill { Fill }
 import ./plan { make }
 import ./record { PlateReading, Record }
-import ./site { Millimetres, Site }
-import ./soil { Drainage, Layer, Metres, Soil }
+import ./site { Site }
+import ./soil { Drainage, Layer, Soil }
+import ./units { CubicMetres, Factor, Hundredths, Kpa, Metres, Millimetres }
 
 pub fn on(text: Str) -> Date { Date.parse(text) else panic("the test's date is valid") }
 

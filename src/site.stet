@@ -2,11 +2,10 @@
 import json { Json }
 import time
 import ./calendar { Calendar }
-import ./fill { Fill, Kpa }
+import ./fill { Fill }
 import ./record { PlateReading, Record }
-import ./soil { Metres, Soil }
-
-pub type Millimetres = Decimal(1)
+import ./soil { Soil }
+import ./units { Kpa, Metres, Millimetres }
 
 type Target = Millimetres where 0 < it <= 1_000_000, "must be from 0.1 to 1000000"
 type FinalLoad = Kpa where 0 <= it <= 100_000, "must be from 0 to 100000"

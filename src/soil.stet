@@ -1,9 +1,7 @@
 // The ground as the engineer describes it. The ranges are far wider than any real site needs. They
 // keep the arithmetic finite.
 import ./drains { Drains }
-
-pub type Metres = Decimal(3)
-pub type Length = Metres where 0 < it <= 1000, "must be from 0.001 to 1000"
+import ./units { Length }
 
 type Compressibility = F64 where 1e-6 <= it <= 1000.0, "must be from 0.000001 to 1000"
 type Coefficient = F64 where 1e-6 <= it <= 1e9, "must be from 0.000001 to 1000000000"

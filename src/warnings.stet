@@ -1,11 +1,10 @@
 // What the builders are warned of. It only reads the plan, so it moves no lift and no date.
-import ./fill {
-  ExactKpa, Factor, Kpa, is_carried, is_factor_under, is_safety_factor, lifts_mm, safety_under,
-}
+import ./fill { is_carried, is_factor_under, is_safety_factor, lifts_mm, safety_under }
 import ./levelling { is_needed_height, level_fill }
 import ./plan { Plan, height_after, is_plan_for, last_morning_of }
 import ./record { PlateReading }
-import ./site { Millimetres, Site }
+import ./site { Site }
+import ./units { ExactKpa, Factor, Kpa, Millimetres }
 
 // What's wrong with putting the final load in place of the fill, or with the work so far.
 pub type Warning =

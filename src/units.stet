@@ -1,0 +1,13 @@
+// The exact decimals that a site is entered in, and its plan decided in.
+
+pub type Metres = Decimal(3)
+pub type Length = Metres where 0 < it <= 1000, "must be from 0.001 to 1000"
+pub type Millimetres = Decimal(1)
+
+pub type Kpa = Decimal(2)
+pub type Factor = Decimal(2)
+pub type Hundredths = Decimal(2)  // for a unit weight or an area
+
+// Five places hold a height times a unit weight, or times an area, exactly.
+pub type ExactKpa = Decimal(5)
+pub type CubicMetres = Decimal(5)
