@@ -1,7 +1,8 @@
 // Brings the fill to the finished level on the removal day. It only reads the plan, so it moves no
 // lift and no date.
 import ./fill { fits_the_sand, is_carried, is_safety_factor, lifts_mm }
-import ./plan { Forecast, Plan, height_after, is_plan_for }
+import ./forecast { Forecast }
+import ./plan { Plan, height_after, is_plan_for }
 import ./site { Site }
 import ./units { CubicMetres, Factor, Metres, Millimetres }
 

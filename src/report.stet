@@ -5,11 +5,9 @@ import unicode
 import ./calendar { weekday }
 import ./chart { Curve }
 import ./fill { is_safety_factor, lifts_mm }
+import ./forecast { Forecast, can_reach_target, final_settlement_mm }
 import ./levelling { Levelling, Obstacle, level_fill, plate_lead_mm, sand_used_m3 }
-import ./plan {
-  Forecast, LeftOut, Plan, Removal, can_reach_target, final_settlement_mm, height_after,
-  is_plan_for,
-}
+import ./plan { LeftOut, Plan, Removal, height_after, is_plan_for }
 import ./record { PlateReading }
 import ./site { Site }
 import ./units { CubicMetres, Factor, Kpa, Metres, Millimetres }
