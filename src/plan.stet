@@ -1,12 +1,12 @@
 // Steps the ground a day at a time, and decides each morning what the builders can do.
 part replay
 
-import ./fill { Fill, fits_the_sand, is_carried, is_safety_factor, lifts_mm }
-import ./forecast { Forecast, best_strength_kpa, forecast_from }
+import ./fill { Fill, fits_the_sand, is_carried, lifts_mm }
+import ./forecast { Forecast, forecast_from }
 import ./ground { Ground, Pace }
 import ./record { PlateReading }
 import ./site { Site }
-import ./units { CubicMetres, Factor, Metres, Millimetres }
+import ./units { Metres, Millimetres }
 
 // A lift that goes on. The height is that of all the fill, with this lift.
 pub data Stage { day: Size, height_m: Metres }
@@ -26,7 +26,7 @@ pub data Plan {
   removal: Removal?,  // none if the target isn't reached by the deadline
 }
 
-spec fn may_go_on(site: Site, lift: Int, day: Int, forecast: Forecast) -> Bool {
+pub spec fn may_go_on(site: Site, lift: Int, day: Int, forecast: Forecast) -> Bool {
   0 <= lift < site.fill.lifts_m.size
     and site.today() <= day <= site.calendar.deadline_day()
     and site.calendar.is_working_day(day)
@@ -36,7 +36,7 @@ spec fn may_go_on(site: Site, lift: Int, day: Int, forecast: Forecast) -> Bool {
 }
 
 // The first day that leaves the gap after the lift before.
-spec fn ready_day(fill: Fill, stages: [Stage], lift: Int) -> Int {
+pub spec fn ready_day(fill: Fill, stages: [Stage], lift: Int) -> Int {
   require 0 <= lift <= stages.size
 
   if lift == 0 { 0 } else { stages[lift - 1].day + fill.min_gap_days }
@@ -275,102 +275,4 @@ pub fn Plan.last_morning(self) -> Forecast { @forecasts[@last_day()] }
 // The settlement that's forecast for a plate reading's morning.
 pub fn Plan.forecast_mm(self, site: Site, plate: PlateReading) -> Millimetres {
   @forecasts[site.calendar.day_of(plate.date)].settlement_mm
-}
-
-// Why the engineer's last lifts aren't in a plan.
-pub type LeftOut =
-  | not_needed
-  | short_of_sand(CubicMetres)  // how much more the next lift needs
-  | too_weak(Factor)            // the safety factor that the next lift would have on the deadline
-  | gap_too_long                // the gap alone kept the next lift off on some working day
-  | out_of_days
-
-// Whether the first lift that's left out could have gone on after the one before, but for the gap.
-spec fn has_day_without_gap(site: Site, plan: Plan) -> Bool {
-  plan.stages.last() is some(before) and any day in before.day + 1..plan.forecasts.size {
-    may_go_on(site, plan.stages.size, day, plan.forecasts[day])
-  }
-}
-
-// Whether a reason is true of the first lift that's left out.
-spec fn is_true_reason(site: Site, plan: Plan, reason: LeftOut) -> Bool {
-  require is_plan_for(site, plan), plan.stages.size < site.fill.lifts_m.size
-
-  lift = plan.stages.size
-  height = lifts_mm(site.fill, lift + 1)
-  last = last_morning_of(plan)
-  match reason {
-    :not_needed => plan.removal is not none
-    :short_of_sand(missing) =>
-      missing > 0 and site.fill.sand_m3.units + missing.units == site.fill.area_m2.units * height
-    :too_weak(factor) => plan.removal is none
-      and is_safety_factor(site.fill, height, last.strength_kpa, factor)
-      and factor < site.fill.safety_factor
-    :gap_too_long => plan.removal is none and has_day_without_gap(site, plan)
-    :out_of_days => plan.removal is none
-      and is_carried(site.fill, height, last.strength_kpa)
-      and not has_day_without_gap(site, plan)
-      and (site.calendar.deadline_day() < ready_day(site.fill, plan.stages, lift)
-        or not site.calendar.is_working_day(site.calendar.deadline_day()))
-  }
-}
-
-// Whether the clay would carry this much fill on some working day after the plan's last lift, from
-// today on.
-fn Plan.has_safe_day_after_last_lift(self, site: Site, height_m: Metres) -> Bool {
-  last = @stages.last() else return false
-  for day in max(last.day + 1, site.today())..@forecasts.size {
-    strength = @forecasts[day].strength_kpa
-    if site.calendar.is_working_day(day) and site.fill.is_safe(height_m, strength) { return true }
-  }
-
-  false
-}
-
-// This is none if every lift goes on.
-pub fn Plan.left_out(self, site: Site) -> LeftOut? {
-  proved require is_plan_for(site, self)
-
-  claim (result is none) == (@stages.size == site.fill.lifts_m.size)
-  claim if result is some(reason) { is_true_reason(site, self, reason) }
-
-  // Whatever else is true, missing sand is never kept from the builders.
-  claim if @stages.size < site.fill.lifts_m.size
-      and not fits_the_sand(site.fill, lifts_mm(site.fill, @stages.size + 1)) {
-    result is some(:short_of_sand(_))
-  }
-
-  height_m = height_after(@stages) + try site.fill.lifts_m.get(@stages.size)
-  strength = @last_morning().strength_kpa
-
-  // The sand comes first, since a shortage can delay a target that's still reached.
-  if not site.fill.has_sand_for(height_m) {
-    :short_of_sand(site.fill.sand_missing_for(height_m))
-  } else if @removal is not none {
-    :not_needed
-  } else if not site.fill.is_safe(height_m, strength) {
-    :too_weak(site.fill.safety_at(height_m, strength))
-  } else if @has_safe_day_after_last_lift(site, height_m) {
-    :gap_too_long
-  } else {
-    :out_of_days
-  }
-}
-
-// If the clay could never carry the first lift that's left out, this is its safety factor at best.
-pub fn Plan.never_carried(self, site: Site) -> Factor? {
-  proved require is_plan_for(site, self)
-
-  claim if @stages.size == site.fill.lifts_m.size {
-    result is none
-  } else {
-    spec height = lifts_mm(site.fill, @stages.size + 1)
-    spec best = best_strength_kpa(site, height_after(@stages))
-    (result is none) == is_carried(site.fill, height, best)
-      and if result is some(factor) { is_safety_factor(site.fill, height, best, factor) }
-  }
-
-  height_m = height_after(@stages) + try site.fill.lifts_m.get(@stages.size)
-  strength = best_strength_kpa(site, height_after(@stages))
-  if site.fill.is_safe(height_m, strength) { none } else { site.fill.safety_at(height_m, strength) }
 }

@@ -6,8 +6,9 @@ import ./calendar { weekday }
 import ./chart { Curve }
 import ./fill { is_safety_factor, lifts_mm }
 import ./forecast { Forecast, can_reach_target, final_settlement_mm }
+import ./left_out { LeftOut, never_carried, why_left_out }
 import ./levelling { Levelling, Obstacle, level_fill, plate_lead_mm, sand_used_m3 }
-import ./plan { LeftOut, Plan, Removal, height_after, is_plan_for }
+import ./plan { Plan, Removal, height_after, is_plan_for }
 import ./record { PlateReading }
 import ./site { Site }
 import ./units { CubicMetres, Factor, Kpa, Metres, Millimetres }
@@ -145,7 +146,7 @@ fn advice_text(site: Site, plan: Plan, reason: LeftOut) -> Text {
   proved require is_plan_for(site, plan)
 
   lift = plan.stages.size + 1
-  if plan.never_carried(site) is some(factor) {
+  if never_carried(site, plan) is some(factor) {
     return "The clay could never carry lift {lift}: its safety factor would be {factor} at best.\n"
   }
 
@@ -292,7 +293,7 @@ fn calendar_section(site: Site, plan: Plan) -> Text {
 
   var text = "CALENDAR\n"
   if not plan.stages.is_empty() { text.add(stage_table(site, plan)) }
-  if plan.left_out(site) is some(reason) {
+  if why_left_out(site, plan) is some(reason) {
     text.add(left_out_text(site, plan.stages.size + 1, reason))
     text.add(advice_text(site, plan, reason))
   }
