@@ -41,7 +41,7 @@ fn warning_text(site: Site, warning: Warning) -> Text {
   spec load = site.final_load_kpa
   claim match warning {
     :heavier_than_fill(_) => result.starts_with("Warning: the final load of {load} kPa is heavier ")
-    :unsafe(_) => result.starts_with("Warning: the final load would have ")
+    :unsafe_final_load(_) => result.starts_with("Warning: the final load would have ")
     :lighter_than_level(_) =>
       result.starts_with("Warning: the final load of {load} kPa is lighter ")
     :unsafe_lift(lift, _) => result.starts_with("Warning: lift {lift + 1} went on ")
@@ -53,7 +53,8 @@ fn warning_text(site: Site, warning: Warning) -> Text {
   what = match warning {
     :heavier_than_fill(weight) =>
       "the final load of {site.final_load_kpa} kPa is heavier than the fill's {weight} kPa"
-    :unsafe(factor) => "the final load would have a safety factor of {factor}, below {least}"
+    :unsafe_final_load(factor) =>
+      "the final load would have a safety factor of {factor}, below {least}"
     :lighter_than_level(weight) =>
       "the final load of {site.final_load_kpa} kPa is lighter than the "
         + "{weight} kPa of fill that the level needs"
@@ -75,7 +76,7 @@ spec fn mentions(site: Site, text: Str, warning: Warning) -> Bool {
   load = site.final_load_kpa
   match warning {
     :heavier_than_fill(_) => text.contains("Warning: the final load of {load} kPa is heavier ")
-    :unsafe(_) => text.contains("Warning: the final load would have ")
+    :unsafe_final_load(_) => text.contains("Warning: the final load would have ")
     :lighter_than_level(_) => text.contains("Warning: the final load of {load} kPa is lighter ")
     :unsafe_lift(lift, _) => text.contains("Warning: lift {lift + 1} went on ")
     :plate_ahead(_, _) => text.contains("Warning: the plate shows ")

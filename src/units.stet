@@ -11,3 +11,16 @@ pub type Hundredths = Decimal(2)  // for a unit weight or an area
 // Five places hold a height times a unit weight, or times an area, exactly.
 pub type ExactKpa = Decimal(5)
 pub type CubicMetres = Decimal(5)
+
+// An ExactKpa has three more places than a Kpa.
+const exact_units_per_hundredth = 1000
+
+pub fn exact_kpa(kpa: Kpa) -> ExactKpa { ExactKpa.units(kpa.units * exact_units_per_hundredth) }
+
+pub fn kpa_rounded_down(exact: ExactKpa) -> Kpa {
+  Kpa.units(exact.units.floor_div(exact_units_per_hundredth))
+}
+
+pub fn kpa_rounded_up(exact: ExactKpa) -> Kpa {
+  Kpa.units(exact.units.ceil_div(exact_units_per_hundredth))
+}
