@@ -37,17 +37,21 @@ fn wide_volume_text(units: i128) -> Text {
   "{units / 100_000}.{Int(units % 100_000).zero_pad(5)}".without_trailing_zeros().with_commas()
 }
 
-fn warning_text(site: Site, warning: Warning) -> Text {
-  spec load = site.final_load_kpa
-  claim match warning {
-    :heavier_than_fill(_) => result.starts_with("Warning: the final load of {load} kPa is heavier ")
-    :unsafe_final_load(_) => result.starts_with("Warning: the final load would have ")
-    :lighter_than_level(_) =>
-      result.starts_with("Warning: the final load of {load} kPa is lighter ")
-    :unsafe_lift(lift, _) => result.starts_with("Warning: lift {lift + 1} went on ")
-    :plate_ahead(_, _) => result.starts_with("Warning: the plate shows ")
-    :disagreement(_, _) => result.starts_with("Warning: the readings disagree: ")
+// The words that tell this warning from the others.
+spec fn opening_words(site: Site, warning: Warning) -> Text {
+  load = site.final_load_kpa
+  match warning {
+    :heavier_than_fill(_) => "Warning: the final load of {load} kPa is heavier "
+    :unsafe_final_load(_) => "Warning: the final load would have "
+    :lighter_than_level(_) => "Warning: the final load of {load} kPa is lighter "
+    :unsafe_lift(lift, _) => "Warning: lift {lift + 1} went on "
+    :plate_ahead(_, _) => "Warning: the plate shows "
+    :disagreement(_, _) => "Warning: the readings disagree: "
   }
+}
+
+fn warning_text(site: Site, warning: Warning) -> Text {
+  claim result.starts_with(opening_words(site, warning))
 
   least = site.fill.safety_factor
   what = match warning {
@@ -71,24 +75,20 @@ fn warning_text(site: Site, warning: Warning) -> Text {
   "Warning: {what}.\n"
 }
 
-// Whether a text has the opening words that tell this warning from the others.
-spec fn mentions(site: Site, text: Str, warning: Warning) -> Bool {
-  load = site.final_load_kpa
-  match warning {
-    :heavier_than_fill(_) => text.contains("Warning: the final load of {load} kPa is heavier ")
-    :unsafe_final_load(_) => text.contains("Warning: the final load would have ")
-    :lighter_than_level(_) => text.contains("Warning: the final load of {load} kPa is lighter ")
-    :unsafe_lift(lift, _) => text.contains("Warning: lift {lift + 1} went on ")
-    :plate_ahead(_, _) => text.contains("Warning: the plate shows ")
-    :disagreement(_, _) => text.contains("Warning: the readings disagree: ")
-  }
+proof fn added_line_shows_its_opening(text: [u8], line: [u8], opening: [u8]) {
+  claim if line.starts_with(opening) { (text + line).contains(opening) }
 }
 
 fn warning_lines(site: Site, warnings: [Warning]) -> Text {
-  claim every warning in warnings { mentions(site, result, warning) }
+  claim every warning in warnings { result.contains(opening_words(site, warning)) }
 
   var text = ""
-  for warning in warnings { text.add(warning_text(site, warning)) }
+  for warning in warnings {
+    line = warning_text(site, warning)
+    proof added_line_shows_its_opening(text, line, opening_words(site, warning))
+    text.add(line)
+  }
+
   text
 }
 
@@ -119,7 +119,7 @@ fn removal_text(site: Site, plan: Plan) -> Text {
 fn verdict(site: Site, plan: Plan) -> Text {
   proved require is_plan_for(site, plan)
 
-  claim every warning in warnings_for(site, plan) { mentions(site, result, warning) }
+  claim every warning in warnings_for(site, plan) { result.contains(opening_words(site, warning)) }
 
   var text = ""
   if site.record is not none { text.add("Forecast on {day_text(site, site.today())}.\n") }
@@ -388,7 +388,7 @@ pub fn text(site: Site, plan: Plan) -> Text {
   proved require is_plan_for(site, plan)
 
   // No warning is lost on its way to the builders.
-  claim every warning in warnings_for(site, plan) { mentions(site, result, warning) }
+  claim every warning in warnings_for(site, plan) { result.contains(opening_words(site, warning)) }
 
   var sections = List<Text>()
   if site.name is some(name) { sections.push("{printf.replace_control_chars(name)}\n") }
