@@ -24,13 +24,15 @@ fn forecast_after_days_off(
   last_day: Size,
   removal_day: Size,
 ) -> Forecast {
-  proved require last_day <= removal_day, every stage in stages { stage.day < last_day }
-  proved require identical(ground_on(site, pace, stages, last_day), some(ground))
-
-  claim is_forecast_on(site, pace, stages, removal_day, result)
+  spec is_last_morning = last_day <= removal_day
+    and identical(ground_on(site, pace, stages, last_day), some(old ground))
+    and every stage in stages { stage.day < last_day }
+  claim if is_last_morning { is_forecast_on(site, pace, stages, removal_day, result) }
 
   for day_off in last_day..removal_day {
-    invariant identical(ground_on(site, pace, stages, day_off), some(ground))
+    invariant if is_last_morning {
+      identical(ground_on(site, pace, stages, day_off), some(ground))
+    }
 
     ground.pass_day()
   }
