@@ -1,6 +1,6 @@
 // The sand fill, and the two limits on its height: the clay's strength and the sand available.
 // These are exact decimals, so a lift that just fits is never refused by rounding, or the reverse.
-import ./units { CubicMetres, ExactKpa, Factor, Hundredths, Kpa, Length, Metres }
+import ./units { CubicMetres, ExactKpa, Factor, Hundredths, Kpa, Length, Metres, VolumeUnits }
 
 type UnitWeight = Hundredths where 1 <= it <= 100, "must be from 1 to 100"
 type Area = Hundredths where 0 < it <= 100_000_000, "must be from 0.01 to 100000000"
@@ -47,8 +47,8 @@ pub fn Fill.sand_for(self, height_m: Metres) -> CubicMetres {
   CubicMetres.units(@area_m2.units * height_m.units)
 }
 
-pub fn Fill.sand_missing_for(self, height_m: Metres) -> CubicMetres {
-  @sand_for(height_m) - @sand_m3
+pub fn Fill.sand_missing_for(self, height_m: Metres) -> VolumeUnits {
+  i128(@area_m2.units) * height_m.units - @sand_m3.units
 }
 
 // Area × height <= sand.
@@ -59,7 +59,7 @@ pub spec fn fits_the_sand(fill: Fill, height_mm: Int) -> Bool {
 pub fn Fill.has_sand_for(self, height_m: Metres) -> Bool {
   claim result == fits_the_sand(self, height_m.units)
 
-  @sand_for(height_m) <= @sand_m3
+  @sand_missing_for(height_m) <= 0
 }
 
 // Whether a factor is 5.14 × strength over a load, rounded down to a hundredth. The load is in

@@ -4,12 +4,12 @@ import ./fill { fits_the_sand, is_carried, is_safety_factor, lifts_mm }
 import ./forecast { best_strength_kpa }
 import ./plan { Plan, height_after, is_plan_for, last_morning_of, may_go_on, ready_day }
 import ./site { Site }
-import ./units { CubicMetres, Factor, Metres }
+import ./units { Factor, Metres, VolumeUnits }
 
 // Why the engineer's last lifts aren't in a plan.
 pub type LeftOut =
   | not_needed
-  | short_of_sand(CubicMetres)  // how much more the next lift needs
+  | short_of_sand(VolumeUnits)  // how much more the next lift needs
   | too_weak(Factor)            // the safety factor that the next lift would have on the deadline
   | gap_too_long                // the gap alone kept the next lift off on some working day
   | out_of_days
@@ -31,7 +31,7 @@ spec fn is_true_reason(site: Site, plan: Plan, reason: LeftOut) -> Bool {
   match reason {
     :not_needed => plan.removal is not none
     :short_of_sand(missing) =>
-      missing > 0 and site.fill.sand_m3.units + missing.units == site.fill.area_m2.units * height
+      missing > 0 and site.fill.sand_m3.units + missing == site.fill.area_m2.units * height
     :too_weak(factor) => plan.removal is none
       and is_safety_factor(site.fill, height, last.strength_kpa, factor)
       and factor < site.fill.safety_factor

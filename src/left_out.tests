@@ -10,7 +10,7 @@ test "a lift that's short of sand is left out, and so is a smaller one after it"
   plan = make(site)
   expect stage_days(plan) == [0, 2]
   expect plan.removal is none
-  expect why_left_out(site, plan) == :short_of_sand(0.01)
+  expect why_left_out(site, plan) == :short_of_sand(1000)  // 0.01 m³
 }
 
 test "a shortage of sand is the reason, even if the target is reached without that lift" {
@@ -19,7 +19,7 @@ test "a shortage of sand is the reason, even if the target is reached without th
   site.target_settlement_mm = 150
   plan = make(site)
   expect plan.removal is not none
-  expect why_left_out(site, plan) == :short_of_sand(0.01)
+  expect why_left_out(site, plan) == :short_of_sand(1000)  // 0.01 m³
 }
 
 test "nothing goes on if the first lift is too heavy" {

@@ -4,14 +4,12 @@ import ./fill { fits_the_sand, is_carried, is_safety_factor, lifts_mm }
 import ./forecast { Forecast }
 import ./plan { Plan, height_after, is_plan_for }
 import ./site { Site }
-import ./units { CubicMetres, Factor, Metres, Millimetres }
+import ./units { CubicMetres, Factor, Metres, Millimetres, VolumeUnits }
 
 // Why a top-up can't go on.
 pub type Obstacle =
-  // How much more it needs, in hundred-thousandths of a m³. No range limits how far the ground
-  // sinks, so this may not fit in CubicMetres.
-  | short_of_sand(i128)
-  | too_weak(Factor)  // the safety factor that it would have
+  | short_of_sand(VolumeUnits)  // how much more it needs
+  | too_weak(Factor)            // the safety factor that it would have
 
 pub type Work =
   | remove(Metres)
@@ -86,8 +84,10 @@ fn obstacles_to(site: Site, height_m: Metres, morning: Forecast) -> List<Obstacl
   claim are_obstacles_to(site, height_m.units, morning, result)
 
   var obstacles = List<Obstacle>()
-  missing = i128(site.fill.area_m2.units) * height_m.units - site.fill.sand_m3.units
-  if missing > 0 { obstacles.push(:short_of_sand(missing)) }
+  if not site.fill.has_sand_for(height_m) {
+    obstacles.push(:short_of_sand(site.fill.sand_missing_for(height_m)))
+  }
+
   if not site.fill.is_safe(height_m, morning.strength_kpa) {
     obstacles.push(:too_weak(site.fill.safety_at(height_m, morning.strength_kpa)))
   }

@@ -11,7 +11,7 @@ import ./levelling { Levelling, Obstacle, level_fill, plate_lead_mm, sand_used_m
 import ./plan { Plan, Removal, height_after, is_plan_for }
 import ./record { PlateReading }
 import ./site { Site }
-import ./units { CubicMetres, Factor, Kpa, Metres, Millimetres }
+import ./units { CubicMetres, Factor, Kpa, Metres, Millimetres, VolumeUnits }
 import ./warnings { Warning, warnings_for }
 
 // These fall on the chart's ticks, and halfway between them.
@@ -30,10 +30,8 @@ fn day_text(site: Site, day: Int) -> Text {
   "{name[..1].upper_ascii()}{name[1..3]} {date}"
 }
 
-fn volume_text(volume: CubicMetres) -> Text { volume.text().without_trailing_zeros().with_commas() }
-
-// The same, for hundred-thousandths of a m³.
-fn wide_volume_text(units: i128) -> Text {
+// Such as "24,182.125".
+fn volume_text(units: VolumeUnits) -> Text {
   "{units / 100_000}.{Int(units % 100_000).zero_pad(5)}".without_trailing_zeros().with_commas()
 }
 
@@ -216,7 +214,7 @@ fn lift_rows(site: Site, plan: Plan) -> List<LiftRow> {
 
 // Such as "0.315 m (1,890 m³)".
 fn amount_text(site: Site, thickness_m: Metres) -> Text {
-  "{thickness_m} m ({volume_text(site.fill.sand_for(thickness_m))} m³)"
+  "{thickness_m} m ({volume_text(site.fill.sand_for(thickness_m).units)} m³)"
 }
 
 // What follows the date and the day in the calendar's last row.
@@ -255,7 +253,7 @@ fn allowance_lines(site: Site, plan: Plan) -> Text {
 
 fn obstacle_text(top_up_m: Metres, obstacle: Obstacle) -> Text {
   why = match obstacle {
-    :short_of_sand(missing) => "it needs {wide_volume_text(missing)} m³ more sand than there is"
+    :short_of_sand(missing) => "it needs {volume_text(missing)} m³ more sand than there is"
     :too_weak(factor) => "it would have a safety factor of {factor}"
   }
 
@@ -276,7 +274,7 @@ fn stage_table(site: Site, plan: Plan) -> Text {
       "{row.day}",
       "Lift {lift + 1}: {verb} {row.added_m} m",
       "{row.height_m}",
-      volume_text(row.sand_used_m3),
+      volume_text(row.sand_used_m3.units),
       "{row.strength_kpa}",
       "{row.safety_factor}",
     ])
@@ -304,9 +302,9 @@ fn calendar_section(site: Site, plan: Plan) -> Text {
     for obstacle in obstacles { text.add(obstacle_text(top_up_m, obstacle)) }
   }
 
-  used = volume_text(sand_used_m3(site, plan))
+  used = volume_text(sand_used_m3(site, plan).units)
   text.add("The safety factor must be at least {site.fill.safety_factor}. ")
-  text.add("The plan uses {used} of {volume_text(site.fill.sand_m3)} m³ of sand.\n")
+  text.add("The plan uses {used} of {volume_text(site.fill.sand_m3.units)} m³ of sand.\n")
   text
 }
 

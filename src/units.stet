@@ -12,6 +12,10 @@ pub type Hundredths = Decimal(2)  // for a unit weight or an area
 pub type ExactKpa = Decimal(5)
 pub type CubicMetres = Decimal(5)
 
+// Hundred-thousandths of a m³, like the units of CubicMetres. No range limits how far the ground
+// sinks, so the sand that a top-up is missing may not fit in that type.
+pub type VolumeUnits = i128
+
 // An ExactKpa has three more places than a Kpa.
 const exact_units_per_hundredth = 1000
 
