@@ -2,7 +2,7 @@
 // lift and no date.
 import ./fill { fits_the_sand, is_carried, is_safety_factor, lifts_mm }
 import ./forecast { Forecast }
-import ./plan { Plan, height_after, is_plan_for }
+import ./plan { Plan, Removal, height_after, is_plan_for }
 import ./site { Site }
 import ./units { CubicMetres, Factor, Metres, Millimetres, VolumeUnits }
 
@@ -17,8 +17,22 @@ pub type Work =
   | leave
   | held_back(top_up_m: Metres, obstacles: List<Obstacle>)  // so the fill is left as it is
 
+// How far the ground sinks, which the fill's height has to allow for.
+pub data Allowance {
+  day: Size,  // the removal's, whose morning has the next two figures
+  settlement_mm: Millimetres,
+  still_to_come_mm: Millimetres,
+  plate_lead_mm: Millimetres,
+}
+
 // Both heights are of all the fill: what the level needs, and what there is once the work is done.
-pub data Levelling { level_m: Metres, needed_m: Metres, work: Work, height_m: Metres }
+pub data Levelling {
+  level_m: Metres,
+  allowance: Allowance,
+  needed_m: Metres,
+  work: Work,
+  height_m: Metres,
+}
 
 // How far the ground has sunk by a morning, in tenths of a millimetre. With a plate, that's what it
 // last showed, and then what's forecast from that day on.
@@ -64,7 +78,7 @@ spec fn are_obstacles_to(site: Site, height_mm: Int, morning: Forecast, found: [
 }
 
 // How far the latest plate reading is ahead of its forecast, or 0 without one.
-pub fn plate_lead_mm(site: Site, plan: Plan) -> Millimetres {
+fn plate_lead_mm(site: Site, plan: Plan) -> Millimetres {
   proved require is_plan_for(site, plan)
 
   // So a plate never lowers the height that's needed.
@@ -74,8 +88,8 @@ pub fn plate_lead_mm(site: Site, plan: Plan) -> Millimetres {
   plate.settled_mm - plan.forecast_mm(site, plate)
 }
 
-fn needed_height_m(level_m: Metres, morning: Forecast, lead_mm: Millimetres) -> Metres {
-  sinking_mm = morning.settlement_mm + morning.still_to_come_mm + lead_mm
+fn needed_height_m(level_m: Metres, allowance: Allowance) -> Metres {
+  sinking_mm = allowance.settlement_mm + allowance.still_to_come_mm + allowance.plate_lead_mm
   level_m + Metres.units(sinking_mm.units.ceil_div(10))
 }
 
@@ -141,20 +155,33 @@ pub fn level_fill(site: Site, plan: Plan) -> Levelling? {
   }
 
   level_m = try site.finished_level_m
-  morning = try plan.removal?.morning
+  Removal { day, morning, .. } = try plan.removal
+  allowance = Allowance {
+    day,
+    settlement_mm: morning.settlement_mm,
+    still_to_come_mm: morning.still_to_come_mm,
+    plate_lead_mm: plate_lead_mm(site, plan),
+  }
+
   lifts_m = height_after(plan.stages)
-  needed_m = needed_height_m(level_m, morning, plate_lead_mm(site, plan))
+  needed_m = needed_height_m(level_m, allowance)
   if needed_m <= lifts_m {
     work: Work = if needed_m == lifts_m { :leave } else { :remove(lifts_m - needed_m) }
-    return Levelling { level_m, needed_m, work, height_m: needed_m }
+    return Levelling { level_m, allowance, needed_m, work, height_m: needed_m }
   }
 
   obstacles = obstacles_to(site, needed_m, morning)
   top_up_m = needed_m - lifts_m
   if obstacles.is_empty() {
-    Levelling { level_m, needed_m, work: :top_up(top_up_m), height_m: needed_m }
+    Levelling { level_m, allowance, needed_m, work: :top_up(top_up_m), height_m: needed_m }
   } else {
-    Levelling { level_m, needed_m, work: :held_back(top_up_m, obstacles), height_m: lifts_m }
+    Levelling {
+      level_m,
+      allowance,
+      needed_m,
+      work: :held_back(top_up_m, obstacles),
+      height_m: lifts_m,
+    }
   }
 }
 

@@ -10,6 +10,13 @@ fn site_at(level_m: Metres) -> Site {
   site
 }
 
+const on_day_60 = Allowance {
+  day: 60,
+  settlement_mm: 200.8,
+  still_to_come_mm: 7.7,
+  plate_lead_mm: 0,
+}
+
 fn levelled(site: Site) -> Levelling {
   level_fill(site, make(site)) else panic("it has a level and a removal date")
 }
@@ -28,20 +35,31 @@ test "the height that's needed is rounded up to a whole millimetre" {
     (650.4, 19.5, 0.1, 2.67),
     (650.4, 19.5, 0.2, 2.671),
   )
-  morning = Forecast { ..make(small_site()).forecasts[0], settlement_mm, still_to_come_mm }
-  expect needed_height_m(2, morning, lead_mm) == needed_m
+  allowance = Allowance { day: 0, settlement_mm, still_to_come_mm, plate_lead_mm: lead_mm }
+  expect needed_height_m(2, allowance) == needed_m
 }
 
 test "fill is removed, left or topped up, to the millimetre" {
   last = make(small_site()).forecasts[60]
   expect (last.settlement_mm, last.still_to_come_mm, last.strength_kpa) == (200.8, 7.7, 21.16)
-  expect levelled(site_at(0))
-    == Levelling { level_m: 0, needed_m: 0.209, work: :remove(2.791), height_m: 0.209 }
+  expect levelled(site_at(0)) == Levelling {
+    level_m: 0,
+    allowance: on_day_60,
+    needed_m: 0.209,
+    work: :remove(2.791),
+    height_m: 0.209,
+  }
+
   expect levelled(site_at(2.79)).work == :remove(0.001)
   expect levelled(site_at(2.791))
-    == Levelling { level_m: 2.791, needed_m: 3, work: :leave, height_m: 3 }
-  expect levelled(site_at(2.792))
-    == Levelling { level_m: 2.792, needed_m: 3.001, work: :top_up(0.001), height_m: 3.001 }
+    == Levelling { level_m: 2.791, allowance: on_day_60, needed_m: 3, work: :leave, height_m: 3 }
+  expect levelled(site_at(2.792)) == Levelling {
+    level_m: 2.792,
+    allowance: on_day_60,
+    needed_m: 3.001,
+    work: :top_up(0.001),
+    height_m: 3.001,
+  }
 }
 
 test "there's nothing to level without a level, or without a removal date" {
@@ -61,6 +79,7 @@ test "a top-up can use the last grain of sand, and no more" {
   site.fill.sand_m3 = 349.99999
   expect levelled(site) == Levelling {
     level_m: 3.291,
+    allowance: on_day_60,
     needed_m: 3.5,
     work: :held_back(0.5, [:short_of_sand(1)]),
     height_m: 3,
@@ -77,6 +96,7 @@ test "a top-up can be as heavy as the clay carries, and no heavier" {
   expect levelled(site_at(4.141)).work == :top_up(1.35)
   expect levelled(site_at(4.142)) == Levelling {
     level_m: 4.142,
+    allowance: on_day_60,
     needed_m: 4.351,
     work: :held_back(1.351, [:too_weak(1.24)]),
     height_m: 3,

@@ -1,4 +1,6 @@
 // The plan, in words and tables for the builders.
+part levelling_text
+
 import printf
 import time { Date }
 import unicode
@@ -7,7 +9,7 @@ import ./chart { Curve }
 import ./fill { is_safety_factor, lifts_mm }
 import ./forecast { Forecast, can_reach_target, final_settlement_mm }
 import ./left_out { LeftOut, never_carried, why_left_out }
-import ./levelling { Levelling, Obstacle, level_fill, plate_lead_mm, sand_used_m3 }
+import ./levelling { Allowance, Levelling, Obstacle, level_fill, sand_used_m3 }
 import ./plan { Plan, Removal, height_after, is_plan_for }
 import ./record { PlateReading }
 import ./site { Site }
@@ -90,13 +92,7 @@ fn warning_lines(site: Site, warnings: [Warning]) -> Text {
   text
 }
 
-fn removal_clause(levelling: Levelling?) -> Text {
-  Levelling { level_m, work, .. } = levelling else return "The extra fill can come off"
-  verb = if work is :held_back(_, _) { "can't" } else { "can" }
-  "The fill {verb} be levelled to {level_m} m"
-}
-
-fn removal_text(site: Site, plan: Plan) -> Text {
+fn removal_text(site: Site, plan: Plan, levelling: Levelling?) -> Text {
   proved require is_plan_for(site, plan)
 
   target = "The settlement target of {site.target_settlement_mm} mm"
@@ -105,7 +101,8 @@ fn removal_text(site: Site, plan: Plan) -> Text {
     return "No removal date.\n{target} isn't reached by the deadline, {deadline}.\n"
   }
 
-  var text = "{removal_clause(level_fill(site, plan))} on {day_text(site, removal.day)}.\n"
+  clause = levelling.map(levelling_clause) else "The extra fill can come off"
+  var text = "{clause} on {day_text(site, removal.day)}.\n"
   text.add("{target} is reached on {day_text(site, removal.target_day)}.\n")
   if removal.day > site.calendar.deadline_day() {
     text.add("That meets the deadline, but the next working day comes after it.\n")
@@ -114,14 +111,14 @@ fn removal_text(site: Site, plan: Plan) -> Text {
   text
 }
 
-fn verdict(site: Site, plan: Plan) -> Text {
+fn verdict(site: Site, plan: Plan, levelling: Levelling?) -> Text {
   proved require is_plan_for(site, plan)
 
   claim every warning in warnings_for(site, plan) { result.contains(opening_words(site, warning)) }
 
   var text = ""
   if site.record is not none { text.add("Forecast on {day_text(site, site.today())}.\n") }
-  text.add(removal_text(site, plan))
+  text.add(removal_text(site, plan, levelling))
   text.add(warning_lines(site, warnings_for(site, plan)))
   text
 }
@@ -212,55 +209,7 @@ fn lift_rows(site: Site, plan: Plan) -> List<LiftRow> {
   rows
 }
 
-// Such as "0.315 m (1,890 m³)".
-fn amount_text(site: Site, thickness_m: Metres) -> Text {
-  "{thickness_m} m ({volume_text(site.fill.sand_for(thickness_m).units)} m³)"
-}
-
-// What follows the date and the day in the calendar's last row.
-fn removal_cells(site: Site, plan: Plan) -> List<Text> {
-  proved require is_plan_for(site, plan)
-
-  levelling = level_fill(site, plan) else return ["Remove extra fill"]
-  work = match levelling.work {
-    :remove(thickness_m) => "Remove {amount_text(site, thickness_m)}"
-    :top_up(thickness_m) => "Top up {amount_text(site, thickness_m)}"
-    :leave | :held_back(_, _) => "Leave as it is"
-  }
-
-  [work, "{levelling.height_m}"]
-}
-
-// What the height that's needed allows for, where the report's last section doesn't show it.
-fn allowance_lines(site: Site, plan: Plan) -> Text {
-  proved require is_plan_for(site, plan)
-
-  if site.finished_level_m is none { return "" }
-  Removal { day, morning, .. } = plan.removal else return ""
-  var text = ""
-  lead_mm = plate_lead_mm(site, plan)
-  if lead_mm > 0 {
-    text.add("The height allows for the plate's lead of {lead_mm} mm.\n")
-  }
-
-  if day > plan.last_day() {
-    text.add("The height allows for {morning.settlement_mm} mm settled and ")
-    text.add("{morning.still_to_come_mm} mm to come on {day_text(site, day)}.\n")
-  }
-
-  text
-}
-
-fn obstacle_text(top_up_m: Metres, obstacle: Obstacle) -> Text {
-  why = match obstacle {
-    :short_of_sand(missing) => "it needs {volume_text(missing)} m³ more sand than there is"
-    :too_weak(factor) => "it would have a safety factor of {factor}"
-  }
-
-  "The top-up of {top_up_m} m can't go on: {why}.\n"
-}
-
-fn stage_table(site: Site, plan: Plan) -> Text {
+fn stage_table(site: Site, plan: Plan, levelling: Levelling?) -> Text {
   proved require is_plan_for(site, plan)
 
   var rows: List<List<Text>> = [
@@ -281,26 +230,24 @@ fn stage_table(site: Site, plan: Plan) -> Text {
   }
 
   if plan.removal is some(Removal { day, .. }) {
-    rows.push([day_text(site, day), "{day}"] + removal_cells(site, plan))
+    work: List<Text> = levelling.map(done => levelling_cells(site, done)) else ["Remove extra fill"]
+    rows.push([day_text(site, day), "{day}"] + work)
   }
 
   unicode.format_table(rows, [:left, :right, :left, :right, :right, :right, :right])
 }
 
-fn calendar_section(site: Site, plan: Plan) -> Text {
+fn calendar_section(site: Site, plan: Plan, levelling: Levelling?) -> Text {
   proved require is_plan_for(site, plan)
 
   var text = "CALENDAR\n"
-  if not plan.stages.is_empty() { text.add(stage_table(site, plan)) }
+  if not plan.stages.is_empty() { text.add(stage_table(site, plan, levelling)) }
   if why_left_out(site, plan) is some(reason) {
     text.add(left_out_text(site, plan.stages.size + 1, reason))
     text.add(advice_text(site, plan, reason))
   }
 
-  text.add(allowance_lines(site, plan))
-  if level_fill(site, plan)?.work is some(:held_back(top_up_m, obstacles)) {
-    for obstacle in obstacles { text.add(obstacle_text(top_up_m, obstacle)) }
-  }
+  if levelling is some(done) { text.add(levelling_lines(site, done, plan.last_day())) }
 
   used = volume_text(sand_used_m3(site, plan).units)
   text.add("The safety factor must be at least {site.fill.safety_factor}. ")
@@ -388,10 +335,11 @@ pub fn text(site: Site, plan: Plan) -> Text {
   // No warning is lost on its way to the builders.
   claim every warning in warnings_for(site, plan) { result.contains(opening_words(site, warning)) }
 
+  levelling = level_fill(site, plan)
   var sections = List<Text>()
   if site.name is some(name) { sections.push("{printf.replace_control_chars(name)}\n") }
-  sections.push(verdict(site, plan))
-  sections.push(calendar_section(site, plan))
+  sections.push(verdict(site, plan, levelling))
+  sections.push(calendar_section(site, plan, levelling))
   if site.record is some(record) and not record.plate.is_empty() {
     sections.push(plate_section(site, plan, record.plate))
   }
