@@ -1,6 +1,7 @@
 // Reads a printed report back, as a builder would, and checks it against the site and its plan. It
 // uses none of the report's code, nor the fill's or the calendar's arithmetic.
 import time { Date }
+import ./forecast { Forecast }
 import ./plan { Plan, Removal }
 import ./samples { on }
 import ./site { Site }
@@ -65,16 +66,48 @@ fn only_line(report: Str, words: Str) -> Text {
   lines[0]
 }
 
+fn lifts_height(site: Site, lifts: Int) -> Metres { site.fill.lifts_m[..lifts].sum() }
+
+fn last_forecast(plan: Plan) -> Forecast { plan.forecasts[plan.forecasts.size - 1] }
+
+// Loads are in hundred-thousandths of a kPa, and a Kpa counts hundredths.
+pub const load_per_hundredth = 1000
+
+pub fn weight_of(site: Site, height_m: Metres) -> Int {
+  site.fill.unit_weight_kn_m3.units * height_m.units
+}
+
+pub fn final_load_of(site: Site) -> Int { site.final_load_kpa.units * load_per_hundredth }
+
+// The clay fails under 5.14 times its strength.
+fn failure_load(strength: Kpa) -> Int { strength.units * load_per_hundredth * 514 / 100 }
+
+fn factor_under(load: Int, strength: Kpa) -> Factor {
+  Factor.units(failure_load(strength) * 100 / load)
+}
+
+// The most that the clay carries with the site's safety factor.
+pub fn safe_load(site: Site, strength: Kpa) -> Int {
+  failure_load(strength) * 100 / site.fill.safety_factor.units
+}
+
+// Volumes are in hundred-thousandths of a m³.
+fn sand_needed(site: Site, height_m: Metres) -> Int { site.fill.area_m2.units * height_m.units }
+
+fn sand_missing(site: Site, height_m: Metres) -> Int {
+  sand_needed(site, height_m) - site.fill.sand_m3.units
+}
+
+fn volume(units: Int) -> Text {
+  CubicMetres.units(units).text().without_trailing_zeros().with_commas()
+}
+
 // The removal day's work, as the builders should be told it.
 data ExpectedRemoval {
   verdict: Text = "The extra fill can come off",
   row: Text = "Remove extra fill",
   top_up_m: Metres = 0,
   obstacle_lines: Text = "",
-}
-
-fn volume(units: Int) -> Text {
-  CubicMetres.units(units).text().without_trailing_zeros().with_commas()
 }
 
 pub fn expected_lead(site: Site, plan: Plan) -> Millimetres {
@@ -95,9 +128,9 @@ fn expected_removal(site: Site, plan: Plan) -> ExpectedRemoval {
     plan.removal?.morning,
     expected_height(site, plan),
   ) else return ExpectedRemoval {}
-  lifts_m = site.fill.lifts_m[..plan.stages.size].sum()
+  lifts_m = lifts_height(site, plan.stages.size)
   moved_m = (needed_m - lifts_m).abs()
-  amount = "{moved_m} m ({volume(site.fill.area_m2.units * moved_m.units)} m³)"
+  amount = "{moved_m} m ({volume(sand_needed(site, moved_m))} m³)"
   verdict = "The fill can be levelled to {level_m} m"
   if needed_m < lifts_m {
     return ExpectedRemoval { verdict, row: "Remove {amount} {needed_m}" }
@@ -108,13 +141,12 @@ fn expected_removal(site: Site, plan: Plan) -> ExpectedRemoval {
   }
 
   var reasons = List<Text>()
-  missing = site.fill.area_m2.units * needed_m.units - site.fill.sand_m3.units
+  missing = sand_missing(site, needed_m)
   if missing > 0 {
     reasons.push("it needs {volume(missing)} m³ more sand than there is")
   }
 
-  weight = site.fill.unit_weight_kn_m3.units * needed_m.units
-  factor = Factor.units(514_000 * morning.strength_kpa.units / weight)
+  factor = factor_under(weight_of(site, needed_m), morning.strength_kpa)
   if factor < site.fill.safety_factor { reasons.push("it would have a safety factor of {factor}") }
   if reasons.is_empty() {
     return ExpectedRemoval { verdict, row: "Top up {amount} {needed_m}", top_up_m: moved_m }
@@ -186,17 +218,16 @@ fn expect_verdict(site: Site, plan: Plan, report: Str) {
 fn expect_warnings(site: Site, plan: Plan, report: Str) {
   var warnings = List<Text>()
   if plan.removal is not none and site.final_load_kpa > 0 {
-    height_m = site.fill.lifts_m[..plan.stages.size].sum()
-    weight = site.fill.unit_weight_kn_m3.units * height_m.units
-    if site.final_load_kpa.units * 1000 > weight {
+    weight = weight_of(site, lifts_height(site, plan.stages.size))
+    if final_load_of(site) > weight {
       warnings.push(
         "Warning: the final load of {site.final_load_kpa} kPa is heavier than the fill's "
-          + "{Kpa.units(weight / 1000)} kPa.\n"
+          + "{Kpa.units(weight / load_per_hundredth)} kPa.\n"
       )
     }
 
-    strength = plan.forecasts[plan.forecasts.size - 1].strength_kpa
-    factor = Factor.units(514 * strength.units / site.final_load_kpa.units)
+    strength = last_forecast(plan).strength_kpa
+    factor = factor_under(final_load_of(site), strength)
     if factor < site.fill.safety_factor {
       warnings.push(
         "Warning: the final load would have a safety factor of {factor}, "
@@ -206,18 +237,18 @@ fn expect_warnings(site: Site, plan: Plan, report: Str) {
   }
 
   if expected_height(site, plan) is some(needed_m) {
-    weight = site.fill.unit_weight_kn_m3.units * needed_m.units
-    if site.final_load_kpa.units * 1000 < weight {
+    weight = weight_of(site, needed_m)
+    if final_load_of(site) < weight {
       warnings.push(
         "Warning: the final load of {site.final_load_kpa} kPa is lighter than the "
-          + "{Kpa.units((weight + 999) / 1000)} kPa of fill that the level needs.\n"
+          + "{Kpa.units((weight + load_per_hundredth - 1) / load_per_hundredth)} kPa of fill that the level needs.\n"
       )
     }
   }
 
   for lift, day in recorded_days(site) {
-    weight = site.fill.unit_weight_kn_m3.units * site.fill.lifts_m[..lift + 1].sum().units
-    factor = Factor.units(514_000 * plan.forecasts[day].strength_kpa.units / weight)
+    weight = weight_of(site, lifts_height(site, lift + 1))
+    factor = factor_under(weight, plan.forecasts[day].strength_kpa)
     if factor < site.fill.safety_factor {
       warnings.push(
         "Warning: lift {lift + 1} went on with a safety factor of {factor}, "
@@ -275,12 +306,11 @@ fn expect_lifts(site: Site, plan: Plan, report: Str) {
     expect number<Metres>(added) == site.fill.lifts_m[lift] and number<Metres>(height) == height_m
 
     sand_m3 = number<CubicMetres>(sand)
-    expect sand_m3.units == site.fill.area_m2.units * height_m.units
+    expect sand_m3.units == sand_needed(site, height_m)
     expect sand_m3 <= site.fill.sand_m3
 
     expect number<Kpa>(strength) == plan.forecasts[day].strength_kpa
-    exact = 5.14 * F64(number<Kpa>(strength)) / (F64(site.fill.unit_weight_kn_m3) * F64(height_m))
-    expect -1e-9 <= exact - F64(number<Factor>(factor)) <= 0.01
+    expect number<Factor>(factor) == factor_under(weight_of(site, height_m), number<Kpa>(strength))
   }
 
   totals = only_line(report, "The plan uses")
@@ -288,7 +318,7 @@ fn expect_lifts(site: Site, plan: Plan, report: Str) {
     totals.words().list() else panic("the totals have these words")
   expect required == "{site.fill.safety_factor}."
   top_up_m = expected_removal(site, plan).top_up_m
-  expect number<CubicMetres>(used).units == sand_m3.units + site.fill.area_m2.units * top_up_m.units
+  expect number<CubicMetres>(used).units == sand_m3.units + sand_needed(site, top_up_m)
   expect number<CubicMetres>(used) <= number<CubicMetres>(there_is) == site.fill.sand_m3
 }
 
@@ -296,16 +326,13 @@ fn expect_lifts(site: Site, plan: Plan, report: Str) {
 // then it has to cover every working day that's left.
 fn expect_gap_or_calendar(site: Site, plan: Plan, line: Str) {
   next = plan.stages.size + 1
-  weight = site.fill.unit_weight_kn_m3.units * site.fill.lifts_m[..next].sum().units
+  weight = weight_of(site, lifts_height(site, next))
   var has_usable_day = false, has_day_after_gap = false
   for day, forecast in plan.forecasts {
     if day < today_of(site) { continue }
     date = site.calendar.start.plus_days(day) else panic("it's by the deadline")
     if plan.stages.last() is some(before) and day > before.day and is_worked(site, date) {
-      if 514_000 * forecast.strength_kpa.units >= site.fill.safety_factor.units * weight {
-        has_usable_day = true
-      }
-
+      if weight <= safe_load(site, forecast.strength_kpa) { has_usable_day = true }
       if day - before.day >= site.fill.min_gap_days { has_day_after_gap = true }
     }
   }
@@ -329,19 +356,18 @@ fn expect_left_out(site: Site, plan: Plan, report: Str) {
   expect line.starts_with(
     if next == last { "Lift {next} is" } else { "Lifts {next} to {last} are" }
   )
-  height_m = site.fill.lifts_m[..next].sum()
-  missing = site.fill.area_m2.units * height_m.units - site.fill.sand_m3.units
-  strength = F64(plan.forecasts[plan.forecasts.size - 1].strength_kpa)
-  factor = 5.14 * strength / (F64(site.fill.unit_weight_kn_m3) * F64(height_m))
+  height_m = lifts_height(site, next)
+  missing = sand_missing(site, height_m)
+  factor = factor_under(weight_of(site, height_m), last_forecast(plan).strength_kpa)
   words = line.trim_suffix(".").words().list()
   if missing > 0 {
     [.., "needs", amount, "m³", "more", "sand", _, _, _] = words else panic("sand is missing")
     expect number<CubicMetres>(amount).units == missing
   } else if plan.removal is not none {
     expect line.ends_with("the target is reached first.")
-  } else if factor < F64(site.fill.safety_factor) - 1e-9 {
+  } else if factor < site.fill.safety_factor {
     [.., "safety", "factor", "of", printed] = words else panic("the clay is too weak")
-    expect -1e-9 <= factor - F64(number<Factor>(printed)) <= 0.01
+    expect number<Factor>(printed) == factor
   } else {
     expect_gap_or_calendar(site, plan, line)
   }
@@ -350,7 +376,7 @@ fn expect_left_out(site: Site, plan: Plan, report: Str) {
 // The weakest layer's strength under the whole weight of the first lifts. The samples' strengths
 // and gains are whole hundredths, so this is exact until it's rounded down.
 pub fn best_strength(site: Site, lifts: Int) -> Kpa {
-  weight = site.fill.unit_weight_kn_m3.units * site.fill.lifts_m[..lifts].sum().units
+  weight = weight_of(site, lifts_height(site, lifts))
   strengths = site.soil.layers.map(layer => {
     gained = number<Factor>("{layer.strength_gain}").units * weight / 100_000
     number<Kpa>("{layer.strength_kpa}") + Kpa.units(gained)
@@ -368,17 +394,14 @@ fn expect_advice(site: Site, plan: Plan, report: Str) {
 
   var advice = ""
   if next <= site.fill.lifts_m.size {
-    height = site.fill.lifts_m[..next].sum().units
-    weight = site.fill.unit_weight_kn_m3.units * height
-    best = Factor.units(514_000 * best_strength(site, next - 1).units / weight)
-    is_short = site.fill.area_m2.units * height > site.fill.sand_m3.units
+    height_m = lifts_height(site, next)
+    best = factor_under(weight_of(site, height_m), best_strength(site, next - 1))
     if best < site.fill.safety_factor {
       advice.add("The clay could never carry lift {next}: ")
       advice.add("its safety factor would be {best} at best.\n")
-    } else if is_short {
+    } else if sand_missing(site, height_m) > 0 {
       if next < site.fill.lifts_m.size {
-        needed = CubicMetres.units(site.fill.area_m2.units * site.fill.lifts_m.sum().units)
-        missing = (needed - site.fill.sand_m3).text().without_trailing_zeros().with_commas()
+        missing = volume(sand_missing(site, site.fill.lifts_m.sum()))
         advice.add("All the lifts together need {missing} m³ more sand than there is.\n")
       }
 
@@ -440,13 +463,13 @@ fn millimetres_in(report: Str, label: Str) -> Millimetres {
 }
 
 fn expect_outlook(site: Site, plan: Plan, report: Str) {
-  last = plan.forecasts[plan.forecasts.size - 1]
+  last = last_forecast(plan)
   expect day_at_end(site, only_line(report, "STILL TO COME")) == plan.forecasts.size - 1
   expect millimetres_in(report, "Settled so far") == last.settlement_mm
   expect millimetres_in(report, "under the final load of {site.final_load_kpa} kPa")
     == last.still_to_come_mm
 
-  height_m = site.fill.lifts_m[..plan.stages.size].sum()
+  height_m = lifts_height(site, plan.stages.size)
   load_kpa = F64(height_m) * F64(site.fill.unit_weight_kn_m3)
   final_mm = site.soil.layers.sum(layer => layer.mv_m2_per_mn * F64(layer.thickness_m) * load_kpa)
   to_come = millimetres_in(report, "the {height_m} m of fill stays on")

@@ -1,7 +1,10 @@
 import ./calendar { Calendar }
 import ./fill { Fill }
 import ./plan { make }
-import ./printout { best_strength, expect_report_of, expected_lead }
+import ./printout {
+  best_strength, expect_report_of, expected_lead, final_load_of, load_per_hundredth, safe_load,
+  weight_of,
+}
 import ./record { Record }
 import ./samples { SampleRecord, SampleSite, as_of, on, small_site }
 import ./soil { Soil }
@@ -172,10 +175,9 @@ test "a final load is warned of exactly when it's over the fill's weight or the 
   var site = sample.site()
   site.target_settlement_mm = site.target_settlement_mm.div(10, :up)  // so that most reach it
   plan = make(site)
-  weight = site.fill.unit_weight_kn_m3.units * height_after(plan.stages).units / 1000
-  limit = 514 * plan.last_morning().strength_kpa.units / site.fill.safety_factor.units
-  for hundredths in [weight, limit] {
-    site.final_load_kpa = Kpa.units(max(hundredths + nudge, 0))
+  weight = weight_of(site, height_after(plan.stages))
+  for load in [weight, safe_load(site, plan.last_morning().strength_kpa)] {
+    site.final_load_kpa = Kpa.units(max(load / load_per_hundredth + nudge, 0))
     expect_report_of(site, make(site), report_for(site))
   }
 }
@@ -187,9 +189,8 @@ fn expect_levels_are_reported(take site: Site, nudge: Nudge) {
   sunk = morning.settlement_mm + morning.still_to_come_mm + expected_lead(site, plan)
   sunk_mm = sunk.units.ceil_div(10)
   sand_mm = site.fill.sand_m3.units / site.fill.area_m2.units
-  carried_mm = 514_000 * morning.strength_kpa.units
-    / (site.fill.safety_factor.units * site.fill.unit_weight_kn_m3.units)
-  final_load_mm = site.final_load_kpa.units * 1000 / site.fill.unit_weight_kn_m3.units
+  carried_mm = safe_load(site, morning.strength_kpa) / weight_of(site, 0.001)
+  final_load_mm = final_load_of(site) / weight_of(site, 0.001)
   for height_mm in [0, height_after(plan.stages).units, sand_mm, carried_mm, final_load_mm] {
     site.finished_level_m = Metres.units(max(height_mm + nudge - sunk_mm, 0))
     expect_report_of(site, plan, text(site, plan))
@@ -326,8 +327,7 @@ test "a lift that's said to be beyond the clay stays off, with any sand and any 
   var site = sample.site()
   for edit layer in site.soil.layers { layer.cv_m2_per_year *= 1e5 }
   first_m = site.fill.lifts_m[0]
-  most_mm = 514_000 * best_strength(site, 1).units
-    / (site.fill.safety_factor.units * site.fill.unit_weight_kn_m3.units)
+  most_mm = safe_load(site, best_strength(site, 1)) / weight_of(site, 0.001)
   site.fill.lifts_m = [first_m, Metres.units(max(most_mm + nudge - first_m.units, 1))]
   plan = make(site)
   report = text(site, plan)
