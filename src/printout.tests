@@ -159,25 +159,6 @@ fn expected_removal(site: Site, plan: Plan) -> ExpectedRemoval {
   }
 }
 
-// What the height allows for, beyond the figures at the report's end.
-fn expected_allowances(site: Site, plan: Plan) -> Text {
-  if site.finished_level_m is none { return "" }
-  Removal { day, morning, .. } = plan.removal else return ""
-  var lines = ""
-  lead = expected_lead(site, plan)
-  if lead > 0 {
-    lines.add("The height allows for the plate's lead of {lead} mm.\n")
-  }
-
-  if day >= plan.forecasts.size {
-    date = site.calendar.start.plus_days(day) else panic("the removal has a date")
-    lines.add("The height allows for {morning.settlement_mm} mm settled and ")
-    lines.add("{morning.still_to_come_mm} mm to come on {with_weekday(date)}.\n")
-  }
-
-  lines
-}
-
 fn expect_verdict(site: Site, plan: Plan, report: Str) {
   target = only_line(report, "The settlement target of {site.target_settlement_mm} mm")
   deadline = time.days_between(site.calendar.start, site.calendar.deadline)
@@ -200,94 +181,88 @@ fn expect_verdict(site: Site, plan: Plan, report: Str) {
     expect report.count("extra fill") == if site.finished_level_m is none { 2 } else { 0 }
     expect report.contains("comes after it") == (removal > deadline)
     expect not report.contains("No removal date") and not report.contains("never reach")
-
-    (_, some(rows)) = report.cut_text("Safety factor\n") else panic("the calendar has a table")
-    words = rows.lines()[plan.stages.size].words().list()
-    expect day_of_row(site, words) == removal and words[3..].join(" ") == expected.row
-    expect_working_day(site, words[1])
   } else {
     expect target.contains("isn't reached") and day_at_end(site, target) == deadline
     expect verdict.starts_with("No removal date.\n")
-    for words in ["come off", "Remove", "levelled", "Top up", "Leave as it is"] {
-      expect not report.contains(words)
-    }
+    for words in ["come off", "levelled"] { expect not report.contains(words) }
   }
 }
 
-// The warnings end the verdict's paragraph. They're worked out here in whole hundredths.
-fn expect_warnings(site: Site, plan: Plan, report: Str) {
+fn expected_heavier_than_fill(site: Site, plan: Plan) -> List<Text> {
+  weight = weight_of(site, lifts_height(site, plan.stages.size))
+  if plan.removal is none or final_load_of(site) <= weight { return [] }
+  shown = Kpa.units(weight / load_per_hundredth)
+  ["the final load of {site.final_load_kpa} kPa is heavier than the fill's {shown} kPa"]
+}
+
+fn expected_unsafe_final_load(site: Site, plan: Plan) -> List<Text> {
+  if plan.removal is none or site.final_load_kpa == 0 { return [] }
+  factor = factor_under(final_load_of(site), last_forecast(plan).strength_kpa)
+  if factor >= site.fill.safety_factor { return [] }
+  ["the final load would have a safety factor of {factor}, below {site.fill.safety_factor}"]
+}
+
+fn expected_lighter_than_level(site: Site, plan: Plan) -> List<Text> {
+  needed_m = expected_height(site, plan) else return []
+  weight = weight_of(site, needed_m)
+  if final_load_of(site) >= weight { return [] }
+  shown = Kpa.units((weight + load_per_hundredth - 1) / load_per_hundredth)
+  load = site.final_load_kpa
+  ["the final load of {load} kPa is lighter than the {shown} kPa of fill that the level needs"]
+}
+
+fn expected_unsafe_lifts(site: Site, plan: Plan) -> List<Text> {
+  least = site.fill.safety_factor
   var warnings = List<Text>()
-  if plan.removal is not none and site.final_load_kpa > 0 {
-    weight = weight_of(site, lifts_height(site, plan.stages.size))
-    if final_load_of(site) > weight {
-      warnings.push(
-        "Warning: the final load of {site.final_load_kpa} kPa is heavier than the fill's "
-          + "{Kpa.units(weight / load_per_hundredth)} kPa.\n"
-      )
-    }
-
-    strength = last_forecast(plan).strength_kpa
-    factor = factor_under(final_load_of(site), strength)
-    if factor < site.fill.safety_factor {
-      warnings.push(
-        "Warning: the final load would have a safety factor of {factor}, "
-          + "below {site.fill.safety_factor}.\n"
-      )
-    }
-  }
-
-  if expected_height(site, plan) is some(needed_m) {
-    weight = weight_of(site, needed_m)
-    if final_load_of(site) < weight {
-      warnings.push(
-        "Warning: the final load of {site.final_load_kpa} kPa is lighter than the "
-          + "{Kpa.units((weight + load_per_hundredth - 1) / load_per_hundredth)} kPa of fill that the level needs.\n"
-      )
-    }
-  }
-
   for lift, day in recorded_days(site) {
     weight = weight_of(site, lifts_height(site, lift + 1))
     factor = factor_under(weight, plan.forecasts[day].strength_kpa)
-    if factor < site.fill.safety_factor {
-      warnings.push(
-        "Warning: lift {lift + 1} went on with a safety factor of {factor}, "
-          + "below {site.fill.safety_factor}.\n"
-      )
+    if factor < least {
+      warnings.push("lift {lift + 1} went on with a safety factor of {factor}, below {least}")
     }
   }
 
-  if plan.pace == 100 and site.record is some(record) and record.plate.last() is some(latest) {
-    forecast = plan.forecasts[day_of(site, latest.date)].settlement_mm
-    if 10 * (latest.settled_mm - forecast).units > forecast.units {
-      warnings.push(
-        "Warning: the plate shows {latest.settled_mm} mm against a forecast of {forecast} mm.\n"
-      )
-    }
-  }
+  warnings
+}
 
+fn expected_plate_ahead(site: Site, plan: Plan) -> List<Text> {
+  latest = site.record?.plate.last() else return []
+  forecast = plan.forecasts[day_of(site, latest.date)].settlement_mm
+  if plan.pace < 100 or 10 * (latest.settled_mm - forecast).units <= forecast.units { return [] }
+  ["the plate shows {latest.settled_mm} mm against a forecast of {forecast} mm"]
+}
+
+fn expected_disagreement(site: Site, plan: Plan) -> List<Text> {
   plate = site.record?.plate else []
   for at, earlier in reverse plate {
     forecast = plan.forecasts[day_of(site, earlier.date)].settlement_mm
     shortfall = forecast - earlier.settled_mm
     if at < plate.size - 1 and shortfall > 5 and shortfall * 10 > forecast {
-      warnings.push(
-        "Warning: the readings disagree: {earlier.settled_mm} mm on {with_weekday(earlier.date)} "
-          + "against a forecast of {forecast} mm.\n"
-      )
-      break
+      shown = "{earlier.settled_mm} mm on {with_weekday(earlier.date)}"
+      return ["the readings disagree: {shown} against a forecast of {forecast} mm"]
     }
   }
 
-  expect report.count("Warning") == warnings.size
-  expect report.contains(warnings.join("") + "\nCALENDAR\n")
+  []
 }
 
-fn expect_lifts(site: Site, plan: Plan, report: Str) {
+// The warnings end the verdict's paragraph, in this order.
+fn expect_warnings(site: Site, plan: Plan, report: Str) {
+  warnings = expected_heavier_than_fill(site, plan)
+    + expected_unsafe_final_load(site, plan)
+    + expected_lighter_than_level(site, plan)
+    + expected_unsafe_lifts(site, plan)
+    + expected_plate_ahead(site, plan)
+    + expected_disagreement(site, plan)
+  expect report.count("Warning") == warnings.size
+  expect report.contains(warnings.map(what => "Warning: {what}.\n").join("") + "\nCALENDAR\n")
+}
+
+fn expect_lift_rows(site: Site, plan: Plan, report: Str) {
   rows = report.lines().filter(line => line.contains(": add"))
   expect rows.size == plan.stages.size >= recorded_days(site).size
 
-  var height_m: Metres = 0, sand_m3: CubicMetres = 0
+  var height_m: Metres = 0
   for lift, row in rows {
     words = row.words().list()
     [_, date, _, "Lift", count, verb, added, "m", height, sand, strength, factor] =
@@ -312,14 +287,19 @@ fn expect_lifts(site: Site, plan: Plan, report: Str) {
     expect number<Kpa>(strength) == plan.forecasts[day].strength_kpa
     expect number<Factor>(factor) == factor_under(weight_of(site, height_m), number<Kpa>(strength))
   }
+}
 
-  totals = only_line(report, "The plan uses")
-  [.., required, "The", "plan", "uses", used, "of", there_is, _, _, _] =
-    totals.words().list() else panic("the totals have these words")
-  expect required == "{site.fill.safety_factor}."
-  top_up_m = expected_removal(site, plan).top_up_m
-  expect number<CubicMetres>(used).units == sand_m3.units + sand_needed(site, top_up_m)
-  expect number<CubicMetres>(used) <= number<CubicMetres>(there_is) == site.fill.sand_m3
+fn expect_removal_row(site: Site, plan: Plan, report: Str) {
+  removal = plan.removal else {
+    for words in ["Remove", "Top up", "Leave as it is"] { expect not report.contains(words) }
+    return
+  }
+
+  (_, some(rows)) = report.cut_text("Safety factor\n") else panic("the calendar has a table")
+  words = rows.lines()[plan.stages.size].words().list()
+  expect day_of_row(site, words) == removal.day
+  expect words[3..].join(" ") == expected_removal(site, plan).row
+  expect_working_day(site, words[1])
 }
 
 // The gap is blamed if there's a working day on which the clay could have carried the lift, and
@@ -385,42 +365,86 @@ pub fn best_strength(site: Site, lifts: Int) -> Kpa {
   strengths.min() else panic("there's a layer")
 }
 
-// What follows the reason for leaving lifts out, up to the calendar's last line.
-fn expect_advice(site: Site, plan: Plan, report: Str) {
+// What follows the reason for leaving lifts out.
+fn expected_advice(site: Site, plan: Plan) -> Text {
   next = plan.stages.size + 1
-  levelling = expected_allowances(site, plan) + expected_removal(site, plan).obstacle_lines
-  expect report.contains("\n{levelling}The safety factor must")
-  for words in ["height allows", "top-up"] { expect report.count(words) == levelling.count(words) }
+  if next > site.fill.lifts_m.size { return "" }
+
+  height_m = lifts_height(site, next)
+  best = factor_under(weight_of(site, height_m), best_strength(site, next - 1))
+  if best < site.fill.safety_factor {
+    return "The clay could never carry lift {next}: its safety factor would be {best} at best.\n"
+  }
+
+  if sand_missing(site, height_m) <= 0 { return "" }
 
   var advice = ""
-  if next <= site.fill.lifts_m.size {
-    height_m = lifts_height(site, next)
-    best = factor_under(weight_of(site, height_m), best_strength(site, next - 1))
-    if best < site.fill.safety_factor {
-      advice.add("The clay could never carry lift {next}: ")
-      advice.add("its safety factor would be {best} at best.\n")
-    } else if sand_missing(site, height_m) > 0 {
-      if next < site.fill.lifts_m.size {
-        missing = volume(sand_missing(site, site.fill.lifts_m.sum()))
-        advice.add("All the lifts together need {missing} m³ more sand than there is.\n")
-      }
+  if next < site.fill.lifts_m.size {
+    missing = volume(sand_missing(site, site.fill.lifts_m.sum()))
+    advice.add("All the lifts together need {missing} m³ more sand than there is.\n")
+  }
 
-      is_reached_by_today = plan.forecasts[..today_of(site) + 1].any(
-        forecast => forecast.settlement_mm >= site.target_settlement_mm
-      )
-      if plan.removal is not none and not is_reached_by_today {
-        advice.add("The target is still reached, but more sand may bring the removal forward.\n")
-      }
-    }
+  is_reached_by_today = plan.forecasts[..today_of(site) + 1].any(
+    forecast => forecast.settlement_mm >= site.target_settlement_mm
+  )
+  if plan.removal is not none and not is_reached_by_today {
+    advice.add("The target is still reached, but more sand may bring the removal forward.\n")
+  }
 
-    expect report.contains(
-      "{only_line(report, "left out")}\n{advice}{levelling}The safety factor must"
-    )
+  advice
+}
+
+// The advice is all that comes between that reason and the rest of the calendar.
+fn expect_advice(site: Site, plan: Plan, report: Str) {
+  advice = expected_advice(site, plan)
+  if plan.stages.size < site.fill.lifts_m.size {
+    rest = "{expected_levelling_lines(site, plan)}The safety factor must"
+    expect report.contains("{only_line(report, "left out")}\n{advice}{rest}")
   }
 
   for words in ["never carry", "All the lifts", "more sand may"] {
     expect report.count(words) == advice.count(words)
   }
+}
+
+// What the height allows for, beyond the figures at the report's end.
+fn expected_allowances(site: Site, plan: Plan) -> Text {
+  if site.finished_level_m is none { return "" }
+  Removal { day, morning, .. } = plan.removal else return ""
+  var lines = ""
+  lead = expected_lead(site, plan)
+  if lead > 0 {
+    lines.add("The height allows for the plate's lead of {lead} mm.\n")
+  }
+
+  if day >= plan.forecasts.size {
+    date = site.calendar.start.plus_days(day) else panic("the removal has a date")
+    lines.add("The height allows for {morning.settlement_mm} mm settled and ")
+    lines.add("{morning.still_to_come_mm} mm to come on {with_weekday(date)}.\n")
+  }
+
+  lines
+}
+
+fn expected_levelling_lines(site: Site, plan: Plan) -> Text {
+  expected_allowances(site, plan) + expected_removal(site, plan).obstacle_lines
+}
+
+fn expect_levelling_lines(site: Site, plan: Plan, report: Str) {
+  lines = expected_levelling_lines(site, plan)
+  expect report.contains("\n{lines}The safety factor must")
+  for words in ["height allows", "top-up"] { expect report.count(words) == lines.count(words) }
+}
+
+// The calendar's last line, which counts the sand of the lifts and of any top-up.
+fn expect_totals(site: Site, plan: Plan, report: Str) {
+  totals = only_line(report, "The plan uses")
+  [.., required, "The", "plan", "uses", used, "of", there_is, _, _, _] =
+    totals.words().list() else panic("the totals have these words")
+  expect required == "{site.fill.safety_factor}."
+  placed_m = lifts_height(site, plan.stages.size) + expected_removal(site, plan).top_up_m
+  expect number<CubicMetres>(used).units == sand_needed(site, placed_m)
+  expect number<CubicMetres>(used) <= number<CubicMetres>(there_is) == site.fill.sand_m3
 }
 
 fn expect_plate(site: Site, plan: Plan, report: Str) {
@@ -481,9 +505,12 @@ fn expect_outlook(site: Site, plan: Plan, report: Str) {
 pub fn expect_report_of(site: Site, plan: Plan, report: Str) {
   expect_verdict(site, plan, report)
   expect_warnings(site, plan, report)
-  expect_lifts(site, plan, report)
+  expect_lift_rows(site, plan, report)
+  expect_removal_row(site, plan, report)
   expect_left_out(site, plan, report)
   expect_advice(site, plan, report)
+  expect_levelling_lines(site, plan, report)
+  expect_totals(site, plan, report)
   expect_plate(site, plan, report)
   expect_forecast_table(site, plan, report)
   expect_outlook(site, plan, report)
