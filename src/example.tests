@@ -1,6 +1,47 @@
-// The example site, for tests to vary.
-import ./site { Site }
+// The example site, and the ways that tests vary it. For a valid site, set the fields of
+// `example_site()`. For a file that no Site could hold, change its JSON by the field's path.
+import json
+import ./samples { as_of, on }
+import ./site { Site, read }
+import ./units { Millimetres }
 
 pub const example_json: Str = embed "../examples/factory.json"
 
-pub fn example_site() -> Site { site.read(example_json) }
+pub fn example_site() -> Site { read(example_json) }
+
+// This takes dates, where `samples.as_of` counts days from the start.
+pub fn with_record(
+  site: Site,
+  today: Str,
+  lift_dates: [Str],
+  plate_mm: [(Str, Millimetres)] = [],
+) -> Site {
+  as_of(
+    site,
+    site.calendar.day_of(on(today)),
+    lift_dates.map(date => site.calendar.day_of(on(date))),
+    plate_mm.map(((date, settled_mm)) => (site.calendar.day_of(on(date)), settled_mm)),
+  )
+}
+
+// A path is written as it is in a refusal, such as "soil.layers[1].thickness_m".
+fn steps_of(path: Str) -> List<Str> {
+  path.split_in(ascii_set(".[]")).filter(step => not step.is_empty())
+}
+
+fn tree_of(source: Str) -> json.Tree {
+  json.Tree.read_json(source) else panic("the test's JSON is valid")
+}
+
+// Sets or adds a field. The value is JSON too, and a number stays as it's written.
+pub fn with_field(source: Str, path: Str, value: Str) -> Text {
+  var tree = tree_of(source)
+  if not tree.put_at(steps_of(path), tree_of(value)) { panic("the test's path is valid") }
+  tree.json()
+}
+
+pub fn without_field(source: Str, path: Str) -> Text {
+  var tree = tree_of(source)
+  _ = tree.remove_at(steps_of(path)) else panic("the test's field is there")
+  tree.json()
+}

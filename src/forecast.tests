@@ -1,11 +1,11 @@
 import ./calendar { Weekday }
-import ./drains { Drains }
+import ./drains { Drains, Pattern }
+import ./example { example_site }
 import ./layered_theory {
   Load, allowed_credit_kpa, allowed_error_kpa, exact_ground, highest_gain, settlement_mm_per_kpa,
 }
 import ./plan { Plan, make, stage_days }
 import ./samples { SampleRecord, SampleSoil, on, slowed, small_site }
-import ./site { read }
 import ./soil { Layer, Soil }
 import ./theory { share_on_water, share_settled, time_factor }
 
@@ -209,13 +209,11 @@ test "on deep clay with square drains, the fill stays on until theory reaches th
   expect exact_ground(site.soil, [Load { kpa: 40.0, days: day }]).settlement_mm >= 820.0
 }
 
-const example: Str = embed "../examples/factory.json"
-
 test "the example's forecasts are exact, with either pattern, and with drains that stop short" {
-  pattern = each("triangular", "square")
-  depth = each("12", "6.5")
-  site =
-    read(example.replace("triangular", pattern).replace(`"depth_m": 12`, "\"depth_m\": {depth}"))
+  var site = example_site()
+  edit drains = site.soil.drains else panic("the example has drains")
+  drains.pattern = each(Pattern.all)
+  drains.depth_m = each(12, 6.5)
   plan = make(site)
   expect plan.stages.size >= 2
   expect_exact_forecasts(site, plan)

@@ -1,256 +1,67 @@
-// The example, forecast again from several records.
-import ./plan
-import ./report
-import ./samples { on }
-import ./site { Site }
-import ./units { Kpa }
+// Which records are read, and which are refused. They're JSON, since no Record holds a bad one.
+import json
+import ./example { example_json, with_field, without_field }
+import ./site { answer_to }
 
-const example: Str = embed "../examples/factory.json"
-
-fn forecast(
-  today: Str,
-  lift_dates: [Str],
-  plate_mm: [(Str, Settled)] = [],
-  final_load_kpa: Kpa = 70,
-) -> Text {
-  record = Record {
-    today: on(today),
-    lift_dates: lift_dates.map(date => on(date)),
-    plate: plate_mm.map(((date, settled_mm)) => PlateReading { date: on(date), settled_mm }),
-  }
-
-  given = Site { ..site.read(example), final_load_kpa, record }
-  report.text(given, plan.make(given))
+fn file_with_dates(today: Str, lift_dates: [Str]) -> Text {
+  dates = lift_dates.map(date => json.quote(date)).join(", ")
+  record = "\{\"today\": \"{today}\", \"lift_dates\": [{dates}]}"
+  with_field(example_json, "record", record)
 }
 
-test "late lifts are recorded, and the gap runs from the last" {
-  printed = forecast("2027-10-10", ["2027-02-04", "2027-03-13", "2027-05-22", "2027-10-08"])
-  expect printed.contains("""
-    Forecast on Sun 2027-10-10.
-    The extra fill can come off on Tue 2027-11-09.
-    The settlement target of 650.0 mm is reached on Tue 2027-11-09.
-
-    CALENDAR
-    Date            Day  Work                   Height m  Sand used m³  Strength kPa  Safety factor
-    Thu 2027-02-04    3  Lift 1: added 1.500 m     1.500         9,000         11.00           2.09
-    Sat 2027-03-13   40  Lift 2: added 1.000 m     2.500        15,000         13.70           1.56
-    Sat 2027-05-22  110  Lift 3: added 1.000 m     3.500        21,000         19.00           1.55
-    Fri 2027-10-08  249  Lift 4: added 0.750 m     4.250        25,500         25.62           1.72
-    Sat 2027-10-16  257  Lift 5: add 0.500 m       4.750        28,500         26.09           1.56
-    Tue 2027-11-09  281  Remove extra fill
-    The safety factor must be at least 1.50. The plan uses 28,500 of 30,000 m³ of sand.
-
-    SETTLEMENT CURVES
-    """)
-  expect printed.ends_with("""
-    SETTLEMENT STILL TO COME, on Tue 2027-11-09
-    Settled so far                             651.2 mm
-    To come if the 4.750 m of fill stays on    144.0 mm
-    To come under the final load of 70.00 kPa   13.5 mm
-
-    """)
+test "today is from the start to the deadline" {
+  expect answer_to(file_with_dates(each("2027-02-01", "2028-03-31"), [])) == "accepted"
+  expect answer_to(file_with_dates(each("2027-01-31", "2028-04-01"), []))
+    == "record.today must be from the start to the deadline"
 }
 
-test "slow clay puts off the rest, and shows that a lift was unsafe" {
-  printed = forecast(
-    "2027-04-05",
-    ["2027-02-01", "2027-03-01"],
-    [("2027-02-15", 32.0), ("2027-02-28", 54.5), ("2027-03-18", 109.0), ("2027-04-04", 150.5)],
-  )
-  expect printed.contains("""
-    Forecast on Mon 2027-04-05.
-    The extra fill can come off on Thu 2028-02-24.
-    The settlement target of 650.0 mm is reached on Thu 2028-02-24.
-    Warning: lift 2 went on with a safety factor of 1.38, below 1.50.
-
-    CALENDAR
-    Date            Day  Work                   Height m  Sand used m³  Strength kPa  Safety factor
-    Mon 2027-02-01    0  Lift 1: added 1.500 m     1.500         9,000         11.00           2.09
-    Mon 2027-03-01   28  Lift 2: added 1.000 m     2.500        15,000         12.16           1.38
-    Wed 2027-07-21  170  Lift 3: add 1.000 m       3.500        21,000         18.40           1.50
-    Sat 2027-10-23  264  Lift 4: add 0.750 m       4.250        25,500         22.33           1.50
-    Thu 2027-12-23  325  Lift 5: add 0.500 m       4.750        28,500         24.97           1.50
-    Thu 2028-02-24  388  Remove extra fill
-    The safety factor must be at least 1.50. The plan uses 28,500 of 30,000 m³ of sand.
-
-    PLATE READINGS
-    Morning of      Day  Plate mm  Forecast mm
-    Mon 2027-02-15   14      32.0         32.2
-    Sun 2027-02-28   27      54.5         55.5
-    Thu 2027-03-18   45     109.0        108.2
-    Sun 2027-04-04   62     150.5        149.2
-    The forecast uses 49% of the cv and ch that were entered.
-
-    SETTLEMENT CURVES
-    """)
-  expect printed.ends_with("""
-    SETTLEMENT STILL TO COME, on Thu 2028-02-24
-    Settled so far                             650.1 mm
-    To come if the 4.750 m of fill stays on    145.1 mm
-    To come under the final load of 70.00 kPa   19.8 mm
-
-    """)
+test "lift dates rise strictly, from the start to the day before today" {
+  expect answer_to(file_with_dates("2027-03-01", ["2027-02-01", "2027-02-28"])) == "accepted"
+  expect answer_to(file_with_dates("2027-03-01", ["2027-02-10", each("2027-02-10", "2027-02-09")]))
+    == `"record.lift_dates": each date must be after the one before`
+  expect answer_to(file_with_dates("2027-03-01", ["2027-01-31", "2027-02-10"]))
+    == "record.lift_dates can't be before the start"
+  expect answer_to(file_with_dates("2027-03-01", ["2027-02-01", each("2027-03-01", "2027-03-02")]))
+    == `"record": lift_dates must be before today`
 }
 
-test "a plate that's well ahead draws a warning, and moves no date" {
-  printed = forecast("2027-02-28", ["2027-02-01"], [("2027-02-11", 52.0), ("2027-02-28", 120.4)])
-  expect printed.contains("""
-    Forecast on Sun 2027-02-28.
-    The extra fill can come off on Tue 2027-08-17.
-    The settlement target of 650.0 mm is reached on Tue 2027-08-17.
-    Warning: the plate shows 120.4 mm against a forecast of 96.2 mm.
+test "recorded lifts have to be among the fill's, and within its sand" {
+  dates = ["2027-02-01", "2027-02-02", "2027-02-03", "2027-02-04", "2027-02-05", "2027-02-06"]
+  expect answer_to(file_with_dates("2027-03-01", dates[..5])) == "accepted"
+  expect answer_to(file_with_dates("2027-03-01", dates))
+    == "record.lift_dates has more dates than there are lifts"
 
-    CALENDAR
-    Date            Day  Work                   Height m  Sand used m³  Strength kPa  Safety factor
-    Mon 2027-02-01    0  Lift 1: added 1.500 m     1.500         9,000         11.00           2.09
-    Mon 2027-03-01   28  Lift 2: add 1.000 m       2.500        15,000         13.16           1.50
-    Sun 2027-05-02   90  Lift 3: add 1.000 m       3.500        21,000         18.39           1.50
-    Thu 2027-06-17  136  Lift 4: add 0.750 m       4.250        25,500         22.33           1.50
-    Sat 2027-07-17  166  Lift 5: add 0.500 m       4.750        28,500         24.98           1.50
-    Tue 2027-08-17  197  Remove extra fill
-    The safety factor must be at least 1.50. The plan uses 28,500 of 30,000 m³ of sand.
-
-    PLATE READINGS
-    Morning of      Day  Plate mm  Forecast mm
-    Thu 2027-02-11   10      52.0         44.1
-    Sun 2027-02-28   27     120.4         96.2
-    The forecast uses 100% of the cv and ch that were entered.
-
-    SETTLEMENT CURVES
-    """)
-  expect printed.ends_with("""
-    SETTLEMENT STILL TO COME, on Tue 2027-08-17
-    Settled so far                             650.4 mm
-    To come if the 4.750 m of fill stays on    144.8 mm
-    To come under the final load of 70.00 kPa   19.5 mm
-
-    """)
+  two_lifts = file_with_dates("2027-03-01", dates[..2])
+  expect answer_to(with_field(two_lifts, "fill.sand_m3", "15000")) == "accepted"
+  expect answer_to(with_field(two_lifts, "fill.sand_m3", "14999.99999"))
+    == "the lifts in record.lift_dates need more sand than sand_m3, which is the whole job's"
 }
 
-// The plate really read 150.5 mm on the last date.
-test "a mistyped latest reading still sets the pace, and the earlier ones draw a warning" {
-  printed = forecast(
-    "2027-04-05",
-    ["2027-02-01", "2027-03-01"],
-    [("2027-02-28", 55), ("2027-03-28", 133), ("2027-04-04", 250.5)],
-  )
-  expect printed.contains("""
-    Forecast on Mon 2027-04-05.
-    The extra fill can come off on Tue 2027-08-17.
-    The settlement target of 650.0 mm is reached on Tue 2027-08-17.
-    Warning: the readings disagree: 133.0 mm on Sun 2027-03-28 against a forecast of 217.0 mm.
-
-    CALENDAR
-    """)
-  expect printed.contains("Sun 2027-05-02   90  Lift 3: add 1.000 m")
-  expect printed.contains("""
-    Sun 2027-02-28   27      55.0         96.2
-    Sun 2027-03-28   55     133.0        217.0
-    Sun 2027-04-04   62     250.5        238.6
-    The forecast uses 100% of the cv and ch that were entered.
-    """)
+test "a record needs its lift dates, even if there are none" {
+  expect answer_to(without_field(file_with_dates("2027-03-01", []), "record.lift_dates"))
+    == `"record.lift_dates": is needed`
 }
 
-test "if the target was reached before today, the last morning is today's" {
-  printed = forecast(
-    "2027-09-10",
-    ["2027-02-01", "2027-03-01", "2027-05-02", "2027-06-17", "2027-06-21"],
-    [("2027-09-10", 730.0)],
-    final_load_kpa: 110,
-  )
-  expect printed.contains("""
-    Forecast on Fri 2027-09-10.
-    The extra fill can come off on Sat 2027-09-11.
-    The settlement target of 650.0 mm is reached on Tue 2027-08-10.
-    Warning: the final load of 110.00 kPa is heavier than the fill's 85.50 kPa.
-    Warning: the final load would have a safety factor of 1.36, below 1.50.
-    Warning: lift 5 went on with a safety factor of 1.36, below 1.50.
-
-    CALENDAR
-    Date            Day  Work                   Height m  Sand used m³  Strength kPa  Safety factor
-    Mon 2027-02-01    0  Lift 1: added 1.500 m     1.500         9,000         11.00           2.09
-    Mon 2027-03-01   28  Lift 2: added 1.000 m     2.500        15,000         13.16           1.50
-    Sun 2027-05-02   90  Lift 3: added 1.000 m     3.500        21,000         18.39           1.50
-    Thu 2027-06-17  136  Lift 4: added 0.750 m     4.250        25,500         22.33           1.50
-    Mon 2027-06-21  140  Lift 5: added 0.500 m     4.750        28,500         22.75           1.36
-    Sat 2027-09-11  222  Remove extra fill
-    The safety factor must be at least 1.50. The plan uses 28,500 of 30,000 m³ of sand.
-
-    PLATE READINGS
-    Morning of      Day  Plate mm  Forecast mm
-    Fri 2027-09-10  221     730.0        706.7
-    The forecast uses 100% of the cv and ch that were entered.
-
-    SETTLEMENT CURVES
-    """)
-  expect printed.ends_with("""
-    SETTLEMENT STILL TO COME, on Fri 2027-09-10
-    Settled so far                              706.7 mm
-    To come if the 4.750 m of fill stays on      88.5 mm
-    To come under the final load of 110.00 kPa  316.3 mm
-
-    """)
+pub fn file_with_plate(readings: [(Str, Str)]) -> Text {
+  plate = readings.map(((date, mm)) => "\{\"date\": \"{date}\", \"settled_mm\": {mm}}").join(", ")
+  with_field(file_with_dates("2027-03-01", []), "record.plate", "[{plate}]")
 }
 
-test "slow clay can miss the deadline, and an unsafe lift is still warned of" {
-  printed = forecast(
-    "2027-05-12",
-    ["2027-02-01", "2027-04-02"],
-    [("2027-04-01", 60.0), ("2027-05-11", 121.3)],
-  )
-  expect printed.contains("""
-    Forecast on Wed 2027-05-12.
-    No removal date.
-    The settlement target of 650.0 mm isn't reached by the deadline, Fri 2028-03-31.
-    Warning: lift 2 went on with a safety factor of 1.40, below 1.50.
-
-    CALENDAR
-    Date            Day  Work                   Height m  Sand used m³  Strength kPa  Safety factor
-    Mon 2027-02-01    0  Lift 1: added 1.500 m     1.500         9,000         11.00           2.09
-    Fri 2027-04-02   60  Lift 2: added 1.000 m     2.500        15,000         12.26           1.40
-    Sun 2028-01-02  335  Lift 3: add 1.000 m       3.500        21,000         18.39           1.50
-    Lifts 4 to 5 are left out: even on the deadline, lift 4 would have a safety factor of 1.38.
-    The safety factor must be at least 1.50. The plan uses 21,000 of 30,000 m³ of sand.
-
-    PLATE READINGS
-    Morning of      Day  Plate mm  Forecast mm
-    Thu 2027-04-01   59      60.0         60.6
-    Tue 2027-05-11   99     121.3        119.2
-    The forecast uses 25% of the cv and ch that were entered.
-
-    SETTLEMENT CURVES
-    """)
-  expect printed.ends_with("""
-    SETTLEMENT STILL TO COME, on Fri 2028-03-31
-    Settled so far                             392.6 mm
-    To come if the 3.500 m of fill stays on    193.3 mm
-    To come under the final load of 70.00 kPa  258.4 mm
-    This much fill would never reach the target, however long it stayed on.
-
-    """)
+test "plate readings' dates rise strictly, from the start to today" {
+  expect answer_to(file_with_plate([])) == "accepted"
+  expect answer_to(file_with_plate([("2027-02-01", "5"), ("2027-03-01", "4")])) == "accepted"
+  expect answer_to(file_with_plate([("2027-02-10", "4"), (each("2027-02-10", "2027-02-09"), "5")]))
+    == `"record.plate": each date must be after the one before`
+  expect answer_to(file_with_plate([("2027-01-31", "0"), ("2027-02-10", "5")]))
+    == "record.plate can't have a reading before the start"
+  expect answer_to(file_with_plate([("2027-03-02", "5")]))
+    == `"record": plate readings can't be after today`
 }
 
-test "on a deadline that's a day off, no working day is left" {
-  printed = forecast("2028-03-31", ["2027-02-01"], [])
-  expect printed.contains("""
-    Forecast on Fri 2028-03-31.
-    No removal date.
-    The settlement target of 650.0 mm isn't reached by the deadline, Fri 2028-03-31.
-
-    CALENDAR
-    Date            Day  Work                   Height m  Sand used m³  Strength kPa  Safety factor
-    Mon 2027-02-01    0  Lift 1: added 1.500 m     1.500         9,000         11.00           2.09
-    Lifts 2 to 5 are left out: no working day is left for lift 2 by the deadline.
-    The safety factor must be at least 1.50. The plan uses 9,000 of 30,000 m³ of sand.
-
-    SETTLEMENT CURVES
-    """)
-  expect printed.ends_with("""
-    SETTLEMENT STILL TO COME, on Fri 2028-03-31
-    Settled so far                             250.6 mm
-    To come if the 1.500 m of fill stays on      0.5 mm
-    To come under the final load of 70.00 kPa  400.3 mm
-    This much fill would never reach the target, however long it stayed on.
-
-    """)
+test "a plate reading is from 0 to 1,000,000 mm, with one decimal place" {
+  expect answer_to(file_with_plate([("2027-02-10", each("0", "0.1", "1000000"))])) == "accepted"
+  expect answer_to(file_with_plate([("2027-02-10", each("-0.1", "1000000.1"))]))
+    == `"record.plate[0].settled_mm": must be from 0 to 1000000`
+  expect answer_to(file_with_plate([("2027-02-10", "0.05")]))
+    == `"record.plate[0].settled_mm": must have at most 1 digits after the point`
 }

@@ -9,7 +9,7 @@ import ./record { Record }
 import ./samples { SampleRecord, SampleSite, as_of, on, small_site }
 import ./soil { Soil }
 
-fn report_for(site: Site) -> Text { text(site, make(site)) }
+pub fn report_for(site: Site) -> Text { text(site, make(site)) }
 
 // Terzaghi's series gives 14.708 kPa on day 27. The steps lag it slightly, and are rounded down.
 test "the calendar has each lift and the removal" {
