@@ -9,6 +9,11 @@ pub const example_json: Str = embed "../examples/factory.json"
 
 pub fn example_site() -> Site { read(example_json) }
 
+// When the example's own plan puts each lift on.
+pub const planned_dates: [Str] = [
+  "2027-02-01", "2027-03-01", "2027-05-02", "2027-06-17", "2027-07-17",
+]
+
 // This takes dates, where `samples.as_of` counts days from the start.
 pub fn with_record(
   site: Site,

@@ -36,18 +36,6 @@ test "with square drains, the example's last lift waits a month longer" with sce
   })
 }
 
-test "1 m³ of missing sand, which delays the removal by a month, is reported" with scenarios {
-  with_tool(() => {
-    result = run_command("-", input: example.replace("30000", "28499"))
-    expect result.exit_code == 0
-    expect result.stdout.contains("""
-      Thu 2027-09-16  227  Remove extra fill
-      Lift 5 is left out: lift 5 needs 1 m³ more sand than there is.
-      The target is still reached, but more sand may bring the removal forward.
-      """)
-  })
-}
-
 // What follows the dates in the example's verdict, under another final load.
 fn after_verdict(final_load_kpa: Str) -> Text {
   input = example.replace(`"final_load_kpa": 70`, "\"final_load_kpa\": {final_load_kpa}")
@@ -69,84 +57,6 @@ test "a final load that's too heavy for the example draws a warning" with scenar
       == "Warning: the final load of 94.43 kPa is heavier than the fill's 85.50 kPa.\n"
     expect after_verdict("85.5") == ""
     expect after_verdict("0") == ""
-  })
-}
-
-// The soft clay would have 11 + 0.25 × 27 = 17.75 kPa at best, under 81 kPa of fill.
-test "the builders aren't sent for sand for a lift that the clay could never carry" with scenarios {
-  with_tool(() => {
-    input = example
-      .replace("[1.5, 1.0, 1.0, 0.75, 0.5]", "[1.5, 3, 0.5]")
-      .replace("30000", "14000")
-      .replace(`mm": 650`, `mm": 200`)
-      .replace(`kpa": 70`, `kpa": 25`)
-    result = run_command("-", input: input)
-    expect result.exit_code == 0
-    expect result.stdout.contains("""
-      Sun 2027-05-09   97  Remove extra fill
-      Lifts 2 to 3 are left out: lift 2 needs 13,000 m³ more sand than there is.
-      The clay could never carry lift 2: its safety factor would be 1.12 at best.
-      The safety factor must be at least 1.50. The plan uses 9,000 of 14,000 m³ of sand.
-      """)
-  })
-}
-
-test "nor are they left to think that a later deadline would get it on" with scenarios {
-  with_tool(() => {
-    input =
-      example.replace("[1.5, 1.0, 1.0, 0.75, 0.5]", "[1.5, 3]").replace(`kpa": 70`, `kpa": 200`)
-    result = run_command("-", input: input)
-    expect result.exit_code == 1 and not result.stdout.contains("Warning")
-    expect result.stdout.contains("""
-      Lift 2 is left out: even on the deadline, lift 2 would have a safety factor of 1.12.
-      The clay could never carry lift 2: its safety factor would be 1.12 at best.
-      The safety factor must be at least 1.50. The plan uses 9,000 of 30,000 m³ of sand.
-      """)
-  })
-}
-
-test "the builders are told how much sand all the lifts are short of" with scenarios {
-  with_tool(() => {
-    input = example
-      .replace("30000", "20000")
-      .replace(`mm": 650`, `mm": 350`)
-      .replace(`kpa": 70`, `kpa": 50`)
-    result = run_command("-", input: input)
-    expect result.exit_code == 0
-    expect result.stdout.contains("""
-      The settlement target of 350.0 mm is reached on Sat 2027-06-05.
-      Warning: the final load of 50.00 kPa is heavier than the fill's 45.00 kPa.
-      """)
-    expect result.stdout.contains("""
-      Lifts 3 to 5 are left out: lift 3 needs 1,000 m³ more sand than there is.
-      All the lifts together need 8,500 m³ more sand than there is.
-      The target is still reached, but more sand may bring the removal forward.
-      """)
-  })
-}
-
-test "a long gap is blamed for the lifts that it keeps off, and the calendar isn't" with scenarios {
-  with_tool(() => {
-    result = run_command("-", input: example.replace(`days": 7`, `days": 500`))
-    expect result.exit_code == 1
-    expect result.stdout.contains("""
-      Lifts 2 to 5 are left out: min_gap_days leaves no working day for lift 2 by the deadline.
-      The safety factor must be at least 1.50. The plan uses 9,000 of 30,000 m³ of sand.
-      """)
-  })
-}
-
-test "the calendar is blamed if the only day left is a Friday" with scenarios {
-  with_tool(() => {
-    input = example
-      .replace("[1.5, 1.0, 1.0, 0.75, 0.5]", "[0.5, 0.5]")
-      .replace("2027-02-01", "2027-02-04")
-      .replace("2028-03-31", "2027-02-05")
-    result = run_command("-", input: input)
-    expect result.exit_code == 1
-    expect result.stdout.contains(
-      "Lift 2 is left out: no working day is left for lift 2 by the deadline.\n"
-    )
   })
 }
 
@@ -190,24 +100,6 @@ fn short_of_sand_on(today: Str) -> Text {
   lift_dates = `["2027-02-01", "2027-03-01", "2027-05-02", "2027-06-17"]`
   record = "\{\"today\": \"{today}\", \"lift_dates\": {lift_dates}}"
   with_record(example.replace("30000", "26000"), record)
-}
-
-test "more sand may bring the removal forward only until the target's morning" with scenarios {
-  with_tool(() => {
-    expect run_command("-", input: short_of_sand_on("2027-09-15")).stdout.contains("""
-      Thu 2027-09-16  227  Remove extra fill
-      Lift 5 is left out: lift 5 needs 2,500 m³ more sand than there is.
-      The target is still reached, but more sand may bring the removal forward.
-      The safety factor must be at least 1.50. The plan uses 25,500 of 26,000 m³ of sand.
-      """)
-
-    for today in ["2027-09-16", "2027-09-17"] {
-      expect run_command("-", input: short_of_sand_on(today)).stdout.contains("""
-        Lift 5 is left out: lift 5 needs 2,500 m³ more sand than there is.
-        The safety factor must be at least 1.50. The plan uses 25,500 of 26,000 m³ of sand.
-        """)
-    }
-  })
 }
 
 fn with_level(source: Str, level_m: Str, final_load_kpa: Kpa = 70) -> CommandResult {

@@ -2,11 +2,10 @@ import ./calendar { Calendar }
 import ./fill { Fill }
 import ./plan { make }
 import ./printout {
-  best_strength, expect_report_of, expected_lead, final_load_of, load_per_hundredth, safe_load,
-  weight_of,
+  expect_report_of, expected_lead, final_load_of, load_per_hundredth, safe_load, weight_of,
 }
 import ./record { Record }
-import ./samples { SampleRecord, SampleSite, as_of, on, small_site }
+import ./samples { Nudge, OneToTwenty, SampleRecord, SampleSite, as_of, on, small_site }
 import ./soil { Soil }
 
 pub fn report_for(site: Site) -> Text { text(site, make(site)) }
@@ -129,8 +128,6 @@ test "any settlement before the first lift draws the plate's warning" {
   expect not report_for(as_of(small_site(), 2, [], [(2, 0)])).contains("Warning")
 }
 
-type Nudge = Int where -1 <= it <= 1
-
 type Slip = five_mm_low(Nudge) | a_tenth_low(Nudge) | nothing_settled | doubled | not_read
 
 fn Slip.reading_for(self, forecast_mm: Millimetres) -> Millimetres? {
@@ -224,46 +221,6 @@ test "and so does any level with any latest reading" (
   expect_levels_are_reported(site, nudge)
 }
 
-test "the builders are told how much sand is missing" {
-  var site = small_site()
-  site.fill.sand_m3 = 280.5
-  report = report_for(site)
-  expect report.contains("Lift 3 is left out: lift 3 needs 19.5 m³ more sand than there is.\n")
-  expect report.contains("The plan uses 200 of 280.5 m³ of sand.\n")
-  expect report.contains("This much fill would never reach the target")
-  expect not report.contains("still reached")
-}
-
-test "once the target is reached, all the missing sand is still given, with no hope of a date" {
-  var site = as_of(small_site(), 30, [0])
-  site.fill.sand_m3 = 150
-  site.target_settlement_mm = 20
-  expect report_for(site).contains("""
-    Lifts 2 to 3 are left out: lift 2 needs 50 m³ more sand than there is.
-    All the lifts together need 150 m³ more sand than there is.
-    The safety factor must
-    """)
-}
-
-// The last amount of sand that a report says is missing.
-fn sand_to_order(report: Str) -> CubicMetres? {
-  line = try report.lines().last_where(line => line.contains("more sand than there is"))
-  [.., amount, "m³", _, _, _, _, _] = line.words().list() else panic("the line has an amount")
-  CubicMetres.read(amount.replace(",", "")) else panic("it's a number")
-}
-
-test "one order of the sand that's asked for covers every lift, with none over" (
-  sample: SampleSite,
-) {
-  site = sample.site()
-  report = report_for(site)
-  if report.contains("could never carry") { return }
-
-  ordered = sand_to_order(report) else return
-  expect (site.fill.sand_m3 + ordered).units
-    == site.fill.area_m2.units * site.fill.lifts_m.sum().units
-}
-
 // Each of these clays is within a hair of its final settlement in a few weeks, and never gets
 // there.
 test "a target of all the fill's settlement, or a hair more, is never reached" {
@@ -279,7 +236,6 @@ test "a target of all the fill's settlement, or a hair more, is never reached" {
   expect report.contains("This much fill would never reach the target")
 }
 
-type OneToTwenty = Int where 1 <= it <= 20
 type TenthsOver = Int where -1 <= it <= 1
 
 // The deadline leaves time to settle as far as floats can tell. In the end the ground settles by
@@ -302,60 +258,6 @@ test "given long enough, there's a removal date or a warning, whichever is true"
   is_within_reach = site.target_settlement_mm.units * 100 < final_micrometres
   expect report.contains("can come off") == is_within_reach
   expect report.contains("never reach") == not is_within_reach
-}
-
-test "a lift that isn't needed is said to be, and sand isn't blamed" {
-  var site = small_site()
-  site.target_settlement_mm = 50
-  expect report_for(site).contains("Lift 3 is left out: the target is reached first.\nThe safety")
-}
-
-test "the builders are told when the clay is too weak" {
-  var site = small_site()
-  site.soil.layers[0].strength_kpa = 4.0
-  expect report_for(site).contains(
-    "Lifts 1 to 3 are left out: even on the deadline, lift 1 would have a safety factor of 1.02.\n"
-  )
-}
-
-// The ground is quick enough to settle as far as floats can tell, and the second lift is within a
-// millimetre of the most that the clay could ever carry.
-test "a lift that's said to be beyond the clay stays off, with any sand and any wait" (
-  sample: SampleSite,
-  nudge: Nudge,
-) {
-  var site = sample.site()
-  for edit layer in site.soil.layers { layer.cv_m2_per_year *= 1e5 }
-  first_m = site.fill.lifts_m[0]
-  most_mm = safe_load(site, best_strength(site, 1)) / weight_of(site, 0.001)
-  site.fill.lifts_m = [first_m, Metres.units(max(most_mm + nudge - first_m.units, 1))]
-  plan = make(site)
-  report = text(site, plan)
-  expect_report_of(site, plan, report)
-  if not report.contains("could never carry") { return }
-
-  site.fill.sand_m3 = 100_000_000_000
-  site.calendar.deadline = on("2028-06-30")
-  site.target_settlement_mm = 1_000_000
-  expect make(site).stages.size == plan.stages.size
-}
-
-// There are two lifts, so that the gap moves only the last, and it often runs past the deadline.
-test "the gap is blamed just when the lift would go on without it" (
-  sample: SampleSite,
-  days: OneToTwenty,
-) {
-  var site = sample.site()
-  site.fill.lifts_m.truncate(2)
-  site.fill.sand_m3 = 100_000_000_000
-  site.calendar.deadline = site.calendar.date(days) else panic("it's near 2027")
-  site.target_settlement_mm = 1_000_000
-  plan = make(site)
-  report = text(site, plan)
-  expect_report_of(site, plan, report)
-
-  site.fill.min_gap_days = 1
-  expect report.contains("min_gap_days") == (make(site).stages.size > plan.stages.size)
 }
 
 test "a lift that goes on on the deadline counts toward what's still to come" {

@@ -52,11 +52,14 @@ pub fn as_of(
   Site { ..site, record: Record { today: days_after(start, today), lift_dates, plate } }
 }
 
+// Moves a figure to a limit, or to either side of it.
+pub type Nudge = Int where -1 <= it <= 1
+
 // A generated Soil can have any figures that a file may give, and is seldom like real ground. These
 // cover the ranges that README.md gives the solver's accuracy for.
 type ZeroToThree = Int where 0 <= it <= 3
 type OneToFour = Int where 1 <= it <= 4
-type OneToTwenty = Int where 1 <= it <= 20
+pub type OneToTwenty = Int where 1 <= it <= 20
 type HalfMetres = Int where 1 <= it <= 80
 type Doublings = Int where 0 <= it <= 15
 type StartingKpa = Int where 8 <= it <= 40
