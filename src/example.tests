@@ -3,7 +3,7 @@
 import json
 import ./samples { as_of, on }
 import ./site { Site, read }
-import ./units { Millimetres }
+import ./units { Kpa, Metres, Millimetres }
 
 pub const example_json: Str = embed "../examples/factory.json"
 
@@ -27,6 +27,15 @@ pub fn with_record(
     lift_dates.map(date => site.calendar.day_of(on(date))),
     plate_mm.map(((date, settled_mm)) => (site.calendar.day_of(on(date)), settled_mm)),
   )
+}
+
+// The final load has to cover the fill that stays, so it's often varied with the level.
+pub fn with_level(site: Site, level_m: Metres, final_load_kpa: Kpa? = none) -> Site {
+  Site {
+    ..site,
+    finished_level_m: level_m,
+    final_load_kpa: final_load_kpa else site.final_load_kpa,
+  }
 }
 
 // A path is written as it is in a refusal, such as "soil.layers[1].thickness_m".

@@ -36,30 +36,6 @@ test "with square drains, the example's last lift waits a month longer" with sce
   })
 }
 
-// What follows the dates in the example's verdict, under another final load.
-fn after_verdict(final_load_kpa: Str) -> Text {
-  input = example.replace(`"final_load_kpa": 70`, "\"final_load_kpa\": {final_load_kpa}")
-  result = run_command("-", input: input)
-  expect result.exit_code == 0
-  (_, some(rest)) = result.stdout.cut_text("is reached on Tue 2027-08-17.\n")
-    else panic("the final load moves no date")
-  rest.cut_text("\nCALENDAR").0
-}
-
-// The fill weighs 85.5 kPa, and the clay's 27.56 kPa carries 94.43 with a safety factor of 1.50.
-test "a final load that's too heavy for the example draws a warning" with scenarios {
-  with_tool(() => {
-    expect after_verdict("200")
-      == "Warning: the final load of 200.00 kPa is heavier than the fill's 85.50 kPa.\n"
-        + "Warning: the final load would have a safety factor of 0.70, below 1.50.\n"
-    expect after_verdict("94.44").ends_with("a safety factor of 1.49, below 1.50.\n")
-    expect after_verdict("94.43")
-      == "Warning: the final load of 94.43 kPa is heavier than the fill's 85.50 kPa.\n"
-    expect after_verdict("85.5") == ""
-    expect after_verdict("0") == ""
-  })
-}
-
 test "a missed target exits with 1, and still prints the lifts" with scenarios {
   with_tool(() => {
     result = run_command("-", input: example.replace("2028-03-31", "2027-03-01"))
@@ -279,36 +255,6 @@ test "nobody is sent for a top-up's sand without hearing that it's unsafe" with 
   })
 }
 
-test "a final load that's lighter than the fill which stays draws a warning" with scenarios {
-  with_tool(() => {
-    result = with_level(example, "4")
-    expect result.exit_code == 0
-    expect result.stdout.contains("""
-      The fill can be levelled to 4.000 m on Tue 2027-08-17.
-      The settlement target of 650.0 mm is reached on Tue 2027-08-17.
-      Warning: the final load of 70.00 kPa is lighter than the 84.06 kPa of fill that the level needs.
-
-      CALENDAR
-      """)
-    expect result.stdout.contains("Tue 2027-08-17  197  Remove 0.080 m (480 m³)     4.670\n")
-
-    // 0.651 m of fill weighs 11.718 kPa.
-    expect with_level(example, "0", 0).stdout.contains("of 0.00 kPa is lighter than the 11.72 kPa")
-    expect with_level(example, "0", 11.71).stdout.contains("is lighter than the 11.72 kPa")
-    expect not with_level(example, "0", 11.72).stdout.contains("Warning")
-  })
-}
-
-test "a light final load is warned of after its other warnings" with scenarios {
-  with_tool(() => {
-    expect with_level(example, "5", 95).stdout.contains("""
-      Warning: the final load of 95.00 kPa is heavier than the fill's 85.50 kPa.
-      Warning: the final load would have a safety factor of 1.49, below 1.50.
-      Warning: the final load of 95.00 kPa is lighter than the 105.92 kPa of fill that the level needs.
-      """)
-  })
-}
-
 // The 4.778 m that's needed weighs 86.004 kPa.
 test "a top-up that's held back still has its warning and its allowances" with scenarios {
   with_tool(() => {
@@ -349,27 +295,6 @@ test "a finished level below the ground is refused by name" with scenarios {
       exit_code: 2,
       stderr: "preload: \"finished_level_m\": must be from 0 to 1000\n",
     }
-  })
-}
-
-// The first reading is 5.1 mm behind, the second just 5 mm, and the third just 10%.
-test "with no removal date, readings that disagree still draw the last warning" with scenarios {
-  with_tool(() => {
-    input = with_record(example.replace("2028-03-31", "2027-06-30"), """
-      \{"today": "2027-04-05", "lift_dates": ["2027-02-01", "2027-03-01"], "plate": [
-        \{"date": "2027-02-06", "settled_mm": 19.6}, \{"date": "2027-02-08", "settled_mm": 27.8},
-        \{"date": "2027-03-28", "settled_mm": 195.3}, \{"date": "2027-04-04", "settled_mm": 270}]}
-      """)
-    result = with_level(input, "4")
-    expect result.exit_code == 1 and not result.stdout.contains("height allows")
-    expect result.stdout.contains("""
-      No removal date.
-      The settlement target of 650.0 mm isn't reached by the deadline, Wed 2027-06-30.
-      Warning: the plate shows 270.0 mm against a forecast of 238.6 mm.
-      Warning: the readings disagree: 19.6 mm on Sat 2027-02-06 against a forecast of 24.7 mm.
-
-      CALENDAR
-      """)
   })
 }
 

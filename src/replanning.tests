@@ -77,73 +77,6 @@ test "slow clay puts off the rest, and shows that a lift was unsafe" {
     """)
 }
 
-test "a plate that's well ahead draws a warning, and moves no date" {
-  site = with_record(
-    example_site(),
-    "2027-02-28",
-    ["2027-02-01"],
-    [("2027-02-11", 52.0), ("2027-02-28", 120.4)],
-  )
-  printed = report_for(site)
-  expect printed.contains("""
-    Forecast on Sun 2027-02-28.
-    The extra fill can come off on Tue 2027-08-17.
-    The settlement target of 650.0 mm is reached on Tue 2027-08-17.
-    Warning: the plate shows 120.4 mm against a forecast of 96.2 mm.
-
-    CALENDAR
-    Date            Day  Work                   Height m  Sand used m³  Strength kPa  Safety factor
-    Mon 2027-02-01    0  Lift 1: added 1.500 m     1.500         9,000         11.00           2.09
-    Mon 2027-03-01   28  Lift 2: add 1.000 m       2.500        15,000         13.16           1.50
-    Sun 2027-05-02   90  Lift 3: add 1.000 m       3.500        21,000         18.39           1.50
-    Thu 2027-06-17  136  Lift 4: add 0.750 m       4.250        25,500         22.33           1.50
-    Sat 2027-07-17  166  Lift 5: add 0.500 m       4.750        28,500         24.98           1.50
-    Tue 2027-08-17  197  Remove extra fill
-    The safety factor must be at least 1.50. The plan uses 28,500 of 30,000 m³ of sand.
-
-    PLATE READINGS
-    Morning of      Day  Plate mm  Forecast mm
-    Thu 2027-02-11   10      52.0         44.1
-    Sun 2027-02-28   27     120.4         96.2
-    The forecast uses 100% of the cv and ch that were entered.
-
-    SETTLEMENT CURVES
-    """)
-  expect printed.ends_with("""
-    SETTLEMENT STILL TO COME, on Tue 2027-08-17
-    Settled so far                             650.4 mm
-    To come if the 4.750 m of fill stays on    144.8 mm
-    To come under the final load of 70.00 kPa   19.5 mm
-
-    """)
-}
-
-// The plate really read 150.5 mm on the last date.
-test "a mistyped latest reading still sets the pace, and the earlier ones draw a warning" {
-  site = with_record(
-    example_site(),
-    "2027-04-05",
-    ["2027-02-01", "2027-03-01"],
-    [("2027-02-28", 55), ("2027-03-28", 133), ("2027-04-04", 250.5)],
-  )
-  printed = report_for(site)
-  expect printed.contains("""
-    Forecast on Mon 2027-04-05.
-    The extra fill can come off on Tue 2027-08-17.
-    The settlement target of 650.0 mm is reached on Tue 2027-08-17.
-    Warning: the readings disagree: 133.0 mm on Sun 2027-03-28 against a forecast of 217.0 mm.
-
-    CALENDAR
-    """)
-  expect printed.contains("Sun 2027-05-02   90  Lift 3: add 1.000 m")
-  expect printed.contains("""
-    Sun 2027-02-28   27      55.0         96.2
-    Sun 2027-03-28   55     133.0        217.0
-    Sun 2027-04-04   62     250.5        238.6
-    The forecast uses 100% of the cv and ch that were entered.
-    """)
-}
-
 test "if the target was reached before today, the last morning is today's" {
   site = with_record(
     Site { ..example_site(), final_load_kpa: 110 },

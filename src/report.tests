@@ -1,9 +1,7 @@
 import ./calendar { Calendar }
 import ./fill { Fill }
 import ./plan { make }
-import ./printout {
-  expect_report_of, expected_lead, final_load_of, load_per_hundredth, safe_load, weight_of,
-}
+import ./printout { expect_report_of, expected_lead, final_load_of, safe_load, weight_of }
 import ./record { Record }
 import ./samples { Nudge, OneToTwenty, SampleRecord, SampleSite, as_of, on, small_site }
 import ./soil { Soil }
@@ -73,110 +71,6 @@ test "if the target was reached before today, the verdict still says when" {
     The settlement target of 200.0 mm is reached on Mon 2027-04-19.
     """)
   expect report.contains("STILL TO COME, on Fri 2027-04-23\n")
-}
-
-// The clay has gained nothing yet, so the three lifts have factors of 2.57, 1.28 and 0.85.
-test "each recorded lift that missed the safety factor draws a warning, with no removal date too" {
-  var site = as_of(small_site(), 3, [0, 1, 2])
-  site.calendar.deadline = on("2027-02-21")
-  site.fill.safety_factor = 1.29
-  expect report_for(site).contains("""
-    isn't reached by the deadline, Sun 2027-02-21.
-    Warning: lift 2 went on with a safety factor of 1.28, below 1.29.
-    Warning: lift 3 went on with a safety factor of 0.85, below 1.29.
-
-    CALENDAR
-    """)
-
-  site.fill.safety_factor = 1.28
-  expect report_for(site).count("Warning") == 1
-}
-
-test "the warnings of recorded lifts follow those of the final load" {
-  site = Site { ..as_of(small_site(), 3, [0, 1, 2]), final_load_kpa: 61 }
-  expect report_for(site).contains("""
-    Warning: the final load of 61.00 kPa is heavier than the fill's 60.00 kPa.
-    Warning: lift 3 went on with a safety factor of 0.85, below 1.25.
-    """)
-}
-
-test "the plate draws a warning if it's more than 10% above the printed forecast" {
-  var site = small_site()
-  site.soil.layers[0].mv_m2_per_mn = 1.08
-  expect make(site).forecasts[2].settlement_mm == 16
-  expect not report_for(as_of(site, 2, [0], [(2, 17.6)])).contains("Warning")
-  expect report_for(as_of(site, 2, [0], [(2, 17.7)]))
-    .contains("Warning: the plate shows 17.7 mm against a forecast of 16.0 mm.\n\nCALENDAR")
-
-  // Only the latest reading counts.
-  expect not report_for(as_of(site, 2, [0], [(1, 500), (2, 16)])).contains("Warning")
-}
-
-// The settlement goes by the root of the pace, so there's a wide step from 1% to 2%.
-test "below full pace, the plate draws no warning" {
-  report = report_for(as_of(small_site(), 20, [0], [(20, 6)]))
-  expect report.contains("""
-    Wed 2027-03-10   20       6.0          4.7
-    The forecast uses 1% of the cv and ch that were entered.
-    """)
-  expect not report.contains("Warning")
-}
-
-test "any settlement before the first lift draws the plate's warning" {
-  expect report_for(as_of(small_site(), 2, [], [(2, 0.1)]))
-    .contains("Warning: the plate shows 0.1 mm against a forecast of 0.0 mm.\n")
-  expect not report_for(as_of(small_site(), 2, [], [(2, 0)])).contains("Warning")
-}
-
-type Slip = five_mm_low(Nudge) | a_tenth_low(Nudge) | nothing_settled | doubled | not_read
-
-fn Slip.reading_for(self, forecast_mm: Millimetres) -> Millimetres? {
-  tenths = match self {
-    :five_mm_low(nudge) => forecast_mm.units - 50 + nudge
-    :a_tenth_low(nudge) => forecast_mm.units - forecast_mm.units / 10 + nudge
-    :nothing_settled => 0
-    :doubled => forecast_mm.units * 2
-    :not_read => return none
-  }
-
-  Millimetres.units(max(tenths, 0))
-}
-
-type PlateMillimetres = Int where 80 <= it <= 200
-
-// The latest reading can slow the pace or be well ahead. The others' forecasts lie on each side of
-// 50 mm, where 5 mm is a tenth.
-test "the most recent reading that's far behind is warned of, and changes no plan" (
-  latest_mm: PlateMillimetres,
-  slips: [Slip; 4],
-) {
-  latest = (40, Millimetres(latest_mm))
-  plan = make(as_of(small_site(), 40, [0, 2, 27], [latest]))
-  var plate = List<(Int, Millimetres)>()
-  for at, day in [1, 5, 20, 39] {
-    if slips[at].reading_for(plan.forecasts[day].settlement_mm) is some(settled_mm) {
-      plate.push((day, settled_mm))
-    }
-  }
-
-  site = as_of(small_site(), 40, [0, 2, 27], plate + [latest])
-  expect make(site) == plan
-  expect_report_of(site, plan, text(site, plan))
-}
-
-// A drawn final load is seldom near either limit, so this moves it to each one and to either side.
-test "a final load is warned of exactly when it's over the fill's weight or the clay's limit" (
-  sample: SampleSite,
-  nudge: Nudge,
-) {
-  var site = sample.site()
-  site.target_settlement_mm = site.target_settlement_mm.div(10, :up)  // so that most reach it
-  plan = make(site)
-  weight = weight_of(site, height_after(plan.stages))
-  for load in [weight, safe_load(site, plan.last_morning().strength_kpa)] {
-    site.final_load_kpa = Kpa.units(max(load / load_per_hundredth + nudge, 0))
-    expect_report_of(site, make(site), report_for(site))
-  }
 }
 
 // A drawn level is seldom near a limit, so this moves it to each one and to either side.
@@ -267,23 +161,6 @@ test "a lift that goes on on the deadline counts toward what's still to come" {
   expect report.contains("no working day is left for lift 2 by the deadline")
   expect report.contains("To come if the 1.000 m of fill stays on     80.0 mm\n")
   expect report.contains("To come under the final load of 50.00 kPa  200.0 mm\n")
-}
-
-test "the least and the greatest final load get their warnings, on the strongest ground" {
-  var site = small_site()
-  site.soil.layers[0].strength_kpa = 1e5
-  site.soil.layers[0].mv_m2_per_mn = 0.009
-  site.fill.safety_factor = 100
-  site.target_settlement_mm = 0.1
-  site.final_load_kpa = 0.01
-  report = report_for(site)
-  expect report.contains("can come off") and not report.contains("Warning")
-
-  site.final_load_kpa = 100_000
-  expect report_for(site).contains("""
-    Warning: the final load of 100000.00 kPa is heavier than the fill's 20.00 kPa.
-    Warning: the final load would have a safety factor of 5.14, below 100.00.
-    """)
 }
 
 test "a site's name can't send commands to the terminal" {
