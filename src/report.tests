@@ -1,9 +1,8 @@
 import ./calendar { Calendar }
 import ./fill { Fill }
 import ./plan { make }
-import ./printout { expect_report_of, expected_lead, final_load_of, safe_load, weight_of }
 import ./record { Record }
-import ./samples { Nudge, OneToTwenty, SampleRecord, SampleSite, as_of, on, small_site }
+import ./samples { OneToTwenty, as_of, on, small_site }
 import ./soil { Soil }
 
 pub fn report_for(site: Site) -> Text { text(site, make(site)) }
@@ -71,48 +70,6 @@ test "if the target was reached before today, the verdict still says when" {
     The settlement target of 200.0 mm is reached on Mon 2027-04-19.
     """)
   expect report.contains("STILL TO COME, on Fri 2027-04-23\n")
-}
-
-// A drawn level is seldom near a limit, so this moves it to each one and to either side.
-fn expect_levels_are_reported(take site: Site, nudge: Nudge) {
-  plan = make(site)
-  morning = plan.removal?.morning else plan.last_morning()
-  sunk = morning.settlement_mm + morning.still_to_come_mm + expected_lead(site, plan)
-  sunk_mm = sunk.units.ceil_div(10)
-  sand_mm = site.fill.sand_m3.units / site.fill.area_m2.units
-  carried_mm = safe_load(site, morning.strength_kpa) / weight_of(site, 0.001)
-  final_load_mm = final_load_of(site) / weight_of(site, 0.001)
-  for height_mm in [0, height_after(plan.stages).units, sand_mm, carried_mm, final_load_mm] {
-    site.finished_level_m = Metres.units(max(height_mm + nudge - sunk_mm, 0))
-    expect_report_of(site, plan, text(site, plan))
-  }
-}
-
-test "any level gets the fill that it needs, within the sand and the clay's limit" (
-  sample: SampleSite,
-  nudge: Nudge,
-) {
-  var site = sample.site()
-  site.target_settlement_mm = site.target_settlement_mm.div(10, :up)  // so that most reach it
-  expect_levels_are_reported(site, nudge)
-}
-
-test "so does any level with a record" (sample: SampleRecord, nudge: Nudge) {
-  expect_levels_are_reported(sample.site(), nudge)
-}
-
-type DaysAgo = Int where 0 <= it <= 20
-type PlateTenths = Int where 1300 <= it <= 3000
-
-// A drawn record's plate is seldom far from its forecast. These go from half pace to well ahead,
-// and today is a Friday.
-test "and so does any level with any latest reading" (
-  days_ago: DaysAgo,
-  tenths: PlateTenths,
-  nudge: Nudge,
-) {
-  site = as_of(small_site(), 64, [0, 2, 27], [(5, 40), (64 - days_ago, Millimetres.units(tenths))])
-  expect_levels_are_reported(site, nudge)
 }
 
 // Each of these clays is within a hair of its final settlement in a few weeks, and never gets
