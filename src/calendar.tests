@@ -1,4 +1,4 @@
-fn on(text: Str) -> Date { Date.parse(text) else panic("the test's date is valid") }
+import ./samples { on }
 
 // It starts on a Thursday.
 const february = Calendar { start: on("2027-02-18"), deadline: on("2027-03-01") }

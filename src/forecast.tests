@@ -149,7 +149,7 @@ test "with layers and drains, the forecasts are those of the plan's own lifts" (
   expect_exact_forecasts(site, plan)
 }
 
-test "with a record, they're those of the real lifts too, at the plate's pace" (
+test "with a record, the forecasts are those of the real lifts, at the plate's pace" (
   sample: SampleRecord,
 ) {
   site = sample.site()

@@ -1,4 +1,5 @@
-// Worked cases from the owner. Each runs the command, and checks all of its report but the curves.
+// Whole sites with known answers, run through the command. Those with a record are in
+// replanning.tests.
 import server/scenarios
 import ./example { example_site }
 import ./main { run_on, run_on_json }
@@ -38,6 +39,15 @@ test "a site with only the required fields has Fridays off, and lifts a day apar
     To come under the final load of 40.00 kPa    8.7 mm
 
     """)
+}
+
+test "with square drains, the example's last lift waits a month longer" {
+  var site = example_site()
+  edit drains = site.soil.drains else panic("the example has drains")
+  drains.pattern = :square
+  result = run_on(site)
+  expect result.stdout.contains("Tue 2027-08-17  197  Lift 5: add 0.500 m")
+  expect result.stdout.contains("Wed 2027-09-22  233  Remove extra fill")
 }
 
 test "square drains that stop short, with a two-day weekend, take two months longer" {
