@@ -1,15 +1,26 @@
 # Soft Ground Preload
 
-A command that plans staged sand fill on soft clay. From the soil layers, their drainage, any
-vertical drains and the strength that squeezing gains, it steps one-dimensional consolidation and
-decides when each lift of fill can go on, and when the extra weight can come off. It prints a
-calendar, settlement curves and the settlement still to come.
+Soft clay sinks under a new building, and goes on sinking for years. So before a factory goes up on
+it, builders pile sand on the site. The weight squeezes water out of the clay, and makes it settle
+early. Then they take the extra sand off, and build on ground that has little settling left to do.
+
+The sand, or *fill*, can't all go on at once, because the clay would give way. It goes on in layers,
+called *lifts*, and each has to wait until the squeezing has made the clay strong enough for it.
+
+This command works out that timetable for the site's engineer. You describe the clay, the sand and
+the working days, and say how far the ground has to settle. It tells you when each lift can go on,
+when the extra fill can come off, and how much settlement is still to come. It's a forecast, so read
+[its limits](#limits) before you act on it.
+
+## Running it
+From the top of this project, build the command and give it the example site:
 
     stet build -o tmp/preload
     tmp/preload examples/factory.json
 
-Give `-` to read the site from standard input. [examples/factory.txt](examples/factory.txt) is the
-whole output, which includes:
+The report begins like this:
+
+    Garment factory, Narayanganj (made-up figures)
 
     The extra fill can come off on Tue 2027-08-17.
     The settlement target of 650.0 mm is reached on Tue 2027-08-17.
@@ -18,19 +29,28 @@ whole output, which includes:
     Date            Day  Work                 Height m  Sand used m³  Strength kPa  Safety factor
     Mon 2027-02-01    0  Lift 1: add 1.500 m     1.500         9,000         11.00           2.09
     Mon 2027-03-01   28  Lift 2: add 1.000 m     2.500        15,000         13.16           1.50
+    Sun 2027-05-02   90  Lift 3: add 1.000 m     3.500        21,000         18.39           1.50
+    Thu 2027-06-17  136  Lift 4: add 0.750 m     4.250        25,500         22.33           1.50
+    Sat 2027-07-17  166  Lift 5: add 0.500 m     4.750        28,500         24.98           1.50
+    Tue 2027-08-17  197  Remove extra fill
+    The safety factor must be at least 1.50. The plan uses 28,500 of 30,000 m³ of sand.
 
-A removal date comes with a warning if the final load is heavier than the fill, and with another if
-it would miss the safety factor. If lifts are left out, the report says why, and whether the first
-of them is more than the clay could ever carry.
+The *safety factor* is the load that would break the clay, divided by the load that's on it. Here
+lift 2 waits four weeks, until the clay can carry it with the factor of 1.50 that the site asks for.
+The report goes on with a chart of the settlement, and what's still to come.
+[examples/factory.txt](examples/factory.txt) has all of it.
 
-Give a `finished_level_m`, and it says [how much fill to move](#levelling-the-fill) on the removal
-day.
+The *final load* is the weight of the factory and of any fill that stays. A removal date comes with
+a warning if that's heavier than the fill, and with another if it would miss the safety factor. No
+warning changes a date or the exit code. If lifts are left out, the report says why, and whether the
+first of them is more than the clay could ever carry.
 
-Once work has begun, add a `record` of the lifts so far and the settlement plate's readings, and the
-rest is [planned afresh](#forecasting-again).
+The command can also say [how much fill to move](#levelling-the-fill) on the removal day, and
+[plan the rest afresh](#forecasting-again) once work has begun.
 
-It exits with 0 if there's a removal date, 1 if the target isn't reached by the deadline, 2 for bad
-input, and 3 if the output couldn't be written.
+Give `-` in place of the file to read the site from standard input. The command exits with 0 if
+there's a removal date, 1 if the target isn't reached by the deadline, 2 for bad input, and 3 if the
+output couldn't be written.
 
 ## The site file
 Start from a copy of [examples/factory.json](examples/factory.json). A field that's unknown, missing
@@ -47,7 +67,7 @@ or out of range is refused by name.
 | · `ch_m2_per_year` | Optional. The same for flow to the drains, or else cv |
 | · `strength_kpa` | Its undrained shear strength before any fill |
 | · `strength_gain` | The strength gained per kPa of added effective stress. Give 0 for a layer that stays overconsolidated |
-| `soil.drains` | Optional, with the next six fields |
+| `soil.drains` | Optional. Vertical drains, which let the water out sooner, with the next six fields |
 | · `pattern` | `square` or `triangular` |
 | · `spacing_m` | From centre to centre |
 | · `diameter_m` | For a band drain, its equivalent diameter |
@@ -72,7 +92,9 @@ or out of range is refused by name.
 | · `plate` | Optional. Readings up to today, in order, each with a `date` and that morning's `settled_mm` |
 
 ## Levelling the fill
-With `"finished_level_m": 2`, the example's verdict and the calendar's last row are:
+Give a `finished_level_m` to learn how much fill to take off or add, so that its top ends up at that
+height once the ground has finished settling. With `"finished_level_m": 2`, the example's verdict
+and the calendar's last row are:
 
     The fill can be levelled to 2.000 m on Tue 2027-08-17.
 
@@ -88,19 +110,15 @@ entered, but there's a warning if that's less than the fill alone would weigh. F
 
     Warning: the final load of 70.00 kPa is lighter than the 84.06 kPa of fill that the level needs.
 
-A load that covers the fill, but leaves out some of the factory, passes unnoticed.
-
 Days off can put the removal after the curves stop. A line under the calendar then gives that
 morning's figures:
 
     The height allows for 673.4 mm settled and 0.0 mm to come on Sat 2027-08-28.
 
-With plate readings, the height also includes the plate's lead, at any pace. That's the latest
-reading less its printed forecast, and it's added before the height is rounded up:
+With [plate readings](#forecasting-again), the height also includes the *plate's lead*, at any pace.
+That's the latest reading less its printed forecast, and it's added before the height is rounded up:
 
     The height allows for the plate's lead of 64.6 mm.
-
-**The lead may grow after that reading,** so read the plate again just before the fill is moved.
 
 A top-up needs the sand and the safety factor that a lift does. If it lacks either, none of it goes
 on, and the report says why. **The exit code is still 0,** so read the verdict. For a level of 4.2 m
@@ -111,7 +129,12 @@ under a final load of 93 kPa:
     Tue 2027-08-17  197  Leave as it is          4.750
     The top-up of 0.315 m can't go on: it needs 390 m³ more sand than there is.
 
+The curves, what's still to come and the sand that's missing for lifts never count a top-up.
+
 ## Forecasting again
+A *settlement plate* lies under the fill, and is surveyed to see how far the ground has really sunk.
+Once work has begun, add a `record` of the lifts so far and the plate's readings to the site file:
+
     "record": {
       "today": "2027-04-05",
       "lift_dates": ["2027-02-01", "2027-03-01"],
@@ -128,7 +151,7 @@ With this record, the example's verdict is:
 Recorded lifts are taken as facts, and each one that missed the safety factor draws a warning. The
 others are planned from today. Leave `lifts_m` and `sand_m3` as they are for the whole job.
 
-The latest plate reading sets the pace, which here is 49%. That's the highest whole percentage of
+The latest plate reading sets the *pace*, which here is 49%. That's the highest whole percentage of
 every cv and ch at which the forecast for that morning isn't above the reading, and the whole report
 uses it, past days too. If even 1% settles more, the site is refused. The pace never passes 100,
 since extra settlement may mean softer clay and not stronger, but a reading that's then more than
@@ -141,27 +164,63 @@ most recent. With 133 mm read a week before, and 250.5 typed for 150.5:
     Warning: the readings disagree: 133.0 mm on Sun 2027-03-28 against a forecast of 217.0 mm.
 
 The latest reading still sets the pace and the plate's lead, so check it before you act on the plan.
-**A smaller slip, or one in a lone reading, can pass unnoticed.** So can a latest reading that's
-typed too low.
-
-**A plate can't tell slow clay from stiff clay.** Both settle less than was forecast, and the pace
-puts it all down to slow drainage. Clay that's both slower and softer than entered can even seem to
-be on time. A piezometer can tell them apart.
-
-The days up to the latest reading are stepped once for each pace that's tried, from 100% down, so
-with many layers and years of readings a slow pace can take many seconds to find.
 
 ## The method
-Water flows vertically by Terzaghi's equation, and to the drains by Hansbo's, in steps of an hour
-over 41 to 601 slices of each layer, with more where it's thick and slow. A lift goes on when 5.14
-times the strength at the weakest depth, which may be a face between layers, is at least the safety
-factor times the weight of all the fill, with that lift.
+The *solver* models one-dimensional consolidation, which is the slow escape of water from clay under
+a wide load. Water flows vertically by Terzaghi's equation, and to the drains by Hansbo's. The
+solver takes steps of an hour, over 41 to 601 slices of each layer, with more where it's thick and
+slow. A lift goes on when 5.14 times the strength at the weakest depth, which may be a face between
+layers, is at least the safety factor times the weight of all the fill, with that lift.
 
-The fill is taken to be wide, and each lift to go on at once, in the morning. mv, cv and ch are
-constant. Creep, well resistance, the buoyancy of fill that sinks below the water table, swelling
-and the stability of the side slopes aren't modelled. It's a forecast for an engineer to check
-against settlement plates and piezometers. With drains, the water pressure and the strength are
-averages over the ground that a drain serves, so a piezometer midway between them will read higher.
+## Limits
+An engineer should check the forecast against settlement plates, and against piezometers, which
+measure the water pressure in the clay.
+
+**What the method leaves out**
+- The fill is taken to be wide, and each lift to go on at once, in the morning. mv, cv and ch are
+  constant. Creep, well resistance, swelling and the stability of the side slopes aren't modelled.
+- Fill that sinks below the water table weighs less. **Leaving out that buoyancy errs towards an
+  early removal.** With the water table at the surface, the example's lifts would settle about
+  729 mm in the end, and not 795.
+- **The forecast takes the clay as unbroken,** even after a recorded lift with a safety factor
+  below 1. Clay that has slipped wouldn't gain the strength that's forecast.
+- With drains, the water pressure and the strength are averages over the ground that a drain serves,
+  so a piezometer midway between them will read higher.
+
+**What a plate can't show**
+- **A plate can't tell slow clay from stiff clay.** Both settle less than was forecast, and the pace
+  puts it all down to slow drainage. Clay that's both slower and softer than entered can even seem
+  to be on time. A piezometer can tell them apart.
+- **A plate can't tell which layer is slow,** so the pace slows them all alike. If only the
+  example's soft clay is half as fast, a lift that's shown at 1.50 is really at 1.46.
+- A mistyped reading can pass unnoticed if the slip is small, if it's the only reading, or if it's
+  the latest and is typed too low.
+
+**Buying and moving sand**
+- **"More sand may bring the removal forward" is no promise,** so plan again with that sand before
+  you buy it.
+- The plate's lead may grow after the latest reading, which would leave the top below the finished
+  level. So read the plate again just before the fill is moved.
+- The top can also end up low if the real load is more than `final_load_kpa`. A load that covers the
+  fill, but leaves out some of the factory, passes unnoticed.
+
+**How close the solver is to theory**
+- It's tested against exact solutions, and not against field data. With either pattern of drains or
+  none, and with staged loads, it agrees to within **0.5% of a lift's full effect, plus 2% divided
+  by the days since that lift.** That's 2.5% after a day, and 0.7% after ten.
+- The tests generate up to four layers of 0.5 to 40 m, with mv from 0.1 to 2 and cv from 0.125 to
+  4,096. Beyond those, the error can be larger, and a slow pace can take cv below them.
+- Ground that drains within days lags theory, which is the safe side. A day after 100 kPa goes on a
+  4 m layer with cv 2500, drained at the top, the water pressure is 45.31 kPa and not 44.31.
+- The strength can err on either side, and nothing is taken off for that, so a lift that's shown at
+  1.50 can be at 1.4995 by theory. In those tests the strength is never overstated by more than 0.2%
+  of what a lift adds to it, plus 0.8% divided by the days since.
+- In those tests, the settlement is never overstated by more than 0.05% of a lift's full settlement.
+
+**Speed**
+- Every day is stepped until the target is reached, so a far deadline can be slow if it never is.
+- The days up to the latest plate reading are stepped once for each pace that's tried, from 100%
+  down. With many layers or years of readings, a slow pace can take many seconds to find.
 
 ## What's proved, and what's tested
 The solver works out the clay's strength and settlement. From those the program makes a plan, and
@@ -220,8 +279,8 @@ can put the removal after it. With no record, today is the start.
   it, or it would miss the safety factor on the removal day's morning. Each of those reasons is
   given if it's true, with the right figure.
 
-**It isn't proved that the top ends up at the finished level.** It can end up lower if the plate's
-lead grows after the latest reading, or if the real load is more than `final_load_kpa`.
+**It isn't proved that the top ends up at the finished level.** [Limits](#limits) says how it can
+end up lower.
 
 **The exit code**
 - Once a site has been read, the command prints its report, and exits with 0 if there's a removal
@@ -230,7 +289,8 @@ lead grows after the latest reading, or if the real load is more than `final_loa
 
 ### What's only tested
 The proofs stop at the solver, the file and the wording. These are only tested:
-- **That the solver follows consolidation theory,** as below, and that its figures are rounded down.
+- **That the solver follows consolidation theory,** as closely as [Limits](#limits) says, and that
+  its figures are rounded down.
 - **That a pace is as if cv and ch had been entered at it,** and so that the clay never drains
   faster than was entered.
 - **The report's words and tables.** For generated sites and records, a test reads back the printed
@@ -246,16 +306,3 @@ The proofs stop at the solver, the file and the wording. These are only tested:
 - **Reading the file,** that a valid one is accepted, and that an unknown field is named. Ranges,
   and a record's dates and sand, are checked as it's read.
 - **That no site makes it crash,** on generated, damaged and very large ones.
-
-### How close the solver is to theory
-It's tested against exact solutions, and not against field data. With either pattern of drains or
-none, and with staged loads, it agrees to within **0.5% of a lift's full effect, plus 2% divided by
-the days since that lift.** That's 2.5% after a day, and 0.7% after ten. The tests generate up to
-four layers of 0.5 to 40 m, with mv from 0.1 to 2 and cv from 0.125 to 4,096. Beyond those, the error
-can be larger, and a slow pace can take cv below them.
-
-- Ground that drains within days lags theory, which is the safe side. A day after 100 kPa goes on a
-  4 m layer with cv 2500, drained at the top, the water pressure is 45.31 kPa and not 44.31.
-- The strength can err on either side, and nothing is taken off for that. In those tests it's never
-  overstated by more than 0.2% of what a lift adds to it, plus 0.8% divided by the days since.
-- In those tests, the settlement is never overstated by more than 0.05% of a lift's full settlement.
